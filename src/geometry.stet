@@ -1,0 +1,114 @@
+// Plane geometry on a grid of whole numbers. Nothing here rounds, so a line that only grazes a
+// corner always counts as touching it.
+part geometry_proofs
+
+pub type Coordinate = Int where -400_000_000 <= it <= 400_000_000
+
+// No two points on the grid are further apart than this.
+pub const max_reach = 1_200_000_000
+
+pub type Reach = Int where 0 <= it <= max_reach
+
+pub data Point { x: Coordinate, y: Coordinate }
+pub data Segment { from: Point, to: Point }
+
+// One corner makes a spot, two make a line, and more make an area, which closes by itself.
+pub data Shape { corners: List<Point> } where corners.size > 0
+
+pub fn Segment.reversed(self) -> Segment { Segment { from: @to, to: @from } }
+
+// The cross product: positive if the point is left of the line, and negative if it's right of it.
+pub fn Segment.side(self, point: Point) -> Int {
+  (@to.x - @from.x) * (point.y - @from.y) - (@to.y - @from.y) * (point.x - @from.x)
+}
+
+// The dot product: 0 for a point level with the start, and the squared length at the end.
+pub fn Segment.progress(self, point: Point) -> Int {
+  (@to.x - @from.x) * (point.x - @from.x) + (@to.y - @from.y) * (point.y - @from.y)
+}
+
+pub fn squared_distance(a: Point, b: Point) -> Int {
+  (b.x - a.x) * (b.x - a.x) + (b.y - a.y) * (b.y - a.y)
+}
+
+fn Segment.has_on_one_side(self, other: Segment) -> Bool {
+  start = @side(other.from)
+  end = @side(other.to)
+  (start > 0 and end > 0) or (start < 0 and end < 0)
+}
+
+fn Segment.is_left_of_or_below(self, other: Segment) -> Bool {
+  max(@from.x, @to.x) < min(other.from.x, other.to.x)
+    or max(@from.y, @to.y) < min(other.from.y, other.to.y)
+}
+
+pub fn Segment.meets(self, other: Segment) -> Bool {
+  not @is_left_of_or_below(other)
+    and not other.is_left_of_or_below(self)
+    and not @has_on_one_side(other)
+    and not other.has_on_one_side(self)
+}
+
+pub fn Segment.passes_within(self, reach: Reach, point: Point) -> Bool {
+  progress = @progress(point)
+  squared_length = squared_distance(@from, @to)
+  if progress <= 0 { return squared_distance(@from, point) <= reach * reach }
+  if progress >= squared_length { return squared_distance(@to, point) <= reach * reach }
+
+  side = i128(@side(point))
+  side * side <= i128(reach * reach) * i128(squared_length)
+}
+
+// The edge from this corner to the next.
+pub fn Shape.edge(self, corner: Int) -> Segment {
+  require 0 <= corner < @corners.size
+
+  next = if corner + 1 == @corners.size { 0 } else { corner + 1 }
+  Segment { from: @corners[corner], to: @corners[next] }
+}
+
+// Counts how often the outline winds round the point, so that where an outline overlaps itself, the
+// overlap is still inside. A point on the outline may go either way.
+fn Shape.encloses(self, point: Point) -> Bool {
+  var windings = 0
+  for corner in 0..@corners.size {
+    edge = @edge(corner)
+    if edge.from.y <= point.y < edge.to.y and edge.side(point) > 0 { windings += 1 }
+    if edge.to.y <= point.y < edge.from.y and edge.side(point) < 0 { windings -= 1 }
+  }
+
+  windings != 0
+}
+
+// Whether any part of the line is on the outline or inside it.
+pub fn Shape.touches(self, line: Segment) -> Bool {
+  claim result
+    == (@encloses(line.from) or any corner in 0..@corners.size { line.meets(@edge(corner)) })
+
+  for corner in 0..@corners.size {
+    if line.meets(@edge(corner)) { return true }
+  }
+
+  @encloses(line.from)
+}
+
+// Two segments that don't meet are closest at an end of one of them.
+fn Segment.has_end_within(self, reach: Reach, other: Segment) -> Bool {
+  @passes_within(reach, other.from)
+    or @passes_within(reach, other.to)
+    or other.passes_within(reach, @from)
+    or other.passes_within(reach, @to)
+}
+
+// Whether any part of the line is inside the shape, or no more than `reach` from it.
+pub fn Shape.is_within(self, reach: Reach, line: Segment) -> Bool {
+  claim result
+    == (@touches(line)
+      or any corner in 0..@corners.size { line.has_end_within(reach, @edge(corner)) })
+
+  for corner in 0..@corners.size {
+    if line.has_end_within(reach, @edge(corner)) { return true }
+  }
+
+  @touches(line)
+}
