@@ -65,7 +65,7 @@ pub fn Compass.off_course(self, heading: WholeDegrees, course: Direction) -> Int
 pub fn Compass.heading_to_steer(self, course: Direction) -> WholeDegrees {
   claim every other in 0..360 { @off_course(result, course) <= @off_course(other, course) }
 
-  var best: WholeDegrees = 0
+  var best = @magnetic(course)  // So on a tie, the card's compass and magnetic headings agree.
   for heading in 0..360 {
     invariant every other in 0..heading { @off_course(best, course) <= @off_course(other, course) }
 

@@ -40,3 +40,8 @@ test "lines cross at the angle that trigonometry gives" (a: Direction, b: Direct
   expected = (F64(a - b) / 100.0).to_radians().sin().abs().asin().to_degrees() * 100.0
   expect (F64(crossing_angle(a, b)) - expected).abs() < 0.01
 }
+
+test "with no deviation, a half degree rounds the same way on both compasses" {
+  expect Compass { variation: 0 }.magnetic(1250) == 13
+  expect Compass { variation: 0 }.heading_to_steer(1250) == 13
+}
