@@ -1,0 +1,114 @@
+// A Mercator chart of the WGS 84 ellipsoid, on which a steady heading is a straight line. One unit
+// of its grid is a millionth of a degree of longitude, which is 11 cm at most.
+import ./compass { Direction }
+import ./geometry { Coordinate, Point, Reach, Segment, Shape }
+
+// A Mercator chart can't reach the poles.
+pub const max_latitude = 85.0
+pub const metres_per_mile = 1852.0
+
+const units_per_degree = 1_000_000.0
+const equator_radius = 6_378_137.0
+const eccentricity = 0.0818191908426
+const shortest_degree_of_latitude = 110_574.0
+
+fn snap(units: F64) -> Coordinate {
+  units.round().to_int() else panic("a position on the chart is a finite number")
+}
+
+// The longitude may run on past 180°, so that a chart can span that meridian.
+pub fn plot(latitude: F64, longitude: F64) -> Point {
+  require latitude.abs() <= max_latitude, longitude.abs() <= 360.0
+
+  sine = latitude.to_radians().sin()
+  northing = sine.atanh() - eccentricity * (eccentricity * sine).atanh()
+  Point { x: snap(longitude * units_per_degree), y: snap(northing.to_degrees() * units_per_degree) }
+}
+
+pub fn latitude_of(point: Point) -> F64 {
+  northing = (F64(point.y) / units_per_degree).to_radians()
+  var sine = 0.0
+
+  // Each round gains more than two digits.
+  for _ in 0..6 {
+    sine = (northing + eccentricity * (eccentricity * sine).atanh()).tanh()
+  }
+
+  sine.asin().to_degrees()
+}
+
+pub fn longitude_of(point: Point) -> F64 {
+  (F64(point.x) / units_per_degree + 180.0).floor_mod(360.0) - 180.0
+}
+
+pub fn metres_per_unit(latitude: F64) -> F64 {
+  angle = latitude.to_radians()
+  radius = equator_radius * angle.cos() / (1.0 - (eccentricity * angle.sin()).powi(2)).sqrt()
+  radius * (1.0 / units_per_degree).to_radians()
+}
+
+// The true direction. It's rounded down, so that rounding it again to a degree adds no error.
+pub fn direction(line: Segment) -> Direction {
+  degrees = F64(line.to.x - line.from.x).atan2(F64(line.to.y - line.from.y)).to_degrees()
+  hundredths = (degrees * F64(compass.degree)).floor().to_int() else panic("an angle is finite")
+  hundredths.floor_mod(compass.full_turn)
+}
+
+fn point_along(line: Segment, share: F64) -> Point {
+  Point {
+    x: snap(F64(line.from.x) + F64(line.to.x - line.from.x) * share),
+    y: snap(F64(line.from.y) + F64(line.to.y - line.from.y) * share),
+  }
+}
+
+// The length over the ground. The chart's scale changes along a line, so this averages it.
+pub fn metres(line: Segment) -> F64 {
+  pieces = 16
+  var scales = 0.0
+  for piece in 0..pieces {
+    scales += metres_per_unit(latitude_of(point_along(line, (F64(piece) + 0.5) / F64(pieces))))
+  }
+
+  F64(geometry.squared_distance(line.from, line.to)).sqrt() * scales / F64(pieces)
+}
+
+// The line without its last stretch. If that's all of it, only its start is left.
+pub fn shortened(line: Segment, by_metres: F64) -> Segment {
+  length = metres(line)
+  share = if length <= by_metres { 0.0 } else { 1.0 - by_metres / length }
+  Segment { from: line.from, to: point_along(line, share) }
+}
+
+// A distance round a shape, in the grid's units. It's never too short: it uses the scale of the
+// side that's nearest a pole, and adds two units for the snapping of positions to the grid.
+pub fn reach_around(shape: Shape, distance: F64) -> Reach {
+  require distance >= 0.0
+
+  outermost = shape.corners.max_by(corner => corner.y.abs()) else panic("a shape has a corner")
+  poleward = latitude_of(outermost).abs() + distance / shortest_degree_of_latitude
+  units = distance / metres_per_unit(min(poleward, max_latitude))
+
+  // The largest reach already covers the whole chart.
+  (units.ceil() + 2.0).to_int_clamped(0, geometry.max_reach)
+}
+
+fn nearest_point(line: Segment, point: Point) -> Point {
+  progress = line.progress(point)
+  squared_length = geometry.squared_distance(line.from, line.to)
+  if progress <= 0 { return line.from }
+  if progress >= squared_length { return line.to }
+  point_along(line, F64(progress) / F64(squared_length))
+}
+
+// The shortest way from a line to a shape that it doesn't touch.
+pub fn closest_approach(line: Segment, shape: Shape) -> Segment {
+  var ways = List<Segment>()
+  for at, corner in shape.corners {
+    ways.push(Segment { from: nearest_point(line, corner), to: corner })
+    for end in [line.from, line.to] {
+      ways.push(Segment { from: end, to: nearest_point(shape.edge(at), end) })
+    }
+  }
+
+  ways.min_by(way => geometry.squared_distance(way.from, way.to)) else panic("a shape has a corner")
+}

@@ -1,0 +1,72 @@
+type Latitude = Int where -84_000 <= it <= 84_000  // These are thousandths of a degree.
+type Longitude = Int where -179_999 <= it <= 179_999
+type Metres = Int where 0 <= it <= 20_000
+
+fn line(from_north: F64, from_east: F64, to_north: F64, to_east: F64) -> Segment {
+  Segment { from: plot(from_north, from_east), to: plot(to_north, to_east) }
+}
+
+// The answers come from integrating the ellipsoid's radii of curvature, outside this program.
+test "courses and distances match a reference" {
+  (leg, course, length) = each(
+    (line(12.6, -61.41, 12.65, -61.39), 2144, 5942.9),
+    (line(13.0, -61.25, 12.6, -61.42), 20264, 47946.4),
+    (line(-16.8, 179.9, -16.9, 180.2), 10909, 33832.3),
+    (line(59.5, 5.0, 60.1, 4.2), 32610, 80529.5),
+  )
+  expect direction(leg) == course
+  expect direction(leg.reversed()) == (course + 18_000) % 36_000
+  expect (metres(leg) - length).abs() < 0.3
+}
+
+test "a position reads back from the chart" (north: Latitude, east: Longitude) {
+  point = plot(F64(north) / 1000.0, F64(east) / 1000.0)
+  expect (latitude_of(point) - F64(north) / 1000.0).abs() < 1e-6
+  expect (longitude_of(point) - F64(east) / 1000.0).abs() < 1e-6
+}
+
+// Walks over the ellipsoid in short steps, without the chart's formulas.
+fn walk(latitude: F64, course: Direction, distance: F64) -> Point {
+  angle = (F64(course) / 100.0).to_radians()
+  step = distance / 20_000.0
+  var north = latitude.to_radians(), east = 0.0
+  for _ in 0..20_000 {
+    bulge = (1.0 - 0.00669437999014 * north.sin().powi(2)).sqrt()
+    east += step * angle.sin() * bulge / (6_378_137.0 * north.cos())
+    north += step * angle.cos() * bulge.powi(3) / 6_335_439.327
+  }
+
+  plot(north.to_degrees(), east.to_degrees())
+}
+
+test "a margin reaches its full distance every way" (
+  north: Latitude,
+  way: Direction,
+  margin: Metres,
+) {
+  latitude = F64(north) / 1000.0
+  rock = Shape { corners: [plot(latitude, 0.0)] }
+  reach = reach_around(rock, F64(margin))
+  edge = walk(latitude, way, F64(margin))
+  expect rock.is_within(reach, Segment { from: edge, to: edge })
+
+  // A wide margin near a pole is generous, since the scale changes fastest there.
+  slack = if latitude.abs() < 20.0 { 1.003 } else { 1.06 }
+  beyond = walk(latitude, way, F64(margin) * slack + 0.6)
+  expect not rock.is_within(reach, Segment { from: beyond, to: beyond })
+}
+
+test "a line is shortened from its end" {
+  leg = line(12.6, -61.41, 12.65, -61.39)
+  expect (metres(leg) - metres(shortened(leg, 500.0)) - 500.0).abs() < 0.2
+  expect shortened(leg, 50_000.0) == Segment { from: leg.from, to: leg.from }
+}
+
+test "the closest approach may be to a corner or to the middle of an edge" {
+  leg = Segment { from: Point { x: 0, y: 0 }, to: Point { x: 0, y: 100 } }
+  beside = Shape { corners: [Point { x: 50, y: 0 }, Point { x: 20, y: 40 }] }
+  ahead = Shape { corners: [Point { x: -50, y: 130 }, Point { x: 50, y: 130 }] }
+  expect closest_approach(leg, beside)
+    == Segment { from: Point { x: 0, y: 40 }, to: Point { x: 20, y: 40 } }
+  expect closest_approach(leg, ahead) == Segment { from: leg.to, to: Point { x: 0, y: 130 } }
+}
