@@ -1,0 +1,111 @@
+// Reads and writes positions, angles and distances the way that a navigator does.
+import ./chart
+import ./compass { Angle }
+import ./geometry { Point }
+
+const north_or_south = ascii_set("NSns")
+
+// In degrees, with north and east positive.
+pub data Position { latitude: F64, longitude: F64 }
+
+// Takes only digits and a point, so no sign, exponent or "nan".
+fn read_unsigned(text: Str) -> F64? {
+  if not text.bytes.all(byte => byte.is_digit() or byte == '.') { return none }
+  number = try text.to_float()
+  if number.is_finite() { number } else { none }
+}
+
+fn read_signed(text: Str) -> F64? {
+  if text.strip_prefix("-") is some(digits) {
+    -(try read_unsigned(digits))
+  } else {
+    read_unsigned(text)
+  }
+}
+
+// Reads degrees, and then any minutes and seconds. Only the last part may have a fraction.
+fn read_degrees(text: Str) -> F64? {
+  var spaced: Text = text
+  for mark in ["°", "º", "'", "′", "’", "\"", "\u{2033}", "”"] {
+    spaced = spaced.replace(mark, " ")
+  }
+
+  parts = spaced.words().list()
+  if not 1 <= parts.size <= 3 { return none }
+
+  var degrees = 0.0
+  for place, part in parts {
+    number = try read_unsigned(part)
+    if place > 0 and number >= 60.0 { return none }
+    if place < parts.size - 1 and part.has('.') { return none }
+    degrees += number / 60.0.powi(place)
+  }
+
+  degrees
+}
+
+// Reads an angle that ends in the letter of its side, such as "61 24.5W".
+fn read_sided(text: Str, positive: Str, negative: Str) -> F64? {
+  capitals = text.upper_ascii()
+  if capitals.strip_suffix(positive) is some(size) { return read_degrees(size) }
+  -(try read_degrees(try capitals.strip_suffix(negative)))
+}
+
+// Reads "12 35.6N 61 24.8W" or "12.5933, -61.4133". A comma may only separate the two halves, since
+// "12 35,30N" would otherwise be misread as minutes and seconds.
+pub fn read_position(text: Str) -> Position? {
+  if text.find_in(north_or_south) is some(letter) {
+    return Position {
+      latitude: try read_sided(text[..letter + 1], "N", "S"),
+      longitude: try read_sided(text[letter + 1..].trim().trim_prefix(","), "E", "W"),
+    }
+  }
+
+  (north, east) = if text.has(',') { text.cut(',') } else { text.cut(' ') }
+  Position {
+    latitude: try read_signed(north.trim()),
+    longitude: try read_signed((try east).trim()),
+  }
+}
+
+// Reads a variation or a deviation, such as "15W", "14 50W" or "0". A bare sign isn't accepted,
+// since navigators disagree on what it means.
+pub fn read_correction(text: Str) -> Angle? {
+  if read_degrees(text) == 0.0 { return 0 }
+  degrees = try read_sided(text, "E", "W")
+  (degrees * F64(compass.degree)).round().to_int(-compass.half_turn, compass.half_turn)
+}
+
+// Reads "150m" or "0.2 nm", and returns metres. A capital M is refused, since it means miles on a
+// chart.
+pub fn read_distance(text: Str) -> F64? {
+  miles = text.strip_suffix("nm") else text.strip_suffix("NM")
+  metres = if miles is some(number) {
+    (try read_unsigned(number.trim())) * chart.metres_per_mile
+  } else {
+    try read_unsigned((try text.strip_suffix("m")).trim())
+  }
+
+  if metres.is_finite() { metres } else { none }
+}
+
+pub fn miles(metres: F64) -> Text { "{(metres / chart.metres_per_mile).to_fixed(2)} nm" }
+
+// Short distances are easier to judge in metres.
+pub fn distance(metres: F64) -> Text {
+  if metres.round() < 1000.0 { "{metres.to_fixed(0)} m" } else { miles(metres) }
+}
+
+fn degrees_and_minutes(degrees: F64, digits: Size, positive: Str, negative: Str) -> Text {
+  // Rounding comes first, so that 59.9999 minutes carry into the degrees.
+  signed = (degrees * 60_000.0).round().to_int() else panic("a position is finite")
+  thousandths = signed.abs()
+  minutes = "{(thousandths / 1000 % 60).zero_pad(2)}.{(thousandths % 1000).zero_pad(3)}"
+  "{(thousandths / 60_000).zero_pad(digits)}°{minutes}'{if signed < 0 { negative } else { positive }}"
+}
+
+pub fn position(point: Point) -> Text {
+  north = degrees_and_minutes(chart.latitude_of(point), 2, "N", "S")
+  east = degrees_and_minutes(chart.longitude_of(point), 3, "E", "W")
+  "{north} {east}"
+}

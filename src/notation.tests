@@ -1,0 +1,65 @@
+test "a position may be written in any usual way" {
+  text = each(
+    "12 37.5N 61 22.5W",
+    "12°37.5'N, 061°22.5'W",
+    "12° 37′ 30\u{2033} n 61° 22′ 30\u{2033} w",
+    "12.625N 61.375W",
+    "12.625, -61.375",
+    "12.625 -61.375",
+  )
+  found = read_position(text) else panic("it's a position")
+  expect found.latitude.is_near(12.625, 1e-9) and found.longitude.is_near(-61.375, 1e-9)
+}
+
+test "a position that could be misread is refused" {
+  text = each(
+    "",
+    "12.6",
+    "12 37.5N",
+    "12 37.5N 61 22.5",
+    "61 22.5W 12 37.5N",
+    "12 60N 61 22W",
+    "12 35,30N 61 22,30W",
+    "12,6 -61,4",
+    "12.5 30N 61W",
+    "12N -61W",
+    "nan, inf",
+    "1e1, 5",
+  )
+  expect read_position(text) is none
+}
+
+test "a correction needs its side, unless it's zero" {
+  expect read_correction("15W") == -1500
+  expect read_correction("14°45' W") == -1475
+  expect read_correction("1.5e") == 150
+  expect read_correction("0") == 0
+  expect read_correction(each("", "15", "-15", "15N", "181E", "W")) is none
+}
+
+test "a distance needs its unit" {
+  expect read_distance("150m") == 150.0
+  expect read_distance("0.5 NM") == 926.0
+  expect read_distance(each("150", "-5m", "2M", "2km", "m", "infm")) is none
+  expect read_distance("9".repeat(307) + "nm") is none
+}
+
+test "minutes carry into degrees when they're rounded" {
+  expect position(chart.plot(12.999997, -0.000001)) == "13°00.000'N 000°00.000'E"
+}
+
+test "distances change to miles at a kilometre" {
+  expect distance(999.4) == "999 m"
+  expect distance(999.6) == "0.54 nm"
+}
+
+type Degrees = Int where 1 <= it <= 84
+type Thousandths = Int where 0 <= it < 60_000
+
+test "a position is printed as it was typed" (degrees: Degrees, part: Thousandths, is_south: Bool) {
+  minutes = (F64(part) / 1000.0).to_fixed(3).pad_start(6, '0')
+  (first, second) = if is_south { ("S", "E") } else { ("N", "W") }
+  typed = "{degrees.zero_pad(2)}°{minutes}'{first} {(degrees * 2).zero_pad(3)}°{minutes}'{second}"
+  found = read_position(typed) else panic("it's a position")
+  expect position(chart.plot(found.latitude, found.longitude)) == typed
+}
