@@ -1,0 +1,35 @@
+// What the skipper supplies, plotted on the chart. Distances are in metres.
+import ./chart
+import ./compass { Compass }
+import ./geometry { Point, Segment, Shape }
+
+pub const default_visibility = 12.0 * chart.metres_per_mile
+
+// Just enough for a landmark on the shoreline itself to show from the sea.
+pub const default_overlook = 1.0
+
+pub data Waypoint { name: Text, point: Point, notes: List<Text> = [] }
+pub data Island { name: Text, outline: Shape }
+
+pub data Landmark {
+  name: Text,
+  point: Point,
+  overlooks: F64 = default_overlook,  // It shows above its own island within this distance.
+  notes: List<Text> = [],
+}
+
+pub data Hazard { name: Text, shape: Shape, margin: F64, notes: List<Text> = [] }
+
+pub data Plan {
+  title: Text = "Pilotage cards",
+  compass: Compass,
+  visibility: F64 = default_visibility,
+  waypoints: List<Waypoint>,
+  islands: List<Island> = [],
+  landmarks: List<Landmark> = [],
+  hazards: List<Hazard> = [],
+}
+
+pub fn Landmark.stands_on(self, island: Island) -> Bool {
+  island.outline.touches(Segment { from: @point, to: @point })
+}

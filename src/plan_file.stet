@@ -1,0 +1,180 @@
+// Reads a plan from text. README.md describes the format. Anything that isn't understood is
+// refused, since a skipped line could be a reef.
+import ./chart
+import ./compass { Compass, Deviation }
+import ./geometry { Point, Shape }
+import ./notation
+import ./plan { Hazard, Island, Landmark, Plan, Waypoint, default_overlook }
+
+pub data Mistake { line: Int?, message: Text }
+
+// What may begin an entry, and what may come on the lines below it.
+table Kind   | is_place: Bool | details: List<Text>   | may_repeat: Bool {
+  title      | false          | []                    | false
+  variation  | false          | []                    | false
+  deviation  | false          | []                    | true
+  visibility | false          | []                    | false
+  waypoint   | true           | ["note"]              | true
+  island     | true           | []                    | true
+  landmark   | true           | ["note", "overlooks"] | true
+  hazard     | true           | ["note", "margin"]    | true
+}
+
+type Line { number: Int, keyword: Text, value: Text }
+type Entry { kind: Kind, head: Line, points: List<Point> = [], details: List<Line> = [] }
+
+pub fn read(text: Str) -> Plan {
+  var result = Plan { compass: Compass { variation: 0 }, waypoints: [] }
+  var seen = Set<Kind>()
+  for entry in entries(text) {
+    if not seen.add(entry.kind) and not entry.kind.may_repeat { fail entry.head.repeated() }
+    add_entry(edit result, entry)
+  }
+
+  if not seen.has(:variation) {
+    fail Mistake { line: none, message: "the plan needs a line such as 'variation 15W'" }
+  }
+
+  if result.waypoints.size < 2 {
+    fail Mistake { line: none, message: "the plan needs at least two waypoints" }
+  }
+
+  result
+}
+
+fn entries(text: Str) -> List<Entry> {
+  var found = List<Entry>(), meridian: F64? = none
+  for index, raw in text.trim_prefix("\u{feff}").lines() {
+    content = raw.trim().replace("\t", " ")
+    if content.is_empty() or content.starts_with("#") { continue }
+
+    (word, rest) = content.cut(' ')
+    line = Line { number: index + 1, keyword: word.lower_ascii(), value: (rest else "").trim() }
+    if content.chars.any(char => char.is_unsafe_to_print()) {
+      fail line.mistake("there's a character here that can't be printed")
+    }
+
+    if Kind.from_name(line.keyword) is some(kind) {
+      if line.value.is_empty() {
+        fail line.mistake("'{line.keyword}' needs something after it")
+      }
+
+      found.push(Entry { kind, head: line })
+      continue
+    }
+
+    edit entry = found.last() else fail line.unexpected()
+    if entry.kind.details.has(line.keyword) {
+      entry.details.push(line)
+    } else if entry.kind.is_place and not content[0].is_letter() {
+      entry.points.push(read_point(line, content, edit meridian))
+    } else {
+      fail line.unexpected()
+    }
+  }
+
+  found
+}
+
+// The chart is centred on the meridian of the first position, so that a plan can span 180°.
+fn read_point(line: Line, text: Str, edit meridian: F64?) -> Point {
+  position = notation.read_position(text)
+    else fail line.mistake("expected a position such as 12 35.6N 61 24.8W")
+  if position.latitude.abs() > chart.max_latitude or position.longitude.abs() > 180.0 {
+    fail line.mistake("latitude can't be over {chart.max_latitude}°, or longitude over 180°")
+  }
+
+  centre = meridian else position.longitude
+  meridian = centre
+  laps = ((position.longitude - centre) / 360.0).round()
+  chart.plot(position.latitude, position.longitude - laps * 360.0)
+}
+
+fn add_entry(edit plan: Plan, entry: Entry) {
+  head = entry.head
+  name = head.value
+  match entry.kind {
+    :title => plan.title = name
+    :visibility => plan.visibility = head.distance()
+    :variation => plan.compass.variation = notation.read_correction(head.value)
+      else fail head.mistake("expected a variation such as 15W")
+    :deviation => {
+      row = read_deviation(head.value)
+        else fail head.mistake("expected a compass heading and its deviation, such as 090 2E")
+      if plan.compass.deviations.any(other => other.heading == row.heading) {
+        fail head.mistake("that heading already has a deviation")
+      }
+
+      plan.compass.deviations.push(row)
+    }
+    :waypoint => {
+      point = entry.only_point()
+      if plan.waypoints.last()?.point == point {
+        fail head.mistake("{name} is in the same place as the waypoint before it")
+      }
+
+      plan.waypoints.push(Waypoint { name, point, notes: entry.notes() })
+    }
+    :island => {
+      if entry.points.size < 3 {
+        fail head.mistake("{name} needs at least three positions below it")
+      }
+
+      plan.islands.push(Island { name, outline: Shape { corners: entry.points } })
+    }
+    :landmark => {
+      overlooks = entry.distance("overlooks") else default_overlook
+      plan.landmarks.push(Landmark {
+        name,
+        point: entry.only_point(),
+        overlooks,
+        notes: entry.notes(),
+      })
+    }
+    :hazard => {
+      if entry.points.is_empty() { fail head.mistake("{name} needs a position below it") }
+      margin =
+        entry.distance("margin") else fail head.mistake("{name} needs a line such as 'margin 150m'")
+      plan.hazards.push(Hazard {
+        name,
+        shape: Shape { corners: entry.points },
+        margin,
+        notes: entry.notes(),
+      })
+    }
+  }
+}
+
+fn read_deviation(text: Str) -> Deviation? {
+  (digits, error) = text.cut(' ')
+  heading = try digits.trim_suffix("°").to_int()
+  if not 0 <= heading <= 360 { return none }
+
+  // Many deviation cards write north as 360.
+  Deviation { heading: heading % 360, error: try notation.read_correction(try error) }
+}
+
+fn Entry.only_point(self) -> Point {
+  [point] = @points else fail @head.mistake("{@head.value} needs exactly one position below it")
+  point
+}
+
+fn Entry.notes(self) -> List<Text> {
+  @details.filter(line => line.keyword == "note").map(line => line.value)
+}
+
+fn Entry.distance(self, keyword: Str) -> F64? {
+  match @details.filter(line => line.keyword == keyword) {
+    [] => none
+    [line] => line.distance()
+    [_, second, ..] => fail second.repeated()
+  }
+}
+
+fn Line.distance(self) -> F64 {
+  notation.read_distance(@value) else fail @mistake("expected a distance such as 150m or 0.2nm")
+}
+
+fn Line.mistake(self, message: Str) -> Mistake { Mistake { line: @number, message } }
+fn Line.repeated(self) -> Mistake { @mistake("'{@keyword}' is given twice") }
+fn Line.unexpected(self) -> Mistake { @mistake("didn't expect '{@keyword}' here") }

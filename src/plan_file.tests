@@ -1,0 +1,94 @@
+const route = "variation 15W\nwaypoint A\n12.6 -61.4\nwaypoint B\n12.7 -61.4\n"
+
+test "every part of a plan is read" {
+  text = """
+    # A comment
+    Title To the cays
+    visibility 5nm
+    deviation 360 1E
+    deviation 090 2.5W
+    island Cay
+      12.60 -61.30
+      12.61 -61.30
+      12.61 -61.31
+    landmark Mast #2
+      12 36.5N 61 18.1W
+      overlooks 200m
+      note Red and white
+    hazard Rock
+      margin 0.5nm
+      12.65 -61.41
+      note Awash
+      note Breaks in a swell
+    """
+  found = read(("\u{feff}" + route + text).replace("\n", each("\n", "\r\n", "\n\n\t")))
+  expect found.title == "To the cays" and found.visibility == 9260.0
+  expect found.compass == Compass {
+    variation: -1500,
+    deviations: [Deviation { heading: 0, error: 100 }, Deviation { heading: 90, error: -250 }],
+  }
+
+  expect found.waypoints == [
+    Waypoint { name: "A", point: chart.plot(12.6, -61.4) },
+    Waypoint { name: "B", point: chart.plot(12.7, -61.4) },
+  ]
+  expect found.islands.map(island => (island.name, island.outline.corners.size)) == [("Cay", 3)]
+  expect found.landmarks == [
+    Landmark {
+      name: "Mast #2",
+      point: chart.plot(12.60833333, -61.30166667),
+      overlooks: 200.0,
+      notes: ["Red and white"],
+    },
+  ]
+  expect found.hazards == [
+    Hazard {
+      name: "Rock",
+      shape: Shape { corners: [chart.plot(12.65, -61.41)] },
+      margin: 926.0,
+      notes: ["Awash", "Breaks in a swell"],
+    },
+  ]
+}
+
+test "a mistake is refused, with its line" {
+  (text, line, message) = each(
+    ("hazzard Rock", 6, "didn't expect 'hazzard' here"),
+    ("margin 5m", 6, "didn't expect 'margin' here"),
+    ("title T\n12 61", 7, "didn't expect '12' here"),
+    ("hazard", 6, "'hazard' needs something after it"),
+    ("hazard Rock\n12 -61", 6, "Rock needs a line such as 'margin 150m'"),
+    ("hazard Rock\nmargin 5m", 6, "Rock needs a position below it"),
+    ("hazard Rock\n12 -61\nmargin 5", 8, "expected a distance such as 150m or 0.2nm"),
+    ("hazard Rock\n12 -61\nmargin 5m\nmargin 6m", 9, "'margin' is given twice"),
+    ("island Cay\n12 -61\n13 -61", 6, "Cay needs at least three positions below it"),
+    ("landmark Mast\n12 -61\n13 -61", 6, "Mast needs exactly one position below it"),
+    ("waypoint C\n12.7 -61.4", 6, "C is in the same place as the waypoint before it"),
+    ("waypoint C\n12 35N", 7, "expected a position such as 12 35.6N 61 24.8W"),
+    ("waypoint C\n86 0", 7, "latitude can't be over 85°, or longitude over 180°"),
+    ("waypoint C\n0 -181", 7, "latitude can't be over 85°, or longitude over 180°"),
+    ("variation 14W", 6, "'variation' is given twice"),
+    ("deviation 361 2E", 6, "expected a compass heading and its deviation, such as 090 2E"),
+    ("deviation 0 2E\ndeviation 360 1E", 7, "that heading already has a deviation"),
+    ("title \u{1b}[2J", 6, "there's a character here that can't be printed"),
+  )
+  expect read(route + text) fails Mistake { line, message }
+}
+
+test "a plan needs a variation and a leg" {
+  expect read(each("", route.replace("variation 15W", ""))) fails Mistake {
+    line: none,
+    message: "the plan needs a line such as 'variation 15W'",
+  }
+
+  expect read("variation 0\nwaypoint A\n12 -61") fails Mistake {
+    line: none,
+    message: "the plan needs at least two waypoints",
+  }
+}
+
+test "a leg across the 180th meridian goes the short way" {
+  found = read("variation 12E\nwaypoint A\n16S 179 57E\nwaypoint B\n16S 179 57W")
+  expect found.waypoints[1].point.x - found.waypoints[0].point.x == 100_000
+  expect notation.position(found.waypoints[1].point) == "16°00.000'S 179°57.000'W"
+}
