@@ -1,0 +1,136 @@
+// Chooses the landmarks whose bearings check the boat's position at a turn.
+import ./chart
+import ./compass { Direction, crossing_angle }
+import ./geometry { Point, Segment }
+import ./plan { Island, Landmark, Plan }
+
+pub const min_crossing_degrees = 30
+
+// Any closer, and a landmark's bearing depends on where you stand on deck.
+const min_metres = 50.0
+
+// `landmark` is an index into the plan's landmarks.
+pub data Sight { landmark: Size, direction: Direction, metres: Int }
+
+fn hides(island: Island, landmark: Landmark, eye: Point) -> Bool {
+  line = Segment { from: eye, to: landmark.point }
+  island.outline.touches(line)
+    and (not landmark.stands_on(island)
+      or island.outline.touches(chart.shortened(line, landmark.overlooks)))
+}
+
+// No island touches the sight line, except that a landmark's own island may touch the last stretch,
+// which the landmark overlooks.
+pub spec fn has_clear_view(plan: Plan, eye: Point, sight: Sight) -> Bool {
+  landmark = plan.landmarks.get(sight.landmark) else return false
+  line = Segment { from: eye, to: landmark.point }
+  every island in plan.islands {
+    if island.outline.touches(line) {
+      landmark.stands_on(island)
+        and not island.outline.touches(chart.shortened(line, landmark.overlooks))
+    }
+  }
+}
+
+// Returns none if the landmark is hidden, too far off or too close.
+fn sight_of(plan: Plan, eye: Point, index: Size) -> Sight? {
+  require index < plan.landmarks.size
+  claim if result is some(sight) { has_clear_view(plan, eye, sight) }
+
+  landmark = plan.landmarks[index]
+  line = Segment { from: eye, to: landmark.point }
+  distance = chart.metres(line)
+  if distance < min_metres or distance > plan.visibility { return none }
+  if plan.islands.any(island => hides(island, landmark, eye)) { return none }
+
+  metres = distance.round().to_int() else panic("a distance on the chart is finite")
+  Sight { landmark: index, direction: chart.direction(line), metres }
+}
+
+// Returns two or three landmarks whose sight lines cross well. If there are none such, it returns
+// the nearest that's in view, if any is.
+pub fn position_check(plan: Plan, eye: Point) -> List<Sight> {
+  claim every sight in result { has_clear_view(plan, eye, sight) }
+  claim all_cross_well(result)
+
+  var in_view = List<Sight>()
+  for index in 0..plan.landmarks.size {
+    invariant every sight in in_view { has_clear_view(plan, eye, sight) }
+
+    if sight_of(plan, eye, index) is some(sight) { in_view.push(sight) }
+  }
+
+  choose(in_view)
+}
+
+// Neither nearly the same way, nor nearly opposite ways, in hundredths of a degree.
+pub spec fn cross_well(a: Sight, b: Sight) -> Bool {
+  apart = (a.direction - b.direction).abs()
+  3_000 <= apart <= 15_000 or 21_000 <= apart <= 33_000
+}
+
+pub spec fn all_cross_well(chosen: [Sight]) -> Bool {
+  every second in 0..chosen.size {
+    every first in 0..second { cross_well(chosen[first], chosen[second]) }
+  }
+}
+
+fn Sight.crosses(self, other: Sight) -> Bool {
+  claim result == cross_well(self, other)
+
+  crossing_angle(@direction, other.direction) >= min_crossing_degrees * compass.degree
+}
+
+fn choose(in_view: [Sight]) -> List<Sight> {
+  claim every sight in result { in_view.has(sight) }
+  claim all_cross_well(result) and result.size <= 3
+  claim result.is_empty() == in_view.is_empty()
+  claim if result.size < 2 {
+    every a in in_view {
+      every b in in_view { not cross_well(a, b) }
+    }
+  }
+
+  (first, second) = best_pair(in_view) else {
+    nearest = in_view.min_by(sight => sight.metres) else return []
+    return [nearest]
+  }
+
+  // Two lines always cross somewhere. A third shows up a mark that was mistaken for another.
+  thirds = in_view.filter(sight => first.crosses(sight) and second.crosses(sight))
+  third = thirds.min_by(sight => sight.metres) else return [first, second]
+  [first, second, third]
+}
+
+fn best_pair(in_view: [Sight]) -> (Sight, Sight)? {
+  claim if result is some((a, b)) { in_view.has(a) and in_view.has(b) and cross_well(a, b) }
+  claim if result is none {
+    every a in in_view {
+      every b in in_view { not cross_well(a, b) }
+    }
+  }
+
+  var best: (Sight, Sight)? = none
+  for at, first in in_view {
+    invariant if best is some((a, b)) { in_view.has(a) and in_view.has(b) and cross_well(a, b) }
+    invariant if best is none {
+      every a in in_view[..at] {
+        every b in in_view { not cross_well(a, b) }
+      }
+    }
+
+    partners = in_view.filter(other => first.crosses(other))
+    second = partners.min_by(other => uncertainty(first, other)) else continue
+    if best is some((a, b)) and uncertainty(a, b) <= uncertainty(first, second) { continue }
+    best = (first, second)
+  }
+
+  best
+}
+
+// How far small errors in two bearings move the fix, in metres for each radian of error. It's least
+// for marks that are near, and at right angles.
+fn uncertainty(a: Sight, b: Sight) -> F64 {
+  degrees = F64(crossing_angle(a.direction, b.direction)) / F64(compass.degree)
+  F64(a.metres).hypot(F64(b.metres)) / degrees.to_radians().sin()
+}

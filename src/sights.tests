@@ -1,0 +1,90 @@
+import ./scenery { at, block, island, mark, route, shape }
+
+// The names of the marks that are chosen at the origin, in alphabetical order.
+fn chosen(landmarks: [Landmark], islands: [Island] = []) -> List<Text> {
+  check = position_check(Plan { ..route([]), landmarks, islands }, at(0, 0))
+  check.map(sight => landmarks[sight.landmark].name).sorted()
+}
+
+test "a mark behind an island gives way to a worse one that's in view" {
+  marks = [mark("north", 0, 1000), mark("east", 1000, 0), mark("far west", -5000, 0)]
+  expect chosen(marks) == ["east", "north"]
+  expect chosen(marks, [island(block(400, -50, 500, 50))]) == ["far west", "north"]
+}
+
+test "a sight line that grazes a headland is blocked" {
+  marks = [mark("mast", 1000, 1000)]
+  expect chosen(marks, [island(block(500, 0, 900, 500))]) == []
+  expect chosen(marks, [island(block(500, 0, 900, 499))]) == ["mast"]
+}
+
+test "a mark's own island hides it, unless it's on the near shore" {
+  cay = [island(block(1000, -500, 2000, 500))]
+  expect chosen([mark("near shore", 1000, 70)], cay) == ["near shore"]
+  expect chosen([mark("inland", 1002, 70)], cay) == []
+  expect chosen([mark("far shore", 2000, 70)], cay) == []
+}
+
+test "a mark shows over as much of its own island as it overlooks, and over no other" {
+  cay = island(block(1000, -500, 2000, 500))
+  peak = mark("peak", 1400, 0)
+  expect chosen([Landmark { ..peak, overlooks: 405.0 }], [cay]) == ["peak"]
+  expect chosen([Landmark { ..peak, overlooks: 395.0 }], [cay]) == []
+  expect chosen([Landmark { ..peak, overlooks: 9000.0 }], [cay, island(block(900, -9, 950, 9))])
+    == []
+}
+
+test "nothing is in view from inside an island" {
+  hut = Landmark { ..mark("hut", 100, 0), overlooks: each(1.0, 500.0) }
+  expect chosen([hut], [island(block(-500, -500, 500, 500))]) == []
+}
+
+test "a mark that's alongside or out of range isn't used" {
+  expect chosen([mark("here", 0, 0), mark("close", 49, 0), mark("far", 0, 22_300)]) == []
+  expect chosen([mark("close", 51, 0), mark("far", 0, 22_100)]) == ["close", "far"]
+}
+
+test "marks that are nearly in line, or nearly opposite, give only the nearest bearing" {
+  ahead = mark("ahead", 0, 900)
+  expect chosen([mark("29 degrees", 554, each(1000, -1000)), ahead]) == ["ahead"]
+  expect chosen([mark("31 degrees", 601, each(1000, -1000)), ahead]) == ["31 degrees", "ahead"]
+}
+
+test "near marks beat far ones, and a third is added if it crosses both" {
+  marks = [
+    mark("far north", 0, 9000),
+    mark("far east", 9000, 0),
+    mark("north", 100, 1000),
+    mark("east", 1000, 100),
+  ]
+  expect chosen(marks) == ["east", "north"]
+  expect chosen(marks + [mark("far third", -5000, 5000), mark("third", -3000, -3000)])
+    == ["east", "north", "third"]
+}
+
+test "a square crossing beats a fine one at the same distance" {
+  marks = [mark("north", 0, 990), mark("65 degrees", 906, 423), mark("east", 1000, 0)]
+  expect chosen(marks) == ["east", "north"]
+}
+
+type Cell = Int where -6 <= it <= 6
+
+test "a mark is in view just when a walk to it stays off land" (
+  east: Cell,
+  north: Cell,
+  cays: List<(Cell, Cell)>,
+) {
+  // 60 is a multiple of every coordinate, so the walk lands on each grid line that it crosses. Its
+  // last step is left out, since a mark may stand on the shore.
+  var is_clear = east != 0 or north != 0
+  for step in 0..120 {
+    for (x, y) in cays {
+      if x * 120 <= east * step <= (x + 1) * 120 and y * 120 <= north * step <= (y + 1) * 120 {
+        is_clear = false
+      }
+    }
+  }
+
+  islands = cays.map(((x, y)) => island(block(x * 100, y * 100, x * 100 + 100, y * 100 + 100)))
+  expect (chosen([mark("mark", east * 100, north * 100)], islands).size == 1) == is_clear
+}
