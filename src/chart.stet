@@ -72,6 +72,10 @@ pub fn metres(line: Segment) -> F64 {
   F64(geometry.squared_distance(line.from, line.to)).sqrt() * scales / F64(pieces)
 }
 
+pub fn whole_metres(line: Segment) -> Int {
+  metres(line).round().to_int() else panic("a distance on the chart is finite")
+}
+
 // The line without its last stretch. If that's all of it, only its start is left.
 pub fn shortened(line: Segment, by_metres: F64) -> Segment {
   length = metres(line)

@@ -7,7 +7,7 @@ import ./plan { Island, Landmark, Plan }
 pub const min_crossing_degrees = 30
 
 // Any closer, and a landmark's bearing depends on where you stand on deck.
-const min_metres = 50.0
+const min_metres = 50
 
 // `landmark` is an index into the plan's landmarks.
 pub data Sight { landmark: Size, direction: Direction, metres: Int }
@@ -39,11 +39,10 @@ fn sight_of(plan: Plan, eye: Point, index: Size) -> Sight? {
 
   landmark = plan.landmarks[index]
   line = Segment { from: eye, to: landmark.point }
-  distance = chart.metres(line)
-  if distance < min_metres or distance > plan.visibility { return none }
+  metres = chart.whole_metres(line)
+  if metres < min_metres or F64(metres) > plan.visibility { return none }
   if plan.islands.any(island => hides(island, landmark, eye)) { return none }
 
-  metres = distance.round().to_int() else panic("a distance on the chart is finite")
   Sight { landmark: index, direction: chart.direction(line), metres }
 }
 
