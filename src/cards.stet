@@ -1,0 +1,94 @@
+// Expands a plan into one card for each leg in each direction.
+import ./chart
+import ./compass { Direction, WholeDegrees }
+import ./geometry { Segment }
+import ./hazards { Notice }
+import ./plan { Plan, Waypoint }
+import ./sights { Sight }
+
+pub table Way | title: Str {
+  outbound    | "Outbound"
+  homeward    | "Return"
+}
+
+pub data Card {
+  way: Way,
+  number: Int,  // It counts from 1 in each direction.
+  from: Waypoint,
+  to: Waypoint,
+  course: Direction,
+  steer: WholeDegrees,
+  check: List<Sight>,  // These are the marks to sight from the end of the leg.
+  notices: List<Notice>,
+  islands_crossed: List<Text>,
+}
+
+pub fn Card.leg(self) -> Segment { Segment { from: @from.point, to: @to.point } }
+
+// The outbound cards and then the return ones, in the order that they're sailed.
+pub fn deck(plan: Plan) -> List<Card> {
+  require plan.waypoints.size >= 2
+
+  claim result.size == 2 * (plan.waypoints.size - 1)
+  claim every leg in 0..plan.waypoints.size - 1 {
+    sails(result[leg], :outbound, plan.waypoints[leg], plan.waypoints[leg + 1])
+      and sails(
+        result[result.size - 1 - leg],
+        :homeward,
+        plan.waypoints[leg + 1],
+        plan.waypoints[leg],
+      )
+  }
+
+  claim every made in result { is_sound(plan, made) }
+
+  stops = plan.waypoints
+  legs = stops.size - 1
+  outbound = List.filled_by(legs, at => card(plan, :outbound, at + 1, stops[at], stops[at + 1]))
+  homeward = List.filled_by(
+    legs,
+    at => card(plan, :homeward, at + 1, stops[legs - at], stops[legs - at - 1]),
+  )
+  outbound + homeward
+}
+
+spec fn sails(made: Card, way: Way, from: Waypoint, to: Waypoint) -> Bool {
+  made.way == way and made.from == from and made.to == to
+}
+
+// What the skipper relies on, whichever card she picks up.
+spec fn is_sound(plan: Plan, made: Card) -> Bool {
+  (every sight in made.check { sights.has_clear_view(plan, made.to.point, sight) })
+    and sights.all_cross_well(made.check)
+    and (every index, hazard in plan.hazards {
+      if hazards.comes_within(made.leg(), hazard, hazard.margin) {
+        hazards.warns_of(made.notices, index)
+      }
+    })
+    and 0 <= made.steer <= 359
+    and (every other in 0..360 {
+      plan.compass.off_course(made.steer, made.course)
+        <= plan.compass.off_course(other, made.course)
+    })
+}
+
+// A return leg is worked out afresh. Deviation differs by heading, so it isn't just 180° round.
+fn card(plan: Plan, way: Way, number: Int, from: Waypoint, to: Waypoint) -> Card {
+  claim sails(result, way, from, to) and is_sound(plan, result)
+
+  leg = Segment { from: from.point, to: to.point }
+  course = chart.direction(leg)
+  Card {
+    way,
+    number,
+    from,
+    to,
+    course,
+    steer: plan.compass.heading_to_steer(course),
+    check: sights.position_check(plan, to.point),
+    notices: hazards.notices(plan.hazards, leg),
+    islands_crossed: plan.islands
+      .filter(island => island.outline.touches(leg))
+      .map(island => island.name),
+  }
+}
