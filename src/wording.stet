@@ -1,0 +1,159 @@
+// What each card says. The plain text and the printable page both use these words.
+import ./cards { Card }
+import ./chart
+import ./compass { Angle, WholeDegrees }
+import ./hazards { Notice }
+import ./notation
+import ./plan { Plan }
+import ./sights { Sight }
+
+// A card and its sketch both label the marks with these letters, and the hazards with numbers.
+pub const mark_labels: List<Text> = ["A", "B", "C"]
+
+pub const legend = "°C steering compass, °M hand-bearing compass, °T true."
+
+pub data Mark { label: Text, name: Text, bearing: Text, hint: Text }
+
+pub data Words {
+  place_in_deck: Text,
+  leg: Text,
+  steer: Text,
+  course: Text,
+  distance: Text,
+  warnings: List<Text>,
+  nearby: List<Text>,
+  arrival: Text,
+  marks: List<Mark>,
+  crossing: Text,
+  onward: Text,
+}
+
+pub fn of(plan: Plan, deck: [Card], index: Int) -> Words {
+  require 0 <= index < deck.size
+
+  card = deck[index]
+  var warnings = card.islands_crossed.map(name => "WARNING: this leg crosses land at {name}.")
+  var nearby = List<Text>()
+  for at, notice in card.notices {
+    line = hazard_line(plan, notice, at + 1)
+    if notice.is_warning { warnings.push(line) } else { nearby.push(line) }
+  }
+
+  magnetic = degrees(plan.compass.magnetic(card.course), "M")
+  Words {
+    place_in_deck: "{card.way.title} {card.number} of {plan.waypoints.size - 1}",
+    leg: "{card.from.name} to {card.to.name}",
+    steer: degrees(card.steer, "C"),
+    course: "{magnetic}, {degrees(compass.nearest_degree(card.course), "T")}",
+    distance: notation.miles(chart.metres(card.leg())),
+    warnings,
+    nearby,
+    arrival: with_notes("At {card.to.name}, {notation.position(card.to.point)}.", card.to.notes),
+    marks: List.filled_by(card.check.size, at => mark(plan, card, at)),
+    crossing: crossing(plan, card.check),
+    onward: onward(deck, index),
+  }
+}
+
+fn degrees(whole: WholeDegrees, north: Str) -> Text { "{whole.zero_pad(3)}°{north}" }
+
+fn with_notes(sentence: Str, notes: [Text]) -> Text {
+  if notes.is_empty() { sentence } else { "{sentence} {notes.join(" ")}" }
+}
+
+fn hazard_line(plan: Plan, notice: Notice, label: Int) -> Text {
+  hazard = plan.hazards[notice.hazard]
+  passing = if notice.approach is some(approach) {
+    when = if approach.along == 0 {
+      "at the start"
+    } else {
+      "after {notation.distance(F64(approach.along))}"
+    }
+
+    "is {notation.distance(F64(approach.off))} {by_eye(approach.from_bow)} {when}"
+  } else {
+    "is on the track"
+  }
+
+  (heading, side) = if notice.is_warning { ("WARNING", "inside") } else { ("Nearby", "outside") }
+  margin = notation.distance(hazard.margin)
+  with_notes(
+    "{heading}: {hazard.name} ({label}) {passing}. You pass {side} its {margin} margin.",
+    hazard.notes,
+  )
+}
+
+fn mark(plan: Plan, card: Card, at: Int) -> Mark {
+  sight = card.check[at]
+  landmark = plan.landmarks[sight.landmark]
+  look = by_eye(compass.turn(card.course, sight.direction))
+  Mark {
+    label: mark_labels[at],
+    name: landmark.name,
+    bearing: degrees(plan.compass.magnetic(sight.direction), "M"),
+    hint: with_notes("{notation.distance(F64(sight.metres))} off, {look}.", landmark.notes),
+  }
+}
+
+fn side_of(angle: Angle) -> Str {
+  if angle < 0 { "port" } else { "starboard" }
+}
+
+// Where a guest should look, relative to the boat.
+fn by_eye(from_bow: Angle) -> Text {
+  match from_bow.abs() / compass.degree {
+    0..=9 => "ahead"
+    10..=69 => "on the {side_of(from_bow)} bow"
+    70..=109 => "on the {side_of(from_bow)} beam"
+    110..=169 => "on the {side_of(from_bow)} quarter"
+    else => "astern"
+  }
+}
+
+// The angles come from the bearings as they're printed, so that a guest's own sums agree.
+fn crossing(plan: Plan, check: [Sight]) -> Text {
+  bearings = check.map(sight => plan.compass.magnetic(sight.direction) * compass.degree)
+  var angles = List<Text>()
+  for second in 0..check.size {
+    for first in 0..second {
+      angle = compass.crossing_angle(bearings[first], bearings[second]) / compass.degree
+      angles.push("{mark_labels[first]} and {mark_labels[second]} at {angle}°")
+    }
+  }
+
+  match check.size {
+    0 => "No position check: no landmark is in clear view at a usable distance."
+    1 => "No position check: no two marks in view cross at {sights.min_crossing_degrees}° or more."
+    else => "Sight lines cross: {angles.join(", ")}."
+  }
+}
+
+fn onward(deck: [Card], index: Int) -> Text {
+  card = deck[index]
+  if deck.get(index + 1) is some(next) and next.way == card.way {
+    heading = degrees(next.steer, "C")
+    if next.steer == card.steer { return "Then hold {heading}." }
+    return "Then turn to {side_of(compass.turn(card.course, next.course))}, onto {heading}."
+  }
+
+  "The passage ends here."
+}
+
+// The cards without their sketches, for a quick look in a terminal.
+pub fn plain_text(plan: Plan, deck: [Card]) -> Text {
+  var text = "{plan.title}\n{legend}\n"
+  for index in 0..deck.size {
+    words = of(plan, deck, index)
+    text.add("\n{words.place_in_deck}: {words.leg}\n")
+    text.add("  Steer {words.steer} ({words.course}) for {words.distance}.\n")
+    for line in words.warnings + words.nearby { text.add("  {line}\n") }
+    text.add("  {words.arrival}\n")
+    for one in words.marks {
+      text.add("    {one.label}  {one.bearing}  {one.name}, {one.hint}\n")
+    }
+
+    text.add("  {words.crossing}\n  {words.onward}\n")
+  }
+
+  text
+}

@@ -1,0 +1,74 @@
+import ./compass { Compass, Deviation }
+import ./plan { Hazard, Landmark }
+import ./scenery { block, island, route, shape }
+
+test "the cards for a dog-leg say all that they should" {
+  trip = Plan {
+    ..route([(0, 0), (0, 1850), (1850, 1850)]),
+    compass: Compass { variation: -1500, deviations: [Deviation { heading: 0, error: 200 }] },
+    visibility: 2500.0,
+    landmarks: [
+      Landmark { ..scenery.mark("Mast", 0, 2350), notes: ["Red."] },
+      scenery.mark("Hut", -600, 1850),
+    ],
+    hazards: [
+      Hazard { name: "Rock", shape: shape([(80, 1200)]), margin: 100.0, notes: ["Awash."] },
+    ],
+  }
+
+  expect plain_text(trip, cards.deck(trip)) == """
+    Pilotage cards
+    °C steering compass, °M hand-bearing compass, °T true.
+
+    Outbound 1 of 2: W1 to W2
+      Steer 013°C (015°M, 000°T) for 1.00 nm.
+      WARNING: Rock (1) is 80 m on the starboard beam after 0.65 nm. You pass inside its 100 m margin. Awash.
+      At W2, 00°01.006'N 000°00.000'E.
+        A  015°M  Mast, 501 m off, ahead. Red.
+        B  285°M  Hut, 601 m off, on the port beam.
+      Sight lines cross: A and B at 90°.
+      Then turn to starboard, onto 103°C.
+
+    Outbound 2 of 2: W2 to W3
+      Steer 103°C (105°M, 090°T) for 1.00 nm.
+      Nearby: Rock (1) is 651 m on the starboard beam after 80 m. You pass outside its 100 m margin. Awash.
+      At W3, 00°01.006'N 000°00.999'E.
+        A  300°M  Mast, 1.04 nm off, on the port quarter. Red.
+      No position check: no two marks in view cross at 30° or more.
+      The passage ends here.
+
+    Return 1 of 2: W3 to W2
+      Steer 283°C (285°M, 270°T) for 1.00 nm.
+      Nearby: Rock (1) is 651 m on the port beam after 0.96 nm. You pass outside its 100 m margin. Awash.
+      At W2, 00°01.006'N 000°00.000'E.
+        A  015°M  Mast, 501 m off, on the starboard beam. Red.
+        B  285°M  Hut, 601 m off, ahead.
+      Sight lines cross: A and B at 90°.
+      Then turn to port, onto 193°C.
+
+    Return 2 of 2: W2 to W1
+      Steer 193°C (195°M, 180°T) for 1.00 nm.
+      WARNING: Rock (1) is 80 m on the port beam after 651 m. You pass inside its 100 m margin. Awash.
+      At W1, 00°00.000'N 000°00.000'E.
+        A  357°M  Hut, 1.05 nm off, on the starboard quarter.
+      No position check: no two marks in view cross at 30° or more.
+      The passage ends here.
+
+    """
+}
+
+test "a card says when its leg runs aground, has no marks or needs no turn" {
+  trip = Plan {
+    ..route([(0, 0), (0, 1000), (0, 2000)]),
+    islands: [island(block(-9, 400, 9, 500))],
+    hazards: [Hazard { name: "Rock", shape: shape([(0, 700)]), margin: 0.0 }],
+  }
+
+  words = of(trip, cards.deck(trip), 0)
+  expect words.warnings == [
+    "WARNING: this leg crosses land at Cay.",
+    "WARNING: Rock (1) is on the track. You pass inside its 0 m margin.",
+  ]
+  expect words.crossing == "No position check: no landmark is in clear view at a usable distance."
+  expect words.onward == "Then hold 000°C."
+}
