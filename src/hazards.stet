@@ -17,7 +17,8 @@ pub fn comes_within(leg: Segment, hazard: Hazard, metres: F64) -> Bool {
   hazard.shape.is_within(chart.reach_around(hazard.shape, metres), leg)
 }
 
-// Lists the hazards that the leg runs over, and then the others in the order that it passes them.
+// Lists the warnings and then the notes. Each are in the order that the leg passes them, except
+// that hazards on the track come first.
 pub fn notices(hazards: [Hazard], leg: Segment) -> List<Notice> {
   claim every index, hazard in hazards {
     comes_within(leg, hazard, hazard.margin) == warns_of(result, index)
@@ -36,7 +37,7 @@ pub fn notices(hazards: [Hazard], leg: Segment) -> List<Notice> {
     }
   }
 
-  found.sorted_by(notice => notice.approach?.along else -1)
+  found.sorted_by(notice => (not notice.is_warning, notice.approach?.along else -1))
 }
 
 pub spec fn warns_of(found: [Notice], hazard: Int) -> Bool {

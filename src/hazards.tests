@@ -38,7 +38,7 @@ test "a margin may be larger than the world" {
   expect verdict(Hazard { ..hazard(far), margin: 1e300 }, northward()) == "warning"
 }
 
-test "hazards come in sailing order, and change sides on the way back" {
+test "warnings come first, and hazards change sides on the way back" {
   dangers = [rock(200, 1500), rock(-50, 500), rock(0, 1000)]
   expect notices(dangers, northward()) == [
     Notice { hazard: 2, is_warning: true, approach: none },
@@ -54,6 +54,12 @@ test "hazards come in sailing order, and change sides on the way back" {
     },
   ]
   back = notices(dangers, northward().reversed())
-  expect back.map(notice => notice.hazard) == [2, 0, 1]
-  expect back.filter_map(notice => notice.approach?.from_bow) == [-9000, 9000]
+  expect back.map(notice => notice.hazard) == [2, 1, 0]
+  expect back.filter_map(notice => notice.approach?.from_bow) == [9000, -9000]
+}
+
+test "notes come in sailing order" {
+  dangers = [rock(200, 1500), rock(300, 500)]
+  expect notices(dangers, northward()).map(notice => notice.hazard) == [1, 0]
+  expect notices(dangers, northward().reversed()).map(notice => notice.hazard) == [0, 1]
 }

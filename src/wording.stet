@@ -35,7 +35,7 @@ pub fn of(plan: Plan, deck: [Card], index: Int) -> Words {
   var warnings = card.islands_crossed.map(name => "WARNING: this leg crosses land at {name}.")
   var nearby = List<Text>()
   for at, notice in card.notices {
-    line = hazard_line(plan, notice, at + 1)
+    line = hazard_line(plan, card, notice, at + 1)
     if notice.is_warning { warnings.push(line) } else { nearby.push(line) }
   }
 
@@ -61,15 +61,16 @@ fn with_notes(sentence: Str, notes: [Text]) -> Text {
   if notes.is_empty() { sentence } else { "{sentence} {notes.join(" ")}" }
 }
 
-fn hazard_line(plan: Plan, notice: Notice, label: Int) -> Text {
+fn when_passed(card: Card, along: Int) -> Text {
+  if along == 0 { return "at the start" }
+  if along == chart.whole_metres(card.leg()) { return "at the end" }
+  "after {notation.distance(F64(along))}"
+}
+
+fn hazard_line(plan: Plan, card: Card, notice: Notice, label: Int) -> Text {
   hazard = plan.hazards[notice.hazard]
   passing = if notice.approach is some(approach) {
-    when = if approach.along == 0 {
-      "at the start"
-    } else {
-      "after {notation.distance(F64(approach.along))}"
-    }
-
+    when = when_passed(card, approach.along)
     "is {notation.distance(F64(approach.off))} {by_eye(approach.from_bow)} {when}"
   } else {
     "is on the track"

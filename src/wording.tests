@@ -72,3 +72,15 @@ test "a card says when its leg runs aground, has no marks or needs no turn" {
   expect words.crossing == "No position check: no landmark is in clear view at a usable distance."
   expect words.onward == "Then hold 000°C."
 }
+
+test "a hazard beyond a waypoint is closest at that end of the leg" {
+  trip = Plan {
+    ..route([(0, 0), (0, 1000)]),
+    hazards: [Hazard { name: "Rock", shape: shape([(0, 1200)]), margin: 50.0 }],
+  }
+
+  expect of(trip, cards.deck(trip), 0).nearby
+    == ["Nearby: Rock (1) is 200 m ahead at the end. You pass outside its 50 m margin."]
+  expect of(trip, cards.deck(trip), 1).nearby
+    == ["Nearby: Rock (1) is 200 m astern at the start. You pass outside its 50 m margin."]
+}
