@@ -1,0 +1,187 @@
+// Draws a card's sketch as SVG. Nothing depends on colour alone, so it prints in black and white.
+import markup
+import ./cards { Card }
+import ./chart
+import ./frame { Bounds, Frame, Spot }
+import ./geometry { Shape }
+import ./plan { Hazard, Island, Plan }
+import ./wording
+
+const badge_radius = 9.0
+
+// A badge for something that's beyond the sketch sits this far inside its edge.
+const badge_inset = 20.0
+
+pub fn draw(plan: Plan, card: Card) -> Html {
+  marks = card.check.map(sight => plan.landmarks[sight.landmark].point)
+  dangers = card.notices.map(
+    notice => chart.closest_approach(card.leg(), plan.hazards[notice.hazard].shape).to
+  )
+  view = Frame(card.leg(), marks + dangers)
+  (start, end) = (view.place(card.from.point), view.place(card.to.point))
+
+  var layers = plan.hazards.filter_map(hazard => margin(view, hazard))
+  layers.append(plan.islands.filter_map(island => land(view, island)))
+  layers.append(plan.hazards.filter_map(hazard => danger(view, hazard)))
+  layers.append(marks.map(mark => sight_line(end, view.place(mark))))
+  layers.push(track(start, end))
+
+  var taken: List<Bounds> = [box((start + end) / 2.0, 6.0, (start.y - end.y) / 2.0 + 10.0)]
+  for at, point in dangers {
+    // The number goes on the side away from the track, and leaves the hazard itself showing.
+    spot = view.place(point)
+    aside = spot + Spot { x: if spot.x < end.x { -15.0 } else { 15.0 }, y: 0.0 }
+    layers.push(badge("{at + 1}", :hazard, (start + end) / 2.0, aside, edit taken))
+  }
+
+  for at, mark in marks {
+    layers.push(badge(wording.mark_labels[at], :mark, end, view.place(mark), edit taken))
+  }
+
+  for island in plan.islands {
+    if island_name(view, island, edit taken) is some(name) { layers.push(name) }
+  }
+
+  """
+    <svg viewBox="0 0 300 326" font-family="sans-serif" font-size="11" text-anchor="middle" stroke-linejoin="round" stroke-linecap="round">
+    <rect width="300" height="300" fill="#eef7fb"/>
+    {layers}
+    {key(view)}
+    </svg>
+    """
+}
+
+fn number(value: F64) -> Text { value.to_fixed(1) }
+
+fn path(spots: [Spot]) -> Text {
+  var steps = spots.map(spot => "{number(spot.x)} {number(spot.y)}")
+  steps.dedup()
+  "M" + steps.join("L")
+}
+
+fn box(centre: Spot, half_width: F64, half_height: F64) -> Bounds {
+  half = Spot { x: half_width, y: half_height }
+  Bounds { low: centre - half, high: centre + half }
+}
+
+// The shape as a closed path, or none if it's more than `beyond` outside the sketch.
+fn outline(view: Frame, shape: Shape, beyond: F64) -> Text? {
+  spots = shape.corners.map(corner => view.place(corner))
+  half = frame.side / 2.0
+  shown = box(Spot { x: half, y: half }, half + beyond, half + beyond)
+  if Bounds.around(spots).overlaps(shown) { path(spots) + "Z" } else { none }
+}
+
+fn land(view: Frame, island: Island) -> Html? {
+  shore = try outline(view, island.outline, 0.0)
+  "<path d='{shore}' fill='#eadcae' stroke='#7d6f42'/>"
+}
+
+// A stroke with round corners covers just the places that are within half its width of the shape.
+fn margin(view: Frame, hazard: Hazard) -> Html? {
+  width = view.scaled(hazard.margin)
+  edge = try outline(view, hazard.shape, width)
+  if hazard.shape.corners is [rock] {
+    spot = view.place(rock)
+    return "<circle cx='{number(spot.x)}' cy='{number(spot.y)}' r='{number(width)}' fill='#f3c4bd'/>"
+  }
+
+  "<path d='{edge}' fill='#f3c4bd' stroke='#f3c4bd' stroke-width='{number(2.0 * width)}'/>"
+}
+
+fn danger(view: Frame, hazard: Hazard) -> Html? {
+  edge = try outline(view, hazard.shape, 0.0)
+  if hazard.shape.corners is [rock] {
+    cross = path([view.place(rock)]) + "m-4 0l8 0m-4 -4l0 8"
+    return "<path d='{cross}' fill='none' stroke='#a01c10' stroke-width='1.5'/>"
+  }
+
+  "<path d='{edge}' fill='#dd8377' stroke='#a01c10' stroke-width='1.5' stroke-dasharray='1 3'/>"
+}
+
+fn sight_line(eye: Spot, mark: Spot) -> Html {
+  line = path([eye, frame.toward(eye, mark, badge_inset)])
+  "<path d='{line}' fill='none' stroke='#14508c' stroke-width='1.2' stroke-dasharray='5 4'/>"
+}
+
+// A catamaran at the start, and a ring at the turn.
+fn track(start: Spot, end: Spot) -> Html {
+  boat = path([start]) + "m-4 -7l0 14m8 0l0 -14m0 7l-8 0m0 3l8 0"
+  """
+    <path d="{path([start, end])}{boat}" fill="none" stroke="#111" stroke-width="2.5"/>
+    <circle cx="{number(end.x)}" cy="{number(end.y)}" r="4.5" fill="#fff" stroke="#111" stroke-width="2"/>
+    """
+}
+
+table Badge | edge: Str | fill: Str | ink: Str {
+  mark      | "#14508c" | "#14508c" | "#fff"
+  hazard    | "#a01c10" | "#fff"    | "#a01c10"
+}
+
+// If the target is beyond the sketch, the badge stops at the edge, and points on toward it.
+fn badge(label: Str, kind: Badge, from: Spot, target: Spot, edit taken: List<Bounds>) -> Html {
+  spot = frame.toward(from, target, badge_inset)
+  taken.push(box(spot, badge_radius, badge_radius))
+  pointer: Html = if target.is_inside(badge_inset) {
+    ""
+  } else {
+    step = (target - from) / (target - from).length()
+    "<path d='{arrowhead(spot + step * 18.0, step)}' fill='{kind.edge}'/>"
+  }
+
+  """
+    {pointer}<circle cx="{number(spot.x)}" cy="{number(spot.y)}" r="{number(badge_radius)}" fill="{kind.fill}" stroke="{kind.edge}"/>
+    <text x="{number(spot.x)}" y="{number(spot.y + 4.0)}" font-weight="bold" fill="{kind.ink}">{label}</text>
+    """
+}
+
+fn arrowhead(tip: Spot, step: Spot) -> Text {
+  base = tip - step * 8.0
+  across = Spot { x: -step.y, y: step.x } * 4.0
+  path([tip, base + across, base - across]) + "Z"
+}
+
+// Tries a few heights near the middle of what shows of the island. It's left out if none is free.
+fn island_name(view: Frame, island: Island, edit taken: List<Bounds>) -> Html? {
+  showing =
+    island.outline.corners.map(corner => view.place(corner)).filter(spot => spot.is_inside(0.0))
+  half_width = 3.2 * F64(island.name.char_count())
+  if showing.is_empty() or 2.0 * half_width > frame.side { return none }
+
+  middle = Bounds.around(showing).centre()
+  for drop in [0.0, 10.0, -10.0, 20.0, -20.0] {
+    spot = Spot { x: middle.x.clamp(half_width, frame.side - half_width), y: middle.y + drop }
+    room = box(spot, half_width, 6.0)
+    if not spot.is_inside(6.0) or taken.any(other => other.overlaps(room)) { continue }
+
+    taken.push(room)
+    return "<text x='{number(spot.x)}' y='{number(spot.y + 4.0)}' font-style='italic' fill='#4d4220'>{island.name}</text>"
+  }
+
+  none
+}
+
+// The longest of 1, 2 or 5 times a power of ten that takes no more than a third of the sketch.
+fn scale_bar(view: Frame) -> (Text, F64) {
+  mile = view.scaled(chart.metres_per_mile)
+  most = frame.side / 3.0 / mile
+  power = most.log10().floor().to_int() else panic("a leg has a length")
+  digit = [5, 2].first_where(choice => F64.from_decimal(choice, power) <= most) else 1
+  miles = F64.from_decimal(digit, power)
+  ("{miles.without_exponent()} nm", miles * mile)
+}
+
+// The strip below the sketch, with its scale and a north arrow.
+fn key(view: Frame) -> Html {
+  (miles, length) = scale_bar(view)
+  bar = "M8 310l0 5l{number(length)} 0l0 -5"
+  pivot = Spot { x: 284.0, y: 313.0 }
+  (tail, tip) = (pivot - view.north() * 10.0, pivot + view.north() * 10.0)
+  """
+    <rect y="300" width="300" height="26" fill="#fff"/>
+    <path d="{bar}{path([tail, tip])}" fill="none" stroke="#111"/>
+    <path d="{arrowhead(tip, view.north())}" fill="#111"/>
+    <text x="{number(length + 14.0)}" y="317" text-anchor="start">{miles}</text>
+    <text x="268" y="317" text-anchor="end">True north</text>
+    """
+}
