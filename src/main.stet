@@ -1,8 +1,9 @@
-// pilotage PLAN [--out FILE]
+// pilotage PLAN [--out FILE] [--text]
 import cli
 import io
 import system
 import ./cards
+import ./page
 import ./plan_file
 import ./wording
 
@@ -10,10 +11,11 @@ const exit_bad_plan: u8 = 1
 const exit_cannot_start: u8 = 2
 const exit_cannot_write: u8 = 3
 
-// Turns a skipper's plan into outbound and return cockpit cards.
+// Turns a skipper's plan into outbound and return cockpit cards, as an HTML page to print.
 data Options {
   plan: cli.File,
   out: cli.File?,  // write the cards to this file, and not to standard output
+  text: Bool,      // write plain text, without the sketches
 }
 
 Options is cli.Cli { plan as "PLAN", out as "-o --out FILE" }
@@ -30,7 +32,13 @@ fn run(options: Options) {
     fail Failure { exit_code: exit_bad_plan, message: place + mistake.message }
   }
 
-  output = wording.plain_text(plan, cards.deck(plan))
+  deck = cards.deck(plan)
+  output = if options.text {
+    wording.plain_text(plan, deck)
+  } else {
+    page.html(plan, deck).into_text()
+  }
+
   io.save_or_print(options.out?.path(), add => add(output)) catch e {
     fail Failure { exit_code: exit_cannot_write, message: "couldn't write the cards: {e}" }
   }

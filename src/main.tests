@@ -9,12 +9,19 @@ fn with_tool(scene: fn()) {
 
 test "the cards are printed, or saved with --out" with scenarios {
   with_tool(() => {
-    printed = run_command("hop")
+    printed = run_command("hop --text")
     expect printed.exit_code == 0 and printed.stderr == ""
     expect printed.stdout.contains("A to B\n  Steer 015°C (015°M, 000°T) for 1.99 nm.\n")
     expect printed.stdout.contains("B to A\n  Steer 195°C (195°M, 180°T) for 1.99 nm.\n")
-    expect run_command("hop --out cards") == CommandResult {}
+    expect run_command("hop --text --out cards") == CommandResult {}
     expect read_file("cards") == printed.stdout
+  })
+}
+
+test "without --text, the cards are a page with sketches" with scenarios {
+  with_tool(() => {
+    printed = run_command("hop").stdout
+    expect printed.starts_with("<!doctype html>") and printed.count("<svg") == 2
   })
 }
 

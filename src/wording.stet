@@ -10,7 +10,8 @@ import ./sights { Sight }
 // A card and its sketch both label the marks with these letters, and the hazards with numbers.
 pub const mark_labels: List<Text> = ["A", "B", "C"]
 
-pub const legend = "°C steering compass, °M hand-bearing compass, °T true."
+pub const legend =
+  "°C steering compass, °M hand-bearing compass, °T true. No allowance for current or leeway."
 
 pub data Mark { label: Text, name: Text, bearing: Text, hint: Text }
 

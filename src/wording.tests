@@ -18,7 +18,7 @@ test "the cards for a dog-leg say all that they should" {
 
   expect plain_text(trip, cards.deck(trip)) == """
     Pilotage cards
-    °C steering compass, °M hand-bearing compass, °T true.
+    °C steering compass, °M hand-bearing compass, °T true. No allowance for current or leeway.
 
     Outbound 1 of 2: W1 to W2
       Steer 013°C (015°M, 000°T) for 1.00 nm.

@@ -4,14 +4,15 @@ set -e
 
 sample="$(dirname "$0")/../examples/tobago-cays.plan"
 
-"$PROGRAM" "$sample" > cards.txt
+"$PROGRAM" --text "$sample" > cards.txt
 test "$(grep -c '^Outbound' cards.txt)" = 4
 test "$(grep -c '^Return' cards.txt)" = 4
 test "$(grep -c 'WARNING' cards.txt)" = 2
 test "$(grep -c 'WARNING: Newlands Reef' cards.txt)" = 2
 
-"$PROGRAM" -o saved.txt "$sample"
-cmp cards.txt saved.txt
+"$PROGRAM" -o cards.html "$sample"
+test "$(grep -c '<svg' cards.html)" = 8
+test "$(grep -c 'WARNING: Newlands Reef' cards.html)" = 2
 
 code=0
 "$PROGRAM" missing 2> error || code=$?
