@@ -27,15 +27,13 @@ pub fn draw(plan: Plan, card: Card) -> Html {
   layers.push(track(start, end))
 
   var taken: List<Bounds> = [box((start + end) / 2.0, 6.0, (start.y - end.y) / 2.0 + 10.0)]
-  for at, point in dangers {
-    // The number goes on the side away from the track, and leaves the hazard itself showing.
-    spot = view.place(point)
-    aside = spot + Spot { x: if spot.x < end.x { -15.0 } else { 15.0 }, y: 0.0 }
-    layers.push(badge("{at + 1}", :hazard, (start + end) / 2.0, aside, edit taken))
-  }
-
   for at, mark in marks {
     layers.push(badge(wording.mark_labels[at], :mark, end, view.place(mark), edit taken))
+  }
+
+  for at, point in dangers {
+    spot = beside(view.place(point), end.x, taken)
+    layers.push(badge("{at + 1}", :hazard, (start + end) / 2.0, spot, edit taken))
   }
 
   for island in plan.islands {
@@ -113,6 +111,17 @@ fn track(start: Spot, end: Spot) -> Html {
     """
 }
 
+// Where a hazard's number goes, so that the hazard itself still shows. The side away from the track
+// is best, and is also used when every side is taken.
+fn beside(hazard: Spot, track_x: F64, taken: [Bounds]) -> Spot {
+  away = if hazard.x < track_x { -15.0 } else { 15.0 }
+  spots =
+    [(away, 0.0), (0.0, 19.0), (0.0, -19.0), (-away, 0.0)].map(((x, y)) => hazard + Spot { x, y })
+  spots.first_where(spot => is_free(box(spot, badge_radius, badge_radius), taken)) else spots[0]
+}
+
+fn is_free(room: Bounds, taken: [Bounds]) -> Bool { not taken.any(other => other.overlaps(room)) }
+
 table Badge | edge: Str | fill: Str | ink: Str {
   mark      | "#14508c" | "#14508c" | "#fff"
   hazard    | "#a01c10" | "#fff"    | "#a01c10"
@@ -152,7 +161,7 @@ fn island_name(view: Frame, island: Island, edit taken: List<Bounds>) -> Html? {
   for drop in [0.0, 10.0, -10.0, 20.0, -20.0] {
     spot = Spot { x: middle.x.clamp(half_width, frame.side - half_width), y: middle.y + drop }
     room = box(spot, half_width, 6.0)
-    if not spot.is_inside(6.0) or taken.any(other => other.overlaps(room)) { continue }
+    if not spot.is_inside(6.0) or not is_free(room, taken) { continue }
 
     taken.push(room)
     return "<text x='{number(spot.x)}' y='{number(spot.y + 4.0)}' font-style='italic' fill='#4d4220'>{island.name}</text>"

@@ -27,3 +27,10 @@ test "a margin is drawn to scale, even if its rock is outside the frame" {
   drawn = first_sketch(Plan { ..route([(0, 0), (0, 1000)]), hazards: [rock] })
   expect drawn.contains("r='912.1'") and drawn.contains(">1<")
 }
+
+test "a hazard's number steps aside for a mark's letter" {
+  rock = Spot { x: 200.0, y: 100.0 }
+  usual = Spot { x: 215.0, y: 100.0 }
+  expect beside(rock, 150.0, []) == usual
+  expect beside(rock, 150.0, [box(usual, 9.0, 9.0)]) == Spot { x: 200.0, y: 119.0 }
+}
