@@ -3,6 +3,7 @@ import cli
 import io
 import system
 import ./cards
+import ./doubts
 import ./page
 import ./plan_file
 import ./wording
@@ -31,6 +32,8 @@ fn run(options: Options) {
     place = if mistake.line is some(line) { "line {line}: " } else { "" }
     fail Failure { exit_code: exit_bad_plan, message: place + mistake.message }
   }
+
+  for doubt in doubts.about(plan) { io.print_error("pilotage: note: {doubt}") }
 
   deck = cards.deck(plan)
   output = if options.text {

@@ -25,6 +25,16 @@ test "without --text, the cards are a page with sketches" with scenarios {
   })
 }
 
+test "a likely slip gets a note, and the cards are still made" with scenarios {
+  with_tool(() => {
+    write_file("slip", hop + "hazard Rock\nmargin 50m\n12 37N 61 24E\n")
+    expect run_command("slip --text") == CommandResult {
+      stdout: run_command("hop --text").stdout,
+      stderr: "pilotage: note: Rock has a position that's far from the route: 12°37.000'N 061°24.000'E.\n",
+    }
+  })
+}
+
 test "a run that's refused says why, and changes no file" with scenarios {
   (arguments, code, message) = each(
     ("typo -o cards", 1, "line 6: didn't expect 'hazzard' here"),
