@@ -18,3 +18,21 @@
    closer to the leg.
 6. A position check uses sight lines that cross at a useful angle. If my landmarks allow one, I get
    one, and if they don't, the card says so.
+
+## Other rules
+- Legs and sight lines are straight lines on a Mercator chart of WGS 84, plotted to about 11 cm.
+  Latitudes beyond 85° are refused, since that chart can't reach the poles.
+- Of the pairs of marks that cross well, we choose the one whose fix is moved least by an error in a
+  bearing. The nearest third mark that crosses both well is added.
+- With no such pair, the card says "No position check", and gives the nearest mark in view, if any.
+- A landmark within 50 m of the waypoint isn't used there.
+- A landmark with no `overlooks` overlooks 1 m, so one that's on the shoreline shows from the sea.
+- Words such as "on the port bow" are relative to the card's own leg, before the turn.
+- Touching a margin counts as entering it. Margins are rounded outward, by under a metre for one of
+  a few hundred metres in the Grenadines.
+- A hazard gets a note if the leg comes within half a mile of its margin.
+- A leg that crosses an island gets a warning, and still gets its cards.
+- A landmark that its own island always hides, or a position over 300 nm from every waypoint, gets a
+  note on standard error. The cards are still made.
+- A line that isn't understood, or two waypoints in a row at one place, is refused, and no cards are
+  written. `--out` never overwrites the plan.
