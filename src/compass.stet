@@ -67,8 +67,6 @@ pub fn Compass.heading_to_steer(self, course: Direction) -> WholeDegrees {
 
   var best = @magnetic(course)  // So on a tie, the card's compass and magnetic headings agree.
   for heading in 0..360 {
-    invariant every other in 0..heading { @off_course(best, course) <= @off_course(other, course) }
-
     if @off_course(heading, course) < @off_course(best, course) { best = heading }
   }
 

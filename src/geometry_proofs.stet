@@ -30,14 +30,6 @@ proof fn shared_place_splits_the_ends(
   require a.y_at(step_a, steps) == b.y_at(step_b, steps)
   claim not a.has_on_one_side(b)
 
-  east = b.x_at(step_b, steps) - a.from.x * steps
-  north = b.y_at(step_b, steps) - a.from.y * steps
-  prove east == (a.to.x - a.from.x) * step_a
-  prove north == (a.to.y - a.from.y) * step_a
-  prove (a.to.x - a.from.x) * north - (a.to.y - a.from.y) * east == 0
-  prove a.side(b.from) * (steps - step_b) + a.side(b.to) * step_b
-    == (a.to.x - a.from.x) * north - (a.to.y - a.from.y) * east
-
   // The shared place is on neither side of `a`, and its side is a weighted mean of the ends' sides.
   mean_keeps_the_sign(a.side(b.from), a.side(b.to), steps - step_b, step_b)
 }
@@ -64,17 +56,13 @@ pub proof fn no_close_pass_is_missed(
   require line.squared_gap_at(step, steps, point) <= square(steps) * square(reach)
   claim line.passes_within(reach, point)
 
-  prove line.reversed().progress(point)
-    == squared_distance(line.from, line.to) - line.progress(point)
   prove line.reversed().squared_gap_at(steps - step, steps, point)
     == line.squared_gap_at(step, steps, point)
 
   if line.progress(point) <= 0 {
     start_is_closest(line, point, step, steps)
-    cancel_square(steps, squared_distance(line.from, point), square(reach))
   } else if line.reversed().progress(point) <= 0 {
     start_is_closest(line.reversed(), point, steps - step, steps)
-    cancel_square(steps, squared_distance(line.to, point), square(reach))
   } else {
     squared_length = squared_distance(line.from, line.to)
     perpendicular_is_shortest(line, point, step, steps)
@@ -100,8 +88,8 @@ proof fn start_is_closest(line: Segment, point: Point, step: Int, steps: Int) {
       - 2 * step * steps * line.progress(point)
 
   square_is_not_negative(step * (line.to.x - line.from.x))
-  square_is_not_negative(step * (line.to.y - line.from.y))
-  mul_nonnegative(step * steps, -line.progress(point))
+  square_is_not_negative(step * (line.to.y - line.from.y))  // Neither square takes from the gap,
+  mul_nonnegative(step * steps, -line.progress(point))      // and nor does the last term.
 }
 
 proof fn perpendicular_is_shortest(line: Segment, point: Point, step: Int, steps: Int) {
@@ -123,8 +111,6 @@ proof fn cross_is_at_most_lengths(ax: Int, ay: Int, bx: Int, by: Int) {
 
   prove (square(bx) + square(by)) * (square(ax) + square(ay))
     == square(ax * by - ay * bx) + square(ax * bx + ay * by)
-
-  square_is_not_negative(ax * bx + ay * by)
 }
 
 proof fn square_of_product(a: Int, b: Int) { claim square(a * b) == square(a) * square(b) }

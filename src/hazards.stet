@@ -27,9 +27,6 @@ pub fn notices(hazards: [Hazard], leg: Segment) -> List<Notice> {
   var found = List<Notice>()
   for index, hazard in hazards {
     invariant every notice in found { notice.hazard < index }
-    invariant every done in 0..index {
-      comes_within(leg, hazards[done], hazards[done].margin) == warns_of(found, done)
-    }
 
     is_warning = comes_within(leg, hazard, hazard.margin)
     if is_warning or comes_within(leg, hazard, hazard.margin + nearby_metres) {

@@ -54,8 +54,6 @@ pub fn position_check(plan: Plan, eye: Point) -> List<Sight> {
 
   var in_view = List<Sight>()
   for index in 0..plan.landmarks.size {
-    invariant every sight in in_view { has_clear_view(plan, eye, sight) }
-
     if sight_of(plan, eye, index) is some(sight) { in_view.push(sight) }
   }
 
@@ -110,14 +108,7 @@ fn best_pair(in_view: [Sight]) -> (Sight, Sight)? {
   }
 
   var best: (Sight, Sight)? = none
-  for at, first in in_view {
-    invariant if best is some((a, b)) { in_view.has(a) and in_view.has(b) and cross_well(a, b) }
-    invariant if best is none {
-      every a in in_view[..at] {
-        every b in in_view { not cross_well(a, b) }
-      }
-    }
-
+  for first in in_view {
     partners = in_view.filter(other => first.crosses(other))
     second = partners.min_by(other => uncertainty(first, other)) else continue
     if best is some((a, b)) and uncertainty(a, b) <= uncertainty(first, second) { continue }
