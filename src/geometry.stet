@@ -63,6 +63,8 @@ pub fn Segment.passes_within(self, reach: Reach, point: Point) -> Bool {
 pub fn Shape.edge(self, corner: Int) -> Segment {
   require 0 <= corner < @corners.size
 
+  claim result.from == @corners[corner] and result.to == @corners[(corner + 1) % @corners.size]
+
   next = if corner + 1 == @corners.size { 0 } else { corner + 1 }
   Segment { from: @corners[corner], to: @corners[next] }
 }
