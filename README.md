@@ -69,7 +69,8 @@ Proved, for the cards of any plan once it's plotted on the program's chart:
   the island that the landmark stands on, where the line is first cut short by what it `overlooks`.
   Making that cut, and telling whether a place is inside an outline, are only tested.
 - A card's sight lines cross each other at 30° or more. If any two marks that were found to be in
-  view cross that well, at least two are chosen. Finding all those in view is only tested.
+  view cross that well, at least two are chosen. Finding all those in view, and putting every chosen
+  one on the card, are only tested.
 - A leg has a warning if it touches a hazard's outline, or comes within the margin of a rock or of a
   reef's corner, or ends within the margin of a reef's edge. That there's no other way into a margin,
   the case of a leg wholly inside a reef, and turning metres into chart units, are only tested.
