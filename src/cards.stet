@@ -58,8 +58,7 @@ spec fn sails(made: Card, way: Way, from: Waypoint, to: Waypoint) -> Bool {
 
 // What the skipper relies on, whichever card she picks up.
 spec fn is_sound(plan: Plan, made: Card) -> Bool {
-  (every sight in made.check { sights.has_clear_view(plan, made.to.point, sight) })
-    and sights.all_cross_well(made.check)
+  sights.is_sound_check(plan, made.to.point, made.check)
     and (every index, hazard in plan.hazards {
       if hazards.comes_within(made.leg(), hazard, hazard.margin) {
         hazards.warns_of(made.notices, index)

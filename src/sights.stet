@@ -21,21 +21,68 @@ fn hides(island: Island, landmark: Landmark, eye: Point) -> Bool {
 
 // No island touches the sight line, except that a landmark's own island may touch the last stretch,
 // which the landmark overlooks.
-pub spec fn has_clear_view(plan: Plan, eye: Point, sight: Sight) -> Bool {
-  landmark = plan.landmarks.get(sight.landmark) else return false
+spec fn has_clear_view(plan: Plan, eye: Point, landmark: Landmark) -> Bool {
   line = Segment { from: eye, to: landmark.point }
   every island in plan.islands {
     if island.outline.touches(line) {
       landmark.stands_on(island)
+        and chart.shortened(line, landmark.overlooks) returns _
         and not island.outline.touches(chart.shortened(line, landmark.overlooks))
     }
   }
 }
 
+// The direction and distance of a landmark that's in view. These specs say `returns` because the
+// prover can't follow the chart's trigonometry far enough to see that it never panics.
+spec fn view_of(plan: Plan, eye: Point, landmark: Landmark) -> (Int, Int)? {
+  line = Segment { from: eye, to: landmark.point }
+  if not (chart.whole_metres(line) returns _ and chart.direction(line) returns _) { return none }
+
+  metres = chart.whole_metres(line)
+  is_in_range = not (metres < 50 or F64(metres) > plan.visibility)
+  if is_in_range and has_clear_view(plan, eye, landmark) {
+    (chart.direction(line), metres)
+  } else {
+    none
+  }
+}
+
+// The sight names a landmark that's in view, and has that landmark's direction and distance.
+spec fn is_true_sight(plan: Plan, eye: Point, sight: Sight) -> Bool {
+  plan.landmarks.get(sight.landmark) is some(landmark)
+    and view_of(plan, eye, landmark) == (sight.direction, sight.metres)
+}
+
+// A check has fewer than three marks only if the plan's landmarks offer no more.
+spec fn leaves_none_out(plan: Plan, eye: Point, check: [Sight]) -> Bool {
+  every landmark in plan.landmarks {
+    if view_of(plan, eye, landmark) is some((way, _)) {
+      match check.size {
+        0 => false
+        1 => every other in plan.landmarks {
+          if view_of(plan, eye, other) is some((other_way, _)) { not cross_well(other_way, way) }
+        }
+        2 => not (cross_well(check[0].direction, way) and cross_well(check[1].direction, way))
+        else => true
+      }
+    }
+  }
+}
+
+// Rules 1 and 6, in terms of the plan's own landmarks.
+pub spec fn is_sound_check(plan: Plan, eye: Point, check: [Sight]) -> Bool {
+  (every sight in check { is_true_sight(plan, eye, sight) })
+    and check.size <= 3
+    and all_cross_well(check)
+    and leaves_none_out(plan, eye, check)
+}
+
 // Returns none if the landmark is hidden, too far off or too close.
 fn sight_of(plan: Plan, eye: Point, index: Size) -> Sight? {
   require index < plan.landmarks.size
-  claim if result is some(sight) { has_clear_view(plan, eye, sight) }
+
+  claim (result is not none) == (view_of(plan, eye, plan.landmarks[index]) is not none)
+  claim if result is some(sight) { sight.landmark == index and is_true_sight(plan, eye, sight) }
 
   landmark = plan.landmarks[index]
   line = Segment { from: eye, to: landmark.point }
@@ -49,11 +96,17 @@ fn sight_of(plan: Plan, eye: Point, index: Size) -> Sight? {
 // Returns two or three landmarks whose sight lines cross well. If there are none such, it returns
 // the nearest that's in view, if any is.
 pub fn position_check(plan: Plan, eye: Point) -> List<Sight> {
-  claim every sight in result { has_clear_view(plan, eye, sight) }
-  claim all_cross_well(result)
+  claim is_sound_check(plan, eye, result)
 
   var in_view = List<Sight>()
   for index in 0..plan.landmarks.size {
+    invariant every sight in in_view { is_true_sight(plan, eye, sight) }
+    invariant every done in 0..index {
+      if view_of(plan, eye, plan.landmarks[done]) is not none {
+        any sight in in_view { sight.landmark == done }
+      }
+    }
+
     if sight_of(plan, eye, index) is some(sight) { in_view.push(sight) }
   }
 
@@ -61,19 +114,21 @@ pub fn position_check(plan: Plan, eye: Point) -> List<Sight> {
 }
 
 // Neither nearly the same way, nor nearly opposite ways, in hundredths of a degree.
-pub spec fn cross_well(a: Sight, b: Sight) -> Bool {
-  apart = (a.direction - b.direction).abs()
+spec fn cross_well(a: Int, b: Int) -> Bool {
+  apart = (a - b).abs()
   3_000 <= apart <= 15_000 or 21_000 <= apart <= 33_000
 }
 
-pub spec fn all_cross_well(chosen: [Sight]) -> Bool {
+spec fn all_cross_well(chosen: [Sight]) -> Bool {
   every second in 0..chosen.size {
-    every first in 0..second { cross_well(chosen[first], chosen[second]) }
+    every first in 0..second {
+      cross_well(chosen[first].direction, chosen[second].direction)
+    }
   }
 }
 
 fn Sight.crosses(self, other: Sight) -> Bool {
-  claim result == cross_well(self, other)
+  claim result == cross_well(@direction, other.direction)
 
   crossing_angle(@direction, other.direction) >= min_crossing_degrees * compass.degree
 }
@@ -82,9 +137,15 @@ fn choose(in_view: [Sight]) -> List<Sight> {
   claim every sight in result { in_view.has(sight) }
   claim all_cross_well(result) and result.size <= 3
   claim result.is_empty() == in_view.is_empty()
+  claim if result is [a, b] {
+    every other in in_view {
+      not (cross_well(a.direction, other.direction) and cross_well(b.direction, other.direction))
+    }
+  }
+
   claim if result.size < 2 {
     every a in in_view {
-      every b in in_view { not cross_well(a, b) }
+      every b in in_view { not cross_well(a.direction, b.direction) }
     }
   }
 
@@ -100,10 +161,13 @@ fn choose(in_view: [Sight]) -> List<Sight> {
 }
 
 fn best_pair(in_view: [Sight]) -> (Sight, Sight)? {
-  claim if result is some((a, b)) { in_view.has(a) and in_view.has(b) and cross_well(a, b) }
+  claim if result is some((a, b)) {
+    in_view.has(a) and in_view.has(b) and cross_well(a.direction, b.direction)
+  }
+
   claim if result is none {
     every a in in_view {
-      every b in in_view { not cross_well(a, b) }
+      every b in in_view { not cross_well(a.direction, b.direction) }
     }
   }
 

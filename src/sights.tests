@@ -44,6 +44,19 @@ test "a mark that's alongside or out of range isn't used" {
   expect chosen([mark("close", 51, 0), mark("far", 0, 22_100)]) == ["close", "far"]
 }
 
+test "the plan's visibility sets the range, whether it's under 12 miles or over" {
+  (visibility, within, beyond) = each((1000.0, 990, 1010), (40_000.0, 39_600, 40_400))
+  landmarks = [mark("beyond", 0, beyond), mark("within", within, 0)]
+  hazy = Plan { ..route([]), visibility, landmarks }
+  expect position_check(hazy, at(0, 0)).map(sight => sight.landmark) == [1]
+}
+
+test "the one mark that gives a check is found, wherever it comes in a long list" {
+  var marks = List.filled_by(300, index => mark("north {index}", 0, 1000 + index))
+  marks.insert(each(0, 40, 150, 300), mark("east", 9000, 0))
+  expect chosen(marks) == ["east", "north 0"]
+}
+
 test "marks that are nearly in line, or nearly opposite, give only the nearest bearing" {
   ahead = mark("ahead", 0, 900)
   expect chosen([mark("29 degrees", 554, each(1000, -1000)), ahead]) == ["ahead"]
