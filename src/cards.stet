@@ -40,6 +40,10 @@ pub fn deck(plan: Plan) -> List<Card> {
       )
   }
 
+  claim every leg in 0..plan.waypoints.size - 1 {
+    result[leg].number == leg + 1 and result[plan.waypoints.size - 1 + leg].number == leg + 1
+  }
+
   claim every made in result { is_sound(plan, made) }
 
   stops = plan.waypoints
@@ -59,11 +63,23 @@ spec fn sails(made: Card, way: Way, from: Waypoint, to: Waypoint) -> Bool {
 // What the skipper relies on, whichever card she picks up.
 spec fn is_sound(plan: Plan, made: Card) -> Bool {
   sights.is_sound_check(plan, made.to.point, made.check)
-    and (every index, hazard in plan.hazards {
-      if hazards.comes_within(made.leg(), hazard, hazard.margin) {
-        hazards.warns_of(made.notices, index)
-      }
+    and warns_of_every_danger(plan, made)
+    and steers_along_its_leg(plan, made)
+}
+
+spec fn warns_of_every_danger(plan: Plan, made: Card) -> Bool {
+  (every index, hazard in plan.hazards {
+    if hazards.comes_within(made.leg(), hazard, hazard.margin) {
+      hazards.warns_of(made.notices, index)
+    }
+  })
+    and (every island in plan.islands {
+      if island.outline.touches(made.leg()) { made.islands_crossed.has(island.name) }
     })
+}
+
+spec fn steers_along_its_leg(plan: Plan, made: Card) -> Bool {
+  made.course == chart.direction(made.leg())
     and 0 <= made.steer <= 359
     and (every other in 0..360 {
       plan.compass.off_course(made.steer, made.course)
@@ -73,7 +89,8 @@ spec fn is_sound(plan: Plan, made: Card) -> Bool {
 
 // A return leg is worked out afresh. Deviation differs by heading, so it isn't just 180° round.
 fn card(plan: Plan, way: Way, number: Int, from: Waypoint, to: Waypoint) -> Card {
-  claim sails(result, way, from, to) and is_sound(plan, result)
+  claim sails(result, way, from, to) and result.number == number
+  claim is_sound(plan, result)
 
   leg = Segment { from: from.point, to: to.point }
   course = chart.direction(leg)

@@ -1,4 +1,5 @@
 import ./compass { Compass, Deviation }
+import ./plan { Island }
 import ./scenery { block, island, mark, route }
 
 test "each leg has a card each way, even on a round trip" {
@@ -32,4 +33,16 @@ test "a leg over land names the island, both ways" {
   }
 
   expect deck(aground).map(one => one.islands_crossed.join("")) == ["Cay", "", "", "Cay"]
+}
+
+test "a leg over two islands names both, and no other" {
+  islands = [
+    Island { name: "South", outline: block(-50, 200, 50, 300) },
+    Island { name: "Aside", outline: block(1, 400, 50, 500) },
+    Island { name: "North", outline: block(-50, 600, 50, 700) },
+  ]
+
+  for made in deck(Plan { ..route([(0, 0), (0, 1000)]), islands }) {
+    expect made.islands_crossed.sorted() == ["North", "South"]
+  }
 }

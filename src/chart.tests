@@ -70,3 +70,13 @@ test "the closest approach may be to a corner or to the middle of an edge" {
     == Segment { from: Point { x: 0, y: 40 }, to: Point { x: 20, y: 40 } }
   expect closest_approach(leg, ahead) == Segment { from: leg.to, to: Point { x: 0, y: 130 } }
 }
+
+test "a step in a line's direction goes along it" (leg: Segment) {
+  (east, north) = (F64(leg.to.x - leg.from.x), F64(leg.to.y - leg.from.y))
+  length = east.hypot(north)
+
+  // A direction is rounded down, so the line is within half a hundredth of the middle of its range.
+  angle = ((F64(direction(leg)) + 0.5) / 100.0).to_radians()
+  miss = (length * angle.sin() - east).hypot(length * angle.cos() - north)
+  expect miss <= length * 0.005001.to_radians()
+}
