@@ -32,8 +32,20 @@ pub data Words {
 pub fn of(plan: Plan, deck: [Card], index: Int) -> Words {
   require 0 <= index < deck.size
 
+  claim result.steer == degrees(deck[index].steer, "C")
+  claim every name in deck[index].islands_crossed { result.warnings.has(land_line(name)) }
+  claim every at, notice in deck[index].notices {
+    if notice.is_warning {
+      result.warnings.has(hazard_line(plan, deck[index], notice, at + 1))
+    }
+  }
+
+  claim result.marks.size == deck[index].check.size
+  claim every at, sight in deck[index].check { describes(plan, result.marks[at], at, sight) }
+  claim result.crossing.starts_with("No position check") == (result.marks.size < 2)
+
   card = deck[index]
-  var warnings = card.islands_crossed.map(name => "WARNING: this leg crosses land at {name}.")
+  var warnings = card.islands_crossed.map(name => land_line(name))
   var nearby = List<Text>()
   for at, notice in card.notices {
     line = hazard_line(plan, card, notice, at + 1)
@@ -68,7 +80,13 @@ fn when_passed(card: Card, along: Int) -> Text {
   "after {notation.distance(F64(along))}"
 }
 
+fn land_line(island: Str) -> Text { "WARNING: this leg crosses land at {island}." }
+
 fn hazard_line(plan: Plan, card: Card, notice: Notice, label: Int) -> Text {
+  claim if notice.is_warning {
+    result.starts_with("WARNING: {plan.hazards[notice.hazard].name}")
+  }
+
   hazard = plan.hazards[notice.hazard]
   passing = if notice.approach is some(approach) {
     when = when_passed(card, approach.along)
@@ -85,7 +103,15 @@ fn hazard_line(plan: Plan, card: Card, notice: Notice, label: Int) -> Text {
   )
 }
 
+spec fn describes(plan: Plan, shown: Mark, at: Int, sight: Sight) -> Bool {
+  mark_labels.get(at) == shown.label
+    and plan.landmarks.get(sight.landmark)?.name == shown.name
+    and shown.bearing == degrees(plan.compass.magnetic(sight.direction), "M")
+}
+
 fn mark(plan: Plan, card: Card, at: Int) -> Mark {
+  claim describes(plan, result, at, card.check[at])
+
   sight = card.check[at]
   landmark = plan.landmarks[sight.landmark]
   look = by_eye(compass.turn(card.course, sight.direction))
@@ -114,6 +140,8 @@ fn by_eye(from_bow: Angle) -> Text {
 
 // The angles come from the bearings as they're printed, so that a guest's own sums agree.
 fn crossing(plan: Plan, check: [Sight]) -> Text {
+  claim result.starts_with("No position check") == (check.size < 2)
+
   bearings = check.map(sight => plan.compass.magnetic(sight.direction) * compass.degree)
   var angles = List<Text>()
   for second in 0..check.size {

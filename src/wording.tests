@@ -1,5 +1,5 @@
 import ./compass { Compass, Deviation }
-import ./plan { Hazard, Landmark }
+import ./plan { Hazard, Island, Landmark }
 import ./scenery { block, island, route, shape }
 
 test "the cards for a dog-leg say all that they should" {
@@ -83,4 +83,50 @@ test "a hazard beyond a waypoint is closest at that end of the leg" {
     == ["Nearby: Rock (1) is 200 m ahead at the end. You pass outside its 50 m margin."]
   expect of(trip, cards.deck(trip), 1).nearby
     == ["Nearby: Rock (1) is 200 m astern at the start. You pass outside its 50 m margin."]
+}
+
+test "a crowded card has all three marks, and every warning and note" {
+  trip = Plan {
+    ..route([(0, 0), (0, 1000)]),
+    compass: Compass { variation: -1500 },
+    landmarks: [
+      scenery.mark("Peak", -700, 1700),
+      scenery.mark("Mast", 0, 1500),
+      scenery.mark("Hut", 600, 1100),
+    ],
+    islands: [
+      Island { name: "South Cay", outline: block(-9, 100, 9, 200) },
+      Island { name: "North Cay", outline: block(-9, 300, 9, 400) },
+    ],
+    hazards: [
+      Hazard { name: "Shoal", shape: shape([(300, 600)]), margin: 50.0 },
+      Hazard { name: "Wreck", shape: shape([(-40, 700)]), margin: 60.0 },
+      Hazard { name: "Reef", shape: block(-400, -200, -200, -100), margin: 70.0 },
+      Hazard { name: "Rock", shape: shape([(30, 500)]), margin: 80.0 },
+    ],
+  }
+
+  expect plain_text(trip, cards.deck(trip)).split_text("\n\n").get(1) == """
+    Outbound 1 of 1: W1 to W2
+      Steer 015°C (015°M, 000°T) for 0.54 nm.
+      WARNING: this leg crosses land at South Cay.
+      WARNING: this leg crosses land at North Cay.
+      WARNING: Rock (1) is 30 m on the starboard beam after 501 m. You pass inside its 80 m margin.
+      WARNING: Wreck (2) is 40 m on the port beam after 701 m. You pass inside its 60 m margin.
+      Nearby: Reef (3) is 224 m on the port quarter at the start. You pass outside its 70 m margin.
+      Nearby: Shoal (4) is 301 m on the starboard beam after 601 m. You pass outside its 50 m margin.
+      At W2, 00°00.544'N 000°00.000'E.
+        A  015°M  Mast, 501 m off, ahead.
+        B  096°M  Hut, 609 m off, on the starboard beam.
+        C  330°M  Peak, 992 m off, on the port bow.
+      Sight lines cross: A and B at 81°, A and C at 45°, B and C at 54°.
+      The passage ends here.
+    """
+}
+
+test "every heading is printed as three digits that read back the same" {
+  for heading in 0..360 {
+    printed = degrees(heading, "C")
+    expect printed[..3].to_int() == heading and printed[3..] == "°C"
+  }
 }
