@@ -7,33 +7,63 @@ fn page_for(source: Str) -> Text {
   html(trip, cards.deck(trip)).into_text()
 }
 
-test "each printed card has its sketch and all its words" {
-  trip = plan_file.read(sample.utf8_lossy())
+// The runs of text between the tags, in order.
+fn texts_in(source: Str) -> List<Text> {
+  runs: List<Text> = source.split('>').map(piece => copy piece.cut('<').0.trim())
+  runs.filter(run => not run.is_empty())
+}
+
+fn escaped(line: Str) -> Text {
+  safe: Html = "{line}"
+  safe.into_text()
+}
+
+// With these, the sample's last leg crosses two islands and enters two margins.
+const obstacles = """
+  island First
+  12.650 -61.39
+  12.650 -61.37
+  12.649 -61.38
+  island Second
+  12.645 -61.38
+  12.645 -61.36
+  12.644 -61.37
+  hazard Wide
+  margin 1nm
+  12.65 -61.37
+  hazard Wider
+  margin 2nm
+  12.66 -61.37
+  """
+
+test "each printed card has its own sketch, and all its words in order" {
+  source = sample.utf8_lossy() + each("", obstacles)
+  trip = plan_file.read(source)
   deck = cards.deck(trip)
-  printed = page_for(sample.utf8_lossy())
-  articles = printed.split_text("<article>").list()
+  expect deck.any(card => card.check.size == 3)
+
+  articles = page_for(source).split_text("<article>").map(one => copy one)
   expect articles.size == 1 + 8
   for index, shown in articles[1..] {
     words = wording.of(trip, deck, index)
-    var lines: List<Text> = [
-      words.place_in_deck,
-      words.leg,
-      words.steer,
-      words.course,
-      words.distance,
-      words.arrival,
-      words.crossing,
-      words.onward,
-    ]
-    lines += words.warnings + words.nearby
-    for mark in words.marks { lines.extend([mark.name, mark.bearing, mark.hint]) }
-    for line in lines {
-      escaped: Html = "{line}"
-      expect shown.contains(escaped.text())
+    var lines: List<Text> = [words.place_in_deck, words.leg]
+    lines += words.warnings
+    lines.extend(["Steer", words.steer, "for", words.distance, words.course, words.arrival])
+    for mark in words.marks {
+      lines.extend([mark.label, mark.bearing, mark.name, mark.hint])
     }
 
-    expect shown.count("<svg") == 1
+    lines.extend([words.crossing, words.onward])
+    lines += words.nearby
+    lines.push("{trip.title}. {wording.legend}")
+
+    drawing = sketch.draw(trip, deck[index]).into_text()
+    expect shown.contains(drawing) and shown.count("<svg") == 1
+    expect texts_in(shown.replace(drawing, "")) == lines.map(line => escaped(line))
+    expect shown.count("<p class='warning'>WARNING") == words.warnings.size
   }
+
+  if source.ends_with(obstacles) { expect articles[4].count("WARNING") == 4 }
 }
 
 test "the skipper's words are never taken as markup" {
