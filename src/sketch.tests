@@ -34,3 +34,72 @@ test "a hazard's number steps aside for a mark's letter" {
   expect beside(rock, 150.0, []) == usual
   expect beside(rock, 150.0, [box(usual, 9.0, 9.0)]) == Spot { x: 200.0, y: 119.0 }
 }
+
+// In the tests below, a 1,000 m leg runs from (150, 264) up to (150, 36), so 250 m is 57 across.
+
+// The centre of the badge that has this label.
+fn badge_at(drawn: Str, label: Str) -> (F64, F64)? {
+  [text] = drawn.lines().filter(line => line.contains(">{label}</text>")) else return none
+  ["<text x=", x, " y=", baseline, ..] = text.split('"').list() else return none
+  (try x.to_float(), (try baseline.to_float()) - 4.0)
+}
+
+test "each mark has the letter that the card gives it, and a sight line from the turn" {
+  trip = Plan {
+    ..route([(0, 0), (0, 1000)]),
+    landmarks: [mark("Peak", -500, 0), mark("Hut", 500, 500), mark("Mast", -250, 1000)],
+  }
+
+  words = wording.of(trip, cards.deck(trip), 0)
+  expect words.marks.map(one => "{one.label} {one.name}") == ["A Hut", "B Mast", "C Peak"]
+
+  drawn = first_sketch(trip)
+  for (label, x, y) in [("A", 264, 150), ("B", 93, 36), ("C", 36, 264)] {
+    expect badge_at(drawn, label) == (F64(x), F64(y))
+    expect drawn.contains("'M150.0 36.0L{x}.0 {y}.0'")
+  }
+}
+
+test "each hazard has the number that the card gives it" {
+  trip = Plan {
+    ..route([(0, 0), (0, 1000)]),
+    hazards: [
+      Hazard { name: "Shoal", shape: shape([(500, 250)]), margin: 10.0 },
+      Hazard { name: "Rock", shape: shape([(250, 500)]), margin: 300.0 },
+      Hazard { name: "Wreck", shape: shape([(-500, 750)]), margin: 600.0 },
+    ],
+  }
+
+  words = wording.of(trip, cards.deck(trip), 0)
+  drawn = first_sketch(trip)
+  for (name, label, x, y) in [
+    ("Rock", "1", 207, 150),
+    ("Wreck", "2", 36, 93),
+    ("Shoal", "3", 264, 207),
+  ] {
+    expect (words.warnings + words.nearby).any(line => line.contains("{name} ({label})"))
+    expect drawn.contains("'M{x}.0 {y}.0m-4 0l8 0m-4 -4l0 8'")
+    expect badge_at(drawn, label) == (F64(x + 15 * (x - 150).sign()), F64(y))
+  }
+}
+
+test "a reef's margin is drawn as wide as a rock's, on every side" {
+  (reef, edge) = each(
+    (block(250, 250, 500, 500), "M207.0 207.0L264.0 207.0L264.0 150.0L207.0 150.0Z"),
+    (shape([(250, 250), (500, 500)]), "M207.0 207.0L264.0 150.0Z"),
+  )
+  drawn = first_sketch(Plan {
+    ..route([(0, 0), (0, 1000)]),
+    hazards: [
+      Hazard { name: "Rock", shape: shape([(-250, 500)]), margin: 100.1 },
+      Hazard { name: "Reef", shape: reef, margin: 100.1 },
+    ],
+  })
+
+  // Only half of a stroke lies outside its path. The reef comes later, so that it's drawn on top.
+  expect drawn.contains("<circle cx='93.0' cy='150.0' r='22.8' fill='#f3c4bd'/>")
+  (_, later) =
+    drawn.cut_text("<path d='{edge}' fill='#f3c4bd' stroke='#f3c4bd' stroke-width='45.6'/>")
+  expect later is some(above) and above.contains("<path d='{edge}' fill='#dd8377'")
+  expect drawn.contains(`stroke-linejoin="round"`)
+}
