@@ -1,6 +1,6 @@
 // Plane geometry on a grid of whole numbers. Nothing here rounds, so a line that only grazes a
 // corner always counts as touching it.
-part geometry_proofs, margin_proofs
+part geometry_proofs, inside_proofs, margin_proofs
 
 pub type Coordinate = Int where -400_000_000 <= it <= 400_000_000
 
@@ -72,8 +72,12 @@ pub fn Shape.edge(self, corner: Int) -> Segment {
 // Counts how often the outline winds round the point, so that where an outline overlaps itself, the
 // overlap is still inside. A point on the outline may go either way.
 fn Shape.encloses(self, point: Point) -> Bool {
+  claim result == (@windings(point, @corners.size) != 0)
+
   var windings = 0
   for corner in 0..@corners.size {
+    invariant windings == @windings(point, corner)
+
     edge = @edge(corner)
     if edge.from.y <= point.y < edge.to.y and edge.side(point) > 0 { windings += 1 }
     if edge.to.y <= point.y < edge.from.y and edge.side(point) < 0 { windings -= 1 }
