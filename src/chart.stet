@@ -54,33 +54,64 @@ pub fn direction(line: Segment) -> Direction {
   hundredths.floor_mod(compass.full_turn)
 }
 
+// The point is that share of the way along the line, to the nearest unit of the grid.
+spec fn is_along(line: Segment, share: F64, point: Point) -> Bool {
+  (F64(point.x - line.from.x) - F64(line.to.x - line.from.x) * share).abs() <= 0.501
+    and (F64(point.y - line.from.y) - F64(line.to.y - line.from.y) * share).abs() <= 0.501
+}
+
 fn point_along(line: Segment, share: F64) -> Point {
+  require 0.0 <= share <= 1.0
+
+  claim is_along(line, share, result)
+
   Point {
     x: snap(F64(line.from.x) + F64(line.to.x - line.from.x) * share),
     y: snap(F64(line.from.y) + F64(line.to.y - line.from.y) * share),
   }
 }
 
-// The length over the ground. The chart's scale changes along a line, so this averages it.
-pub fn metres(line: Segment) -> F64 {
+// In metres for each unit. The chart's scale changes along a line, so this averages it.
+fn mean_scale(line: Segment) -> F64 {
   pieces = 16
   var scales = 0.0
   for piece in 0..pieces {
     scales += metres_per_unit(latitude_of(point_along(line, (F64(piece) + 0.5) / F64(pieces))))
   }
 
-  F64(geometry.squared_distance(line.from, line.to)).sqrt() * scales / F64(pieces)
+  scales / F64(pieces)
 }
+
+fn units_long(line: Segment) -> F64 { F64(geometry.squared_distance(line.from, line.to)).sqrt() }
+
+// The length over the ground.
+pub fn metres(line: Segment) -> F64 { units_long(line) * mean_scale(line) }
 
 pub fn whole_metres(line: Segment) -> Int {
   metres(line).round().to_int() else panic("a distance on the chart is finite")
 }
 
+// How much of a line comes before its last stretch. That stretch has a scale of its own, which
+// depends on where it begins, so this starts from the whole line's and corrects it twice.
+fn share_before(line: Segment, last_metres: F64) -> F64 {
+  if metres(line) <= last_metres { return 0.0 }
+
+  var share = 0.0
+  for _ in 0..3 {
+    stretch = Segment { from: point_along(line, share), to: line.to }
+    share = max(1.0 - last_metres / (units_long(line) * mean_scale(stretch)), 0.0)
+  }
+
+  share
+}
+
 // The line without its last stretch. If that's all of it, only its start is left.
 pub fn shortened(line: Segment, by_metres: F64) -> Segment {
-  length = metres(line)
-  share = if length <= by_metres { 0.0 } else { 1.0 - by_metres / length }
-  Segment { from: line.from, to: point_along(line, share) }
+  claim result.from == line.from
+  claim 0.0 <= share_before(line, by_metres) <= 1.0
+  claim is_along(line, share_before(line, by_metres), result.to)
+
+  Segment { from: line.from, to: point_along(line, share_before(line, by_metres)) }
 }
 
 // A distance round a shape, in the grid's units. It's never too short: it uses the scale of the

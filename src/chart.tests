@@ -62,6 +62,27 @@ test "a line is shortened from its end" {
   expect shortened(leg, 50_000.0) == Segment { from: leg.from, to: leg.from }
 }
 
+// How far the cut in a sight line is from the end of a walk back from its landmark.
+fn error_of_cut(latitude: F64, way: Direction, overlooks: Metres, rest: Metres) -> F64 {
+  sight = Segment { from: walk(latitude, way, F64(overlooks + rest)), to: plot(latitude, 0.0) }
+  cut = shortened(sight, F64(overlooks))
+  metres(Segment { from: cut.to, to: walk(latitude, way, F64(overlooks)) })
+}
+
+test "a sight line is cut short by just what its landmark overlooks" (
+  north: Latitude,
+  way: Direction,
+  overlooks: Metres,
+  rest: Metres,
+) {
+  expect error_of_cut(F64(north) / 1000.0, way, overlooks, rest) < 0.5
+}
+
+test "the cut is right on a long sight line, whose scale changes" {
+  expect error_of_cut(0.819, 0, 18_742, 19_217) < 0.5
+  expect error_of_cut(each(12.6, 60.0, -84.0), each(0, 18_000), each(2222, 20_000), 20_000) < 0.5
+}
+
 test "the closest approach may be to a corner or to the middle of an edge" {
   leg = Segment { from: Point { x: 0, y: 0 }, to: Point { x: 0, y: 100 } }
   beside = Shape { corners: [Point { x: 50, y: 0 }, Point { x: 20, y: 40 }] }
