@@ -114,17 +114,40 @@ pub fn shortened(line: Segment, by_metres: F64) -> Segment {
   Segment { from: line.from, to: point_along(line, share_before(line, by_metres)) }
 }
 
-// A distance round a shape, in the grid's units. It's never too short: it uses the scale of the
-// side that's nearest a pole, and adds two units for the snapping of positions to the grid.
+fn most_poleward(shape: Shape) -> Point {
+  claim shape.corners.has(result)
+  claim every corner in shape.corners { corner.y.abs() <= result.y.abs() }
+
+  shape.corners.max_by(corner => corner.y.abs()) else panic("a shape has a corner")
+}
+
+// The fewest metres to a unit, anywhere within this distance of the shape.
+fn least_scale(shape: Shape, distance: F64) -> F64 {
+  poleward = latitude_of(most_poleward(shape)).abs() + distance / shortest_degree_of_latitude
+  metres_per_unit(min(poleward, max_latitude))
+}
+
+// Adds two units for the snapping of positions to the grid.
+fn reach_for(units: F64) -> Reach {
+  require units >= 0.0
+
+  claim is_rounded_outward(units, result)
+
+  units.ceil().to_int_clamped(0, geometry.max_reach - 2) + 2
+}
+
+// The largest reach already covers the whole chart.
+spec fn is_rounded_outward(units: F64, reach: Reach) -> Bool {
+  (F64(reach - 2) >= units or reach == geometry.max_reach) and F64(reach - 3) <= units
+}
+
+// A distance round a shape, in the grid's units. It's never too short.
 pub fn reach_around(shape: Shape, distance: F64) -> Reach {
   require distance >= 0.0
 
-  outermost = shape.corners.max_by(corner => corner.y.abs()) else panic("a shape has a corner")
-  poleward = latitude_of(outermost).abs() + distance / shortest_degree_of_latitude
-  units = distance / metres_per_unit(min(poleward, max_latitude))
+  claim is_rounded_outward(distance / least_scale(shape, distance), result)
 
-  // The largest reach already covers the whole chart.
-  (units.ceil() + 2.0).to_int_clamped(0, geometry.max_reach)
+  reach_for(distance / least_scale(shape, distance))
 }
 
 fn nearest_point(line: Segment, point: Point) -> Point {

@@ -56,6 +56,20 @@ test "a margin reaches its full distance every way" (
   expect not rock.is_within(reach, Segment { from: beyond, to: beyond })
 }
 
+test "a long reef's margin reaches its full distance from either end" (
+  first: Latitude,
+  second: Latitude,
+  way: Direction,
+  margin: Metres,
+) {
+  latitudes = [F64(first) / 1000.0, F64(second) / 1000.0]
+  reach = reach_around(Shape { corners: latitudes.map(north => plot(north, 0.0)) }, F64(margin))
+  for north in latitudes {
+    edge = walk(north, way, F64(margin))
+    expect geometry.squared_distance(plot(north, 0.0), edge) <= reach * reach
+  }
+}
+
 test "a line is shortened from its end" {
   leg = line(12.6, -61.41, 12.65, -61.39)
   expect (metres(leg) - metres(shortened(leg, 500.0)) - 500.0).abs() < 0.2

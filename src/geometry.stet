@@ -7,6 +7,10 @@ pub type Coordinate = Int where -400_000_000 <= it <= 400_000_000
 // No two points on the grid are further apart than this.
 pub const max_reach = 1_200_000_000
 
+claim every a: Point {
+  every b: Point { squared_distance(a, b) <= max_reach * max_reach }
+}
+
 pub type Reach = Int where 0 <= it <= max_reach
 
 pub data Point { x: Coordinate, y: Coordinate }
@@ -71,7 +75,7 @@ pub fn Shape.edge(self, corner: Int) -> Segment {
 
 // Counts how often the outline winds round the point, so that where an outline overlaps itself, the
 // overlap is still inside. A point on the outline may go either way.
-fn Shape.encloses(self, point: Point) -> Bool {
+pub fn Shape.encloses(self, point: Point) -> Bool {
   claim result == (@windings(point, @corners.size) != 0)
 
   var windings = 0

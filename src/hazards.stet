@@ -1,7 +1,7 @@
 // Finds the hazards that a leg has to warn of, and those that are only worth a note.
 import ./chart
 import ./compass { Angle }
-import ./geometry { Segment }
+import ./geometry { Places, Segment }
 import ./plan { Hazard }
 
 // A hazard gets a note if the leg comes this close to its margin.
@@ -15,6 +15,35 @@ pub data Notice { hazard: Size, is_warning: Bool, approach: Approach? }
 
 pub fn comes_within(leg: Segment, hazard: Hazard, metres: F64) -> Bool {
   hazard.shape.is_within(chart.reach_around(hazard.shape, metres), leg)
+}
+
+// Rule 4, from the boat's side: some place on the leg is in the margin of some place on the
+// outline.
+pub proof fn entering_a_margin_is_found(leg: Segment, hazard: Hazard, corner: Int, places: Places) {
+  spec reach = chart.reach_around(hazard.shape, hazard.margin)
+
+  require hazard.margin >= 0.0, chart.reach_around(hazard.shape, hazard.margin) returns _
+  require 0 <= corner < hazard.shape.corners.size, places.steps > 0, places.are_on_both()
+  require places.are_within(reach, leg, hazard.shape.edge(corner))
+
+  claim is_found_both_ways(leg, hazard)
+
+  geometry.no_way_into_a_margin_is_missed(hazard.shape, corner, reach, leg, places)
+  geometry.either_way_is_the_same(hazard.shape, reach, leg)
+}
+
+// A leg may also lie wholly inside a reef, far from its outline.
+pub proof fn starting_on_a_reef_is_found(leg: Segment, hazard: Hazard) {
+  require hazard.margin >= 0.0, chart.reach_around(hazard.shape, hazard.margin) returns _
+  require hazard.shape.encloses(leg.from)
+  claim is_found_both_ways(leg, hazard)
+
+  reach = chart.reach_around(hazard.shape, hazard.margin)
+  geometry.either_way_is_the_same(hazard.shape, reach, leg)
+}
+
+spec fn is_found_both_ways(leg: Segment, hazard: Hazard) -> Bool {
+  comes_within(leg, hazard, hazard.margin) and comes_within(leg.reversed(), hazard, hazard.margin)
 }
 
 // Lists the warnings and then the notes. Each are in the order that the leg passes them, except

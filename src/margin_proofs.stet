@@ -6,7 +6,7 @@ part of geometry
 // A place on each of two segments. Either may lie beyond its segment's ends.
 pub spec data Places { on_a: Int, on_b: Int, steps: Int }
 
-spec fn Places.are_on_both(self) -> Bool { 0 <= @on_a <= @steps and 0 <= @on_b <= @steps }
+pub spec fn Places.are_on_both(self) -> Bool { 0 <= @on_a <= @steps and 0 <= @on_b <= @steps }
 spec fn Places.are_between_ends(self) -> Bool { 0 < @on_a < @steps and 0 < @on_b < @steps }
 
 spec fn Places.east(self, a: Segment, b: Segment) -> Int {
@@ -22,7 +22,7 @@ spec fn is_no_longer(x: Int, y: Int, length: Int) -> Bool {
   square(x) + square(y) <= square(length)
 }
 
-spec fn Places.are_within(self, reach: Int, a: Segment, b: Segment) -> Bool {
+pub spec fn Places.are_within(self, reach: Int, a: Segment, b: Segment) -> Bool {
   is_no_longer(@east(a, b), @north(a, b), @steps * reach)
 }
 
