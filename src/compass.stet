@@ -41,11 +41,43 @@ pub data Compass { variation: Angle, deviations: List<Deviation> = [] }
 
 // What a compass with no deviation reads.
 pub fn Compass.magnetic(self, direction: Direction) -> WholeDegrees {
+  claim (result * 100 + @variation - direction + 50).floor_mod(36_000) <= 100
+
   nearest_degree((direction - @variation).floor_mod(full_turn))
+}
+
+// Sight lines that cross well still do when their bearings are rounded for a card.
+pub proof fn rounding_keeps_a_crossing(hand: Compass, a: Direction, b: Direction) {
+  require crossing_angle(a, b) >= 3_000
+  claim crossing_angle(hand.magnetic(a) * 100, hand.magnetic(b) * 100) >= 3_000
+}
+
+spec fn clockwise(from: Int, to: Int) -> Int { (to - from).floor_mod(360) }
+
+// Every other row is further from the heading, each way round.
+spec fn Compass.brackets(self, before: Deviation, heading: Int, after: Deviation) -> Bool {
+  every row in @deviations {
+    (row == before or clockwise(row.heading, heading) > clockwise(before.heading, heading))
+      and (row == after or clockwise(heading, row.heading) > clockwise(heading, after.heading))
+  }
+}
+
+// The error is the mean of the rows', each weighted by its nearness, to a hundredth of a degree.
+spec fn is_interpolated(error: Int, before: Deviation, heading: Int, after: Deviation) -> Bool {
+  (past, short) = (clockwise(before.heading, heading), clockwise(heading, after.heading))
+  if past == 0 { return error == before.error }
+  (error * (past + short) - before.error * short - after.error * past).abs() < past + short
 }
 
 // Interpolates between the rows on either side, round through north if need be.
 fn Compass.deviation(self, heading: WholeDegrees) -> Int {
+  claim if @deviations.is_empty() { result == 0 }
+  claim every before in @deviations {
+    every after in @deviations {
+      if @brackets(before, heading, after) { is_interpolated(result, before, heading, after) }
+    }
+  }
+
   before = @deviations.min_by(row => (heading - row.heading).floor_mod(360)) else return 0
   after = @deviations.min_by(row => (row.heading - heading).floor_mod(360))
     else panic("a card with a row before the heading has one after it")
@@ -57,6 +89,9 @@ fn Compass.deviation(self, heading: WholeDegrees) -> Int {
 
 // How far the bow points from a true course while the steering compass reads `heading`.
 pub fn Compass.off_course(self, heading: WholeDegrees, course: Direction) -> Int {
+  spec error = heading * 100 + @deviation(heading) + @variation - course
+  claim result == min(error.floor_mod(36_000), (-error).floor_mod(36_000))
+
   bow = (heading * degree + @deviation(heading) + @variation).floor_mod(full_turn)
   turn(bow, course).abs()
 }
