@@ -7,6 +7,9 @@ import ./geometry { Coordinate, Point, Reach, Segment, Shape }
 pub const max_latitude = 85.0
 pub const metres_per_mile = 1852.0
 
+// Snapping two places to the grid changes the distance between them by less than this.
+pub const snapping_units = 2
+
 const units_per_degree = 1_000_000.0
 const equator_radius = 6_378_137.0
 const eccentricity = 0.0818191908426
@@ -127,13 +130,12 @@ fn least_scale(shape: Shape, distance: F64) -> F64 {
   metres_per_unit(min(poleward, max_latitude))
 }
 
-// Adds two units for the snapping of positions to the grid.
 fn reach_for(units: F64) -> Reach {
   require units >= 0.0
 
   claim is_rounded_outward(units, result)
 
-  units.ceil().to_int_clamped(0, geometry.max_reach - 2) + 2
+  units.ceil().to_int_clamped(0, geometry.max_reach - snapping_units) + snapping_units
 }
 
 // The largest reach already covers the whole chart.

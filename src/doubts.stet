@@ -12,9 +12,9 @@ pub fn about(plan: Plan) -> List<Text> {
   doubts += plan.landmarks.filter_map(landmark => stray(plan, landmark.name, [landmark.point]))
   for landmark in plan.landmarks {
     for island in plan.islands {
-      if not landmark.stands_on(island) { continue }
-
       spot = Segment { from: landmark.point, to: landmark.point }
+      if not island.outline.touches(spot) { continue }
+
       inland = chart.metres(chart.closest_approach(spot, island.outline))
       if inland > landmark.overlooks {
         doubts.push(

@@ -1,3 +1,4 @@
+import ./geometry { Shape }
 import ./scenery { at, block, island, mark, route, shape }
 
 // The names of the marks that are chosen at the origin, in alphabetical order.
@@ -32,6 +33,24 @@ test "a mark shows over as much of its own island as it overlooks, and over no o
   expect chosen([Landmark { ..peak, overlooks: 395.0 }], [cay]) == []
   expect chosen([Landmark { ..peak, overlooks: 9000.0 }], [cay, island(block(900, -9, 950, 9))])
     == []
+}
+
+test "a mark anywhere along a shore overlooks its island, however its position is rounded" {
+  corners = [chart.plot(12.6, -61.4), chart.plot(12.61, -61.393), chart.plot(12.61, -61.4)]
+  share = F64(each(0..=10)) / 10.0
+  point = chart.plot(12.6 + 0.01 * share, -61.4 + 0.007 * share)
+  behind = Plan {
+    ..route([]),
+    islands: [island(Shape { corners })],
+    landmarks: [Landmark { name: "light", point, overlooks: 2000.0 }],
+  }
+
+  expect position_check(behind, chart.plot(12.612, -61.41)).size == 1
+}
+
+test "a mark that's a metre offshore overlooks nothing" {
+  beacon = Landmark { ..mark("beacon", 2001, 0), overlooks: 1500.0 }
+  expect chosen([beacon], [island(block(1000, -500, 2000, 500))]) == []
 }
 
 test "nothing is in view from inside an island" {
