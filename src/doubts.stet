@@ -16,7 +16,7 @@ pub fn about(plan: Plan) -> List<Text> {
       if not island.outline.touches(spot) { continue }
 
       inland = chart.metres(chart.closest_approach(spot, island.outline))
-      if inland > landmark.overlooks {
+      if inland >= landmark.overlooks {
         doubts.push(
           "{landmark.name} is {notation.distance(inland)} inland, so {island.name} always hides it. "
             + "If it shows from the sea, say how much land it 'overlooks'."

@@ -1,5 +1,6 @@
 import ./plan { Landmark }
-import ./scenery { block, island, mark, route, shape }
+import ./scenery { at, block, island, mark, route, shape }
+import ./sights
 
 test "a mark that can never be seen is pointed out" {
   ashore = Plan { ..route([(0, 0), (0, 1000)]), islands: [island(block(1000, -500, 2000, 500))] }
@@ -10,6 +11,18 @@ test "a mark that can never be seen is pointed out" {
 
   shows = each(Landmark { ..hut, overlooks: 250.0 }, mark("Jetty", 1000, 0), mark("Buoy", 500, 0))
   expect about(Plan { ..ashore, landmarks: [shows] }) == []
+}
+
+test "a mark on the shore that overlooks nothing is pointed out" {
+  ashore = Plan {
+    ..route([(0, 0), (0, 1000)]),
+    islands: [island(block(1000, -500, 2000, 500))],
+    landmarks: [Landmark { ..mark("Jetty", 1000, 0), overlooks: 0.0 }],
+  }
+
+  expect sights.position_check(ashore, at(0, 0)) == []
+  expect about(ashore) is [doubt]
+    and doubt.starts_with("Jetty is 0 m inland, so Cay always hides it.")
 }
 
 test "one stray corner of an outline is pointed out" {
