@@ -1,22 +1,29 @@
 #!/usr/bin/env python3
-"""Runs the built program on a large random archipelago, and checks every card against a model.
-
-The model shares nothing with the program. It lays a flat sheet on the earth at each place that it
-measures, and uses floats. That's good to well under a metre over these distances.
-"""
+"""Runs the built program on random archipelagos, and checks every card against model.py."""
 import cmath
+import collections
+import functools
+import itertools
 import math
 import os
 import random
 import re
 import subprocess
 
+from model import apart, bearing, clearance, cuts, edges, gap_to_line, is_inside, metres, touches
+
 random.seed(1)
 
+Plan = collections.namedtuple("Plan", "route islands marks hazards visibility")
+Mark = collections.namedtuple("Mark", "kind place overlooks")
 
-# A place is longitude + latitude * 1j, in degrees.
+
 def somewhere():
     return complex(random.uniform(-61.6, -61.1), random.uniform(12.4, 13.0))
+
+
+def step(shortest, longest):
+    return cmath.rect(random.uniform(shortest, longest), random.uniform(0, math.tau))
 
 
 def ring(centre, radius, corners):
@@ -24,108 +31,158 @@ def ring(centre, radius, corners):
     return [centre + cmath.rect(radius * random.uniform(0.5, 1), turn * i) for i in range(corners)]
 
 
-def metres(origin, place):
-    """The way from origin to place, as east + north * 1j."""
-    latitude = math.radians((origin.imag + place.imag) / 2)
-    bulge = math.sqrt(1 - 0.00669438 * math.sin(latitude) ** 2)
-    step = (place - origin) * math.pi / 180
-    return complex(step.real * 6378137 * math.cos(latitude) / bulge, step.imag * 6335439 / bulge**3)
+def marks_on(corners):
+    a, b = random.choice(list(edges(corners)))
+    centre = sum(corners) / len(corners)
+    inland = centre + (random.choice(corners) - centre) * random.random()
+    return [
+        Mark("headland", random.choice(corners), random.choice([None, random.randrange(2000)])),
+        Mark("shore", a + (b - a) * random.random(), random.choice([None, random.randrange(2000)])),
+        Mark("inland", inland, random.randrange(2000)),
+    ]
 
 
-def bearing(origin, place):
-    return 90 - math.degrees(cmath.phase(metres(origin, place)))
+def write(plan):
+    with open("random.plan", "w") as file:
+        def entry(head, places=()):
+            print(head, *(f"{place.imag:.9f} {place.real:.9f}" for place in places), sep="\n", file=file)
+
+        entry("variation 14.8W\ndeviation 000 3W\ndeviation 180 3E")
+        if plan.visibility is not None:
+            entry(f"visibility {plan.visibility}m")
+        for i, place in enumerate(plan.route):
+            entry(f"waypoint W{i}", [place])
+        for i, corners in enumerate(plan.islands):
+            entry(f"island I{i}", corners)
+        for i, mark in enumerate(plan.marks):
+            entry(f"landmark L{i}", [mark.place])
+            if mark.overlooks is not None:
+                entry(f"overlooks {mark.overlooks}m")
+        for i, (corners, margin) in enumerate(plan.hazards):
+            entry(f"hazard H{i}\nmargin {margin}m", corners)
 
 
-def apart(a, b):
-    return abs((a - b + 180) % 360 - 180)
+def run(*options):
+    done = subprocess.run([os.environ["PROGRAM"], "random.plan", *options], capture_output=True, encoding="utf-8")
+    assert done.returncode == 0, done.stderr
+    return done.stdout
 
 
-def edges(corners):
-    return zip(corners, corners[1:] + corners[:1])
+def islands_near(plan, start, end):
+    # No island is as much as 3 km across.
+    return {i: shore for i, shore in enumerate(plan.islands) if gap_to_line(shore[0], start, end) < 3000}
 
 
-def crosses(start, end, corners):
-    """Turns the line onto the real axis from 0 to 1, and looks for an edge that cuts it."""
-    for a, b in edges([(corner - start) / (end - start) for corner in corners]):
-        if a.imag * b.imag < 0 and 0 <= (a + (b - a) * a.imag / (a.imag - b.imag)).real <= 1:
-            return True
-    return False
+def is_in_view(plan, eye, mark):
+    distance = abs(metres(eye, mark.place))
+    if not 50 <= round(distance) <= (plan.visibility or 12 * 1852):
+        return False
+    for corners in islands_near(plan, eye, mark.place).values():
+        landfall = min(cuts(eye, mark.place, corners), default=1)
+        if (1 - landfall) * distance > (1 if mark.overlooks is None else mark.overlooks):
+            return False
+        if is_inside(eye, corners) or landfall < 1 and clearance(mark.place, mark.place, corners) > 0.01:
+            return False
+    return True
 
 
-def gap_to_line(place, start, end):
-    a, b = metres(place, start), metres(place, end)
-    share = 0 if a == b else min(1, max(0, (-a / (b - a)).real))
-    return abs(a + (b - a) * share)
+def check_course(card, start, end):
+    assert all(int(degrees) <= 359 for degrees in re.findall(r"([\d.]+)°[CMT]", card)), card
+
+    # The deviation changes by a thirtieth of a degree for each degree of heading.
+    steer, magnetic, true = map(int, re.search(r"Steer (\d+)°C \((\d+)°M, (\d+)°T", card).groups())
+    for made_good in [steer + apart(steer, 0) / 30 - 3 - 14.8, magnetic - 14.8, true]:
+        assert apart(made_good, bearing(start, end)) < 0.55, card
+    miles = float(re.search(r"for ([\d.]+) nm", card)[1])
+    assert abs(miles - abs(metres(start, end)) / 1852) < 0.0051, card
 
 
-def clearance(start, end, corners):
-    winding = sum(cmath.phase((b - start) / (a - start)) for a, b in edges(corners))
-    if abs(winding) > 3 or crosses(start, end, corners):
-        return 0
-    return min(
-        min(gap_to_line(a, start, end), gap_to_line(start, a, b), gap_to_line(end, a, b))
-        for a, b in edges(corners)
-    )
+def check_marks(plan, card, eye, seen):
+    """The card's marks are in view and cross well, and no others would do better."""
+    in_view = functools.cache(lambda mark: is_in_view(plan, eye, mark))
+    distance = {mark: abs(metres(eye, mark.place)) for mark in plan.marks}
+    way = {mark: bearing(eye, mark.place) for mark in plan.marks}
+
+    def angle(a, b):
+        return 90 - abs(apart(way[a], way[b]) - 90)
+
+    def uncertainty(a, b):
+        return math.hypot(distance[a], distance[b]) / math.sin(math.radians(angle(a, b)))
+
+    chosen = []
+    for magnetic, index in re.findall(r"(\d+)°M  L(\d+)", card):
+        mark = plan.marks[int(index)]
+        assert in_view(mark) and apart(int(magnetic) - 14.8, way[mark]) < 0.55, card
+        assert all(angle(mark, other) > 29.98 for other in chosen), card
+        chosen.append(mark)
+        seen[mark.kind if mark.overlooks is None else f"overlooking {mark.kind}"] += 1
+    assert ("No position check" in card) == (len(chosen) < 2), card
+    seen[f"{len(chosen)} marks"] += 1
+
+    # Plotting may put a waypoint that's centimetres from a shore on land, where nothing is in view.
+    if not chosen and any(clearance(eye, eye, shore) < 0.16 for shore in islands_near(plan, eye, eye).values()):
+        return
+
+    # The program rounds to a metre and to a hundredth of a degree, so a near tie may go either way.
+    to_beat = uncertainty(*chosen[:2]) * 0.999 - 3 if len(chosen) >= 2 else math.inf
+    for a, b in itertools.combinations([mark for mark in plan.marks if distance[mark] < to_beat], 2):
+        assert not (angle(a, b) > 30.02 and uncertainty(a, b) < to_beat and in_view(a) and in_view(b)), card
+
+    # A lone mark is the nearest in view, and a third is the nearest that crosses the pair.
+    pair = chosen[:2] if len(chosen) >= 2 else []
+    to_beat = distance[chosen[-1]] - 1 if len(chosen) in (1, 3) else math.inf
+    for mark in plan.marks:
+        if distance[mark] < to_beat and all(angle(mark, other) > 30.02 for other in pair):
+            assert not in_view(mark), card
+
+
+def check_warnings(plan, card, start, end, seen):
+    aground = [i for i, shore in islands_near(plan, start, end).items() if touches(start, end, shore)]
+    assert list(map(int, re.findall(r"WARNING: this leg crosses land at I(\d+)", card))) == aground, card
+    seen["two islands"] += len(aground) >= 2
+
+    for i, (corners, margin) in enumerate(plan.hazards):
+        gap = clearance(start, end, corners)
+        is_warned, is_noted = f"WARNING: H{i} " in card, f"Nearby: H{i} " in card
+        assert gap < margin + 1 if is_warned else gap > margin, card
+        assert gap < margin + 927 if is_warned or is_noted else gap > margin + 926, card
+        seen["warning"] += is_warned
+
+
+def check(plan):
+    """Returns how often each case came up."""
+    write(plan)
+    cards = run("--text").split("\n\n")[1:]
+    legs = [tuple(map(int, re.search(r"W(\d+) to W(\d+)", card).groups())) for card in cards]
+    assert legs == [(i, i + 1) for i in range(100)] + [(i, i - 1) for i in range(100, 0, -1)]
+
+    seen = collections.Counter()
+    for card, (first, second) in zip(cards, legs):
+        start, end = plan.route[first], plan.route[second]
+        check_course(card, start, end)
+        check_marks(plan, card, end, seen)
+        check_warnings(plan, card, start, end, seen)
+
+    page = run()
+    assert page.count("<svg") == 200 and page.count("WARNING: H") == seen["warning"]
+    return seen
 
 
 route = [complex(-61.35, 12.7)]
 for _ in range(100):
-    route.append(route[-1] + cmath.rect(random.uniform(0.003, 0.03), random.uniform(0, math.tau)))
+    route.append(route[-1] + step(0.003, 0.03))
 islands = [ring(somewhere(), 0.012, 500) for _ in range(100)]
-marks = [somewhere() for _ in range(300)]
+marks = [Mark("anywhere", somewhere(), None) for _ in range(300)]
 hazards = [
     (ring(somewhere(), 0.004, random.choice([1, 2, 6])), random.randrange(600)) for _ in range(200)
 ]
+marks += [mark for corners in islands for mark in marks_on(corners)]
+large = check(Plan(route, islands, marks, hazards, visibility=None))
+assert large["3 marks"] > 100 and large["warning"] > 20, "the archipelago is too empty to test much"
 
-with open("large.plan", "w") as plan:
-    def entry(head, places):
-        print(head, *(f"{place.imag:.9f} {place.real:.9f}" for place in places), sep="\n", file=plan)
-
-    entry("variation 14.8W\ndeviation 000 3W\ndeviation 180 3E", [])
-    for i, place in enumerate(route):
-        entry(f"waypoint W{i}", [place])
-    for i, corners in enumerate(islands):
-        entry(f"island I{i}", corners)
-    for i, place in enumerate(marks):
-        entry(f"landmark L{i}", [place])
-    for i, (corners, margin) in enumerate(hazards):
-        entry(f"hazard H{i}\nmargin {margin}m", corners)
-
-
-def run(*options):
-    return subprocess.check_output([os.environ["PROGRAM"], "large.plan", *options], encoding="utf-8")
-
-
-cards = run("--text").split("\n\n")[1:]
-legs = [tuple(map(int, re.search(r"W(\d+) to W(\d+)", card).groups())) for card in cards]
-assert legs == [(i, i + 1) for i in range(100)] + [(i, i - 1) for i in range(100, 0, -1)]
-
-sights = warnings = 0
-for card, (first, second) in zip(cards, legs):
-    start, end = route[first], route[second]
-    assert all(int(degrees) <= 359 for degrees in re.findall(r"([\d.]+)°[CMT]", card)), card
-
-    # The deviation changes by a thirtieth of a degree for each degree of heading.
-    steer = int(re.search(r"Steer (\d+)", card)[1])
-    made_good = steer + apart(steer, 0) / 30 - 3 - 14.8
-    assert apart(made_good, bearing(start, end)) < 0.55, card
-    miles = float(re.search(r"for ([\d.]+) nm", card)[1])
-    assert abs(miles - abs(metres(start, end)) / 1852) < 0.0051, card
-
-    for magnetic, index in re.findall(r"(\d+)°M  L(\d+)", card):
-        mark = marks[int(index)]
-        # No island is as much as 3 km across.
-        near = [corners for corners in islands if gap_to_line(corners[0], end, mark) < 3000]
-        assert not any(crosses(end, mark, corners) for corners in near), card
-        assert apart(int(magnetic) - 14.8, bearing(end, mark)) < 0.55, card
-        sights += 1
-
-    for i, (corners, margin) in enumerate(hazards):
-        gap = clearance(start, end, corners)
-        is_warned = f"WARNING: H{i} " in card
-        assert gap < margin + 1 if is_warned else gap > margin, card
-        warnings += is_warned
-
-assert sights > 300 and warnings > 20, "the archipelago is too empty to test much"
-page = run()
-assert page.count("<svg") == 200 and page.count("WARNING: H") == warnings
+# Here cays crowd the route, every mark is ashore, and haze leaves few to choose from.
+cays = [ring(random.choice(route) + step(0.005, 0.03), 0.008, random.randrange(3, 12)) for _ in range(50)]
+hazy = check(Plan(route, cays, [mark for cay in cays for mark in marks_on(cay)], hazards, visibility=2500))
+kinds = ["headland", "shore", "overlooking headland", "overlooking shore", "overlooking inland"]
+for case in kinds + ["0 marks", "1 marks", "2 marks", "3 marks", "two islands"]:
+    assert hazy[case] >= 10, f"too few cards have this case: {case}"

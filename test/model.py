@@ -1,0 +1,62 @@
+"""A plain model of the sea, for archipelago.py to check the program against.
+
+It shares nothing with the program. It lays a flat sheet on the earth at each place that it measures,
+and uses floats. That's good to well under a metre over these distances.
+
+A place is longitude + latitude * 1j, in degrees.
+"""
+import cmath
+import math
+
+
+def metres(origin, place):
+    """The way from origin to place, as east + north * 1j."""
+    latitude = math.radians((origin.imag + place.imag) / 2)
+    bulge = math.sqrt(1 - 0.00669438 * math.sin(latitude) ** 2)
+    step = (place - origin) * math.pi / 180
+    return complex(step.real * 6378137 * math.cos(latitude) / bulge, step.imag * 6335439 / bulge**3)
+
+
+def bearing(origin, place):
+    return 90 - math.degrees(cmath.phase(metres(origin, place)))
+
+
+def apart(a, b):
+    return abs((a - b + 180) % 360 - 180)
+
+
+def edges(corners):
+    return zip(corners, corners[1:] + corners[:1])
+
+
+def cuts(start, end, corners):
+    """Turns the line onto the real axis from 0 to 1, and lists where the edges cut it."""
+    shares = (
+        (a + (b - a) * a.imag / (a.imag - b.imag)).real
+        for a, b in edges([(corner - start) / (end - start) for corner in corners])
+        if a.imag * b.imag <= 0 and a.imag != b.imag
+    )
+    return [share for share in shares if 0 <= share <= 1]
+
+
+def is_inside(place, corners):
+    return abs(sum(cmath.phase((b - place) * (a - place).conjugate()) for a, b in edges(corners))) > 3
+
+
+def gap_to_line(place, start, end):
+    a, b = metres(place, start), metres(place, end)
+    share = 0 if a == b else min(1, max(0, (-a / (b - a)).real))
+    return abs(a + (b - a) * share)
+
+
+def touches(start, end, corners):
+    return is_inside(start, corners) or start != end and bool(cuts(start, end, corners))
+
+
+def clearance(start, end, corners):
+    if touches(start, end, corners):
+        return 0
+    return min(
+        min(gap_to_line(a, start, end), gap_to_line(start, a, b), gap_to_line(end, a, b))
+        for a, b in edges(corners)
+    )
