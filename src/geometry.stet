@@ -122,3 +122,16 @@ pub fn Shape.is_within(self, reach: Reach, line: Segment) -> Bool {
 
   @touches(line)
 }
+
+// The same test for a single point, in a quarter of the work.
+pub fn Shape.is_near(self, reach: Reach, point: Point) -> Bool {
+  claim result
+    == (@encloses(point)
+      or any corner in 0..@corners.size { @edge(corner).passes_within(reach, point) })
+
+  for corner in 0..@corners.size {
+    if @edge(corner).passes_within(reach, point) { return true }
+  }
+
+  @encloses(point)
+}

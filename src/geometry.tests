@@ -83,4 +83,7 @@ test "a point is inside if the outline turns round it" (first: Pair, rest: List<
   }
 
   expect outline.touches(here) == (is_on_edge or turned.abs() > 3.0)
+  for reach in 0..4 {
+    expect outline.is_near(reach, point(eye)) == outline.is_within(reach, here)
+  }
 }

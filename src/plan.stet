@@ -32,5 +32,5 @@ pub data Plan {
 
 // Plotting can move a landmark that's on the shore, between two corners, just out to sea.
 pub fn Landmark.stands_on(self, island: Island) -> Bool {
-  island.outline.is_within(chart.snapping_units, Segment { from: @point, to: @point })
+  island.outline.is_near(chart.snapping_units, @point)
 }
