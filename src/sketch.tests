@@ -20,6 +20,7 @@ test "an island is drawn and named only if it's in the frame" {
 test "a far mark is lettered at the edge, on its bearing" {
   drawn = first_sketch(Plan { ..route([(0, 0), (0, 1000)]), landmarks: [mark("Peak", 9000, 1000)] })
   expect drawn.contains("M150.0 36.0L280.0 36.0") and drawn.contains(">A<")
+  expect drawn.contains("M298.0 36.0L290.0 40.0L290.0 32.0Z")  // An arrowhead points on toward it.
 }
 
 test "a margin is drawn to scale, even if its rock is outside the frame" {
@@ -102,4 +103,32 @@ test "a reef's margin is drawn as wide as a rock's, on every side" {
     drawn.cut_text("<path d='{edge}' fill='#f3c4bd' stroke='#f3c4bd' stroke-width='45.6'/>")
   expect later is some(above) and above.contains("<path d='{edge}' fill='#dd8377'")
   expect drawn.contains(`stroke-linejoin="round"`)
+}
+
+test "the boat is at the start, and the ring is at the turn" {
+  drawn = first_sketch(route([(0, 0), (0, 1000)]))
+  expect drawn.contains("M150.0 264.0L150.0 36.0M150.0 264.0m")
+  expect drawn.contains(`<circle cx="150.0" cy="36.0" r="4.5"`)
+}
+
+test "the frame makes room for a mark, or for the nearest part of a reef" {
+  trip = each(
+    Plan { ..route([(0, 0), (0, 1000)]), landmarks: [mark("Hut", 1000, 500)] },
+    Plan {
+      ..route([(0, 0), (0, 1000)]),
+      hazards: [Hazard { name: "Reef", shape: shape([(2000, 0), (1000, 500)]), margin: 100.0 }],
+    },
+  )
+  expect first_sketch(trip).contains("M36.0 264.0L36.0 36.0")
+}
+
+test "the scale bar is as long as it says" {
+  drawn = first_sketch(route([(0, 0), (0, 1000)]))
+  expect drawn.contains("M8 310l0 5l84.3 0l0 -5") and drawn.contains(">0.2 nm<")
+}
+
+test "the north arrow's tip is toward north, whichever way the leg runs" {
+  (end, tip) =
+    each(((0, 1000), "284.0 303.0"), ((1000, 0), "274.0 313.0"), ((-600, -800), "290.0 321.0"))
+  expect first_sketch(route([(0, 0), end])).contains("<path d=\"M{tip}L")
 }
