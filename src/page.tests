@@ -18,7 +18,7 @@ fn escaped(line: Str) -> Text {
   safe.into_text()
 }
 
-// With these, the sample's last leg crosses two islands and enters two margins.
+// With these, the sample's last leg crosses two islands, enters two margins and is near three.
 const obstacles = """
   island First
   12.650 -61.39
@@ -34,6 +34,12 @@ const obstacles = """
   hazard Wider
   margin 2nm
   12.66 -61.37
+  hazard Narrow
+  margin 5m
+  12.652 -61.38
+  hazard Narrower
+  margin 1m
+  12.653 -61.38
   """
 
 test "each printed card has its own sketch, and all its words in order" {
@@ -63,7 +69,9 @@ test "each printed card has its own sketch, and all its words in order" {
     expect shown.count("<p class='warning'>WARNING") == words.warnings.size
   }
 
-  if source.ends_with(obstacles) { expect articles[4].count("WARNING") == 4 }
+  if source.ends_with(obstacles) {
+    expect articles[4].count("WARNING") == 4 and articles[4].count("Nearby") == 3
+  }
 }
 
 test "the skipper's words are never taken as markup" {

@@ -92,3 +92,18 @@ test "a leg across the 180th meridian goes the short way" {
   expect found.waypoints[1].point.x - found.waypoints[0].point.x == 100_000
   expect notation.position(found.waypoints[1].point) == "16°00.000'S 179°57.000'W"
 }
+
+test "an outline keeps all its corners, in order" {
+  places = List.filled_by(200, at => (12.0 + F64(at) / 1024.0, -61.0 - F64(at % 7) / 1024.0))
+  lines = places.map(((north, east)) => "{north} {east}\n").join("")
+  found = read("{route}island Cay\n{lines}hazard Reef\nmargin 5m\n{lines}")
+  corners = places.map(((north, east)) => chart.plot(north, east))
+  expect found.islands[0].outline.corners == corners and found.hazards[0].shape.corners == corners
+}
+
+test "a variation with no side is refused" {
+  expect read(route.replace("15W", each("15", "-15"))) fails Mistake {
+    line: 1,
+    message: "expected a variation such as 15W",
+  }
+}

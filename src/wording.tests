@@ -130,3 +130,25 @@ test "every heading is printed as three digits that read back the same" {
     expect printed[..3].to_int() == heading and printed[3..] == "°C"
   }
 }
+
+test by_eye {
+  999     => "ahead"
+  1000    => "on the starboard bow"
+  -6999   => "on the port bow"
+  -7000   => "on the port beam"
+  10_999  => "on the starboard beam"
+  11_000  => "on the starboard quarter"
+  -16_999 => "on the port quarter"
+  -17_000 => "astern"
+}
+
+test "a turn through north goes the short way, with the notes of the waypoint that it's at" {
+  var trip = route([(0, 0), (-1000, 1000), (0, 2000)])
+  trip.waypoints[1].notes = ["Swell.", "Ferries."]
+  words = of(trip, cards.deck(trip), 0)
+  expect words.arrival.ends_with("'W. Swell. Ferries.")
+  expect words.onward == "Then turn to starboard, onto 045°C."
+
+  mirrored = route([(0, 0), (1000, 1000), (0, 2000)])
+  expect of(mirrored, cards.deck(mirrored), 0).onward == "Then turn to port, onto 315°C."
+}
