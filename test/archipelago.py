@@ -2,6 +2,7 @@
 """Runs the built program on random archipelagos, and checks every card against model.py."""
 import cmath
 import collections
+import concurrent.futures
 import functools
 import itertools
 import math
@@ -62,7 +63,7 @@ def write(plan):
             entry(f"hazard H{i}\nmargin {margin}m", corners)
 
 
-def run(*options):
+def run(options):
     done = subprocess.run([os.environ["PROGRAM"], "random.plan", *options], capture_output=True, encoding="utf-8")
     assert done.returncode == 0, done.stderr
     return done.stdout
@@ -152,7 +153,9 @@ def check_warnings(plan, card, start, end, seen):
 def check(plan):
     """Returns how often each case came up."""
     write(plan)
-    cards = run("--text").split("\n\n")[1:]
+    with concurrent.futures.ThreadPoolExecutor() as pool:
+        text, page = pool.map(run, [["--text"], []])
+    cards = text.split("\n\n")[1:]
     legs = [tuple(map(int, re.search(r"W(\d+) to W(\d+)", card).groups())) for card in cards]
     assert legs == [(i, i + 1) for i in range(100)] + [(i, i - 1) for i in range(100, 0, -1)]
 
@@ -163,7 +166,6 @@ def check(plan):
         check_marks(plan, card, end, seen)
         check_warnings(plan, card, start, end, seen)
 
-    page = run()
     assert page.count("<svg") == 200 and page.count("WARNING: H") == seen["warning"]
     return seen
 
