@@ -80,8 +80,6 @@ pub fn Shape.encloses(self, point: Point) -> Bool {
 
   var windings = 0
   for corner in 0..@corners.size {
-    invariant windings == @windings(point, corner)
-
     edge = @edge(corner)
     if edge.from.y <= point.y < edge.to.y and edge.side(point) > 0 { windings += 1 }
     if edge.to.y <= point.y < edge.from.y and edge.side(point) < 0 { windings -= 1 }

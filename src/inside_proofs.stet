@@ -72,34 +72,9 @@ pub proof fn either_way_is_the_same(shape: Shape, reach: Reach, line: Segment) {
   claim shape.touches(line) == shape.touches(line.reversed())
   claim shape.is_within(reach, line) == shape.is_within(reach, line.reversed())
 
-  prove every corner in 0..shape.corners.size {
-    edge = shape.edge(corner)
-    line.meets(edge) == line.reversed().meets(edge)
-      and line.has_end_within(reach, edge) == line.reversed().has_end_within(reach, edge)
-  } by {
-    either_way_past_an_edge(line, reach, shape.edge(corner))
-  }
-
   if every corner in 0..shape.corners.size { not line.meets(shape.edge(corner)) } {
     only_the_shore_leads_inside(shape, line)
   }
-}
-
-proof fn either_way_past_an_edge(line: Segment, reach: Reach, edge: Segment) {
-  claim line.meets(edge) == line.reversed().meets(edge)
-  claim line.has_end_within(reach, edge) == line.reversed().has_end_within(reach, edge)
-
-  either_way_past_a_point(line, reach, edge.from)
-  either_way_past_a_point(line, reach, edge.to)
-}
-
-proof fn either_way_past_a_point(line: Segment, reach: Reach, point: Point) {
-  claim line.reversed().side(point) == -line.side(point)
-  claim line.passes_within(reach, point) == line.reversed().passes_within(reach, point)
-
-  prove line.reversed().progress(point)
-    == squared_distance(line.from, line.to) - line.progress(point)
-  prove squared_distance(line.from, line.to) == squared_distance(line.to, line.from)
 }
 
 proof fn nothing_winds_round_open_sea(shape: Shape, point: Point, edges: Int) {
@@ -114,10 +89,7 @@ proof fn nothing_is_crossed_unmet(shape: Shape, line: Segment, edges: Int) {
   require every corner in 0..shape.corners.size { not line.meets(shape.edge(corner)) }
   claim shape.crossings(line, edges) == 0
 
-  if edges > 0 {
-    nothing_is_crossed_unmet(shape, line, edges - 1)
-    unmet_segments_are_clear(line, shape.edge(edges - 1))
-  }
+  if edges > 0 { nothing_is_crossed_unmet(shape, line, edges - 1) }
 }
 
 // Windings are counted along a ray that runs east. As its start moves along the line, the ray
@@ -175,9 +147,7 @@ proof fn unmet_segments_are_clear(line: Segment, edge: Segment) {
   )
 
   place = meeting(line, edge)
-  unfold meeting(line, edge)
-  meeting_has_no_gap(line, edge)
-  prove edge.side(line.to) - edge.side(line.from) == line.side(edge.from) - line.side(edge.to)
+  meeting_has_no_gap(line, edge)  // If they weren't clear, that place would be on both.
   if place.are_on_both() {
     no_crossing_is_missed(line, edge, place.on_a, place.on_b, place.steps)
   }

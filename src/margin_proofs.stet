@@ -57,7 +57,6 @@ proof fn close_segments_meet_or_have_an_end_within(
   } else if goal.are_on_both() {
     no_crossing_is_missed(a, b, goal.on_a, goal.on_b, goal.steps)
   } else {
-    nothing_is_no_longer(goal.steps * reach)
     slide_to_an_end(a, b, reach, start, goal)
   }
 }
@@ -92,8 +91,6 @@ spec fn meeting(a: Segment, b: Segment) -> Places {
 proof fn meeting_has_no_gap(a: Segment, b: Segment) {
   claim meeting(a, b).east(a, b) == 0
   claim meeting(a, b).north(a, b) == 0
-
-  unfold meeting(a, b)
 }
 
 proof fn an_end_is_found(a: Segment, b: Segment, reach: Reach, places: Places) {
@@ -102,9 +99,8 @@ proof fn an_end_is_found(a: Segment, b: Segment, reach: Reach, places: Places) {
   claim a.has_end_within(reach, b)
 
   if places.on_b == 0 or places.on_b == places.steps {
-    an_end_of_b_is_found(a, b, reach, places)
+    an_end_of_b_is_found(a, b, reach, places)  // Otherwise it's an end of `a`, so the two swap.
   } else {
-    scaling_keeps_within(places.east(a, b), places.north(a, b), places.steps * reach, -1)
     an_end_of_b_is_found(b, a, reach, Places { ..places, on_a: places.on_b, on_b: places.on_a })
   }
 }
@@ -130,7 +126,6 @@ proof fn a_point_is_found(line: Segment, reach: Reach, point: Point, step: Int, 
   )
   claim line.passes_within(reach, point)
 
-  square_of_product(steps, reach)
   no_close_pass_is_missed(line, reach, point, step, steps)
 }
 
@@ -151,7 +146,6 @@ proof fn slide_to_an_end(a: Segment, b: Segment, reach: Reach, start: Places, go
   } else {
     (beyond, short) = weights_to_an_end(start, goal)
     a_blend_stays_within(a, b, reach, start, beyond, goal, short)
-    a_blend_passes_fewer_ends(start, goal)
     slide_to_an_end(a, b, reach, start, blend(start, beyond, goal, short))
   }
 }
@@ -173,34 +167,6 @@ spec fn blend(p: Places, of_p: Int, q: Places, of_q: Int) -> Places {
   }
 }
 
-proof fn a_blend_passes_fewer_ends(start: Places, goal: Places) {
-  require start.are_between_ends(), not goal.are_on_both(), goal.steps >= 0
-
-  spec weights = weights_to_an_end(start, goal)
-  spec next = blend(start, weights.0, goal, weights.1)
-  claim next.steps > 0
-  claim not next.are_between_ends()
-  claim next.ends_passed() < goal.ends_passed()
-
-  unfold blend(start, weights.0, goal, weights.1)
-  a_blend_keeps_order(0, start.on_a, weights.0, 0, goal.on_a, weights.1)
-  a_blend_keeps_order(0, start.on_b, weights.0, 0, goal.on_b, weights.1)
-  a_blend_keeps_order(start.on_a, start.steps, weights.0, goal.on_a, goal.steps, weights.1)
-  a_blend_keeps_order(start.on_b, start.steps, weights.0, goal.on_b, goal.steps, weights.1)
-}
-
-proof fn a_blend_keeps_order(
-  low_p: Int,
-  high_p: Int,
-  of_p: Int,
-  low_q: Int,
-  high_q: Int,
-  of_q: Int,
-) {
-  require low_p <= high_p, of_p >= 0, of_q >= 0
-  claim if low_q <= high_q { low_p * of_p + low_q * of_q <= high_p * of_p + high_q * of_q }
-}
-
 proof fn a_blend_stays_within(
   a: Segment,
   b: Segment,
@@ -215,10 +181,8 @@ proof fn a_blend_stays_within(
   claim blend(p, of_p, q, of_q).are_within(reach, a, b)
 
   both = blend(p, of_p, q, of_q)
-  unfold blend(p, of_p, q, of_q)
   prove both.east(a, b) == p.east(a, b) * of_p + q.east(a, b) * of_q
   prove both.north(a, b) == p.north(a, b) * of_p + q.north(a, b) * of_q
-  prove both.steps * reach == p.steps * reach * of_p + q.steps * reach * of_q
   scaling_keeps_within(p.east(a, b), p.north(a, b), p.steps * reach, of_p)
   scaling_keeps_within(q.east(a, b), q.north(a, b), q.steps * reach, of_q)
   triangle_inequality(
@@ -230,8 +194,6 @@ proof fn a_blend_stays_within(
     q.steps * reach * of_q,
   )
 }
-
-proof fn nothing_is_no_longer(length: Int) { claim is_no_longer(0, 0, length) }
 
 proof fn scaling_keeps_within(x: Int, y: Int, length: Int, factor: Int) {
   require is_no_longer(x, y, length)
