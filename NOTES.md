@@ -27,7 +27,7 @@
 - With no such pair, the card says "No position check", and gives the nearest mark in view, if any.
 - A landmark within 50 m of the waypoint isn't used there.
 - A landmark with no `overlooks` overlooks 1 m, so one that's on the shoreline shows from the sea.
-- A landmark stands on an island if it's inside the outline, or within about 22 cm of it, which allows
+- A landmark stands on an island if it's inside the outline, or within about 22 cm of it, to allow
   for plotting. One that's further out to sea overlooks nothing.
 - Words such as "on the port bow" are relative to the card's own leg, before the turn.
 - Touching a margin counts as entering it. Margins are rounded outward, by under a metre for one of

@@ -63,20 +63,32 @@ written as `12°36'30"N 61°24'W` or `12.608, -61.4`. Distances are in `m` or `n
 
 ## What's proved, and what's tested
 
-Proved, for the cards of any plan once it's plotted on the program's chart:
-- Every leg has one outbound card and one return card, in sailing order.
-- The sight line to a chosen landmark neither crosses nor grazes any island's shore. The exception is
-  the island that the landmark stands on, where the line is first cut short by what it `overlooks`.
-  Making that cut, and telling whether a place is inside an outline, are only tested.
-- A card's sight lines cross each other at 30° or more. If any two marks that were found to be in
-  view cross that well, at least two are chosen. Finding all those in view, and putting every chosen
-  one on the card, are only tested.
-- A leg has a warning if it touches a hazard's outline, or comes within the margin of a rock or of a
-  reef's corner, or ends within the margin of a reef's edge. That there's no other way into a margin,
-  the case of a leg wholly inside a reef, and turning metres into chart units, are only tested.
-- The heading to steer is a whole degree from 0 to 359, and no other is closer to the course once
-  it's corrected. The corrections themselves are only tested.
+Proved, for the cards of any plan once it's plotted on the program's chart, whose grid is about 11 cm:
+- Every leg has one outbound card and one return card, numbered in sailing order.
+- The sight line to a chosen landmark neither crosses nor grazes any island's shore, and doesn't start
+  inside one. The exception is an island that the landmark stands on, where the line is first cut
+  short, at the nearest point of the grid. That the cut is as long as what the landmark `overlooks`,
+  and which islands a landmark stands on, are only tested.
+- A card's marks are within the plan's `visibility`, and each has its own landmark's bearing and
+  distance from the end of the leg. Their sight lines cross at 30° or more, and still do once the
+  bearings are rounded.
+- If any two of the plan's landmarks are in view and cross that well, the card has two marks. It has a
+  third if another crosses both of those, and at least one if any is in view.
+- A leg has a warning, both ways, if any part of it is within a hazard's margin, or if it starts or
+  ends inside a reef. A margin is rounded outward to the grid. That the chart's scale is taken where
+  it makes the margin widest is only tested. A leg also has a warning for each island that it touches.
+- The inside of an outline is what lies across its shore from the open sea.
+- The heading to steer is a whole degree from 0 to 359, and no other is closer to the leg's own course,
+  given the variation and the deviation between the nearest two rows of the plan. A bearing allows for
+  variation, to within half a degree.
+- The words for a card have that heading, every warning, and each mark's letter, name and bearing. They
+  say "No position check" just when there are fewer than two marks. Spelling them out, and putting
+  them on the page or in the text, are only tested.
 
-Also only tested: reading the plan, plotting it, courses and distances, which of the usable marks are
-best, the words on the cards and the sketches. One test checks every card of a 100-leg route among
-100 islands against a separate model.
+The proofs take the chart's trigonometry as given, so plotting a position and measuring a line's
+direction and length are only tested. So are reading the plan, which of the usable marks are best,
+notes on nearby hazards, the rest of the wording, the sketches, and that no plan crashes the program.
+
+One script checks every card of a 100-leg route against a separate model, once among 100 islands and
+600 landmarks, and once in haze among cays whose marks are all ashore. It checks the headings and the
+warnings, that each mark is in view, and that no better one was left out.
