@@ -29,6 +29,16 @@ test "a position that could be misread is refused" {
   expect read_position(text) is none
 }
 
+test "a fraction may follow its mark, as it does on a chart" {
+  expect read_position("12°37'.20N 61°24'.55W") == read_position("12 37.20N 61 24.55W")
+  expect read_correction("14°.8W") == -1480
+}
+
+test "a number isn't taken for a unit that it wasn't meant as" {
+  expect read_correction("30'E") is none
+  expect read_position(each("13°30\"N 61W", "12 37 .2N 61W", "12°37'050N 61W")) is none
+}
+
 test "a correction needs its side, unless it's zero" {
   expect read_correction("15W") == -1500
   expect read_correction("14°45' W") == -1475
