@@ -73,3 +73,51 @@ test "a position is printed as it was typed" (degrees: Degrees, part: Thousandth
   found = read_position(typed) else panic("it's a position")
   expect position(chart.plot(found.latitude, found.longitude)) == typed
 }
+
+table Unit | per_degree: F64 | spellings: List<Text> {
+  degrees  | 1.0             | ["°", "º"]
+  minutes  | 60.0            | ["'", "′", "’"]
+  seconds  | 3600.0          | ["\"", "\u{2033}", "”", "''", "′′", "’’"]
+}
+
+type UnderSixty = Int where 0 <= it < 60
+type Hundredths = Int where 0 <= it < 100
+type Style = plain | spaced | mark_before_fraction
+
+// One number of an angle, as someone might write it. It needn't have a mark.
+type Part { whole: UnderSixty, fraction: Hundredths?, mark: Unit?, spelling: u8, style: Style }
+
+fn Part.written(self) -> Text {
+  decimals = if @fraction is some(digits) { ".{digits.zero_pad(2)}" } else { "" }
+  unit = @mark else return "{@whole}{decimals} "
+  mark = unit.spellings[Int(@spelling) % unit.spellings.size]
+  match @style {
+    :plain => "{@whole}{decimals}{mark}"
+    :spaced => "{@whole.zero_pad(2)}{decimals} {mark} "
+    :mark_before_fraction => "{@whole}{mark}{decimals} "
+  }
+}
+
+test "an angle means what its marks say, and is refused if its parts are out of order" (
+  drawn: [Part; 3],
+) {
+  parts = drawn[..each(1..=3)]
+  var meant = 0.0, is_in_order = true
+  for place, part in parts {
+    unit = part.mark else Unit.all[place]
+    meant += (F64(part.whole) + F64(part.fraction else 0) / 100.0) / unit.per_degree
+    if Int(unit) != place or (part.fraction is not none and place < parts.size - 1) {
+      is_in_order = false
+    }
+  }
+
+  text = parts.map(part => part.written()).join("")
+  position = read_position("{text}N {text}W")
+  correction = read_correction("{text}E")
+  expect (position is not none) == is_in_order and (correction is not none) == is_in_order
+  if position is some(found) {
+    expect found.latitude.is_near(meant, 1e-9) and found.longitude.is_near(-meant, 1e-9)
+  }
+
+  if correction is some(angle) { expect (F64(angle) - meant * 100.0).abs() < 0.501 }
+}
