@@ -36,5 +36,7 @@
 - A leg that crosses an island gets a warning, and still gets its cards.
 - A landmark that its own island always hides, or a position over 300 nm from every waypoint, gets a
   note on standard error. The cards are still made.
+- An angle is refused if a mark is out of its place, as in `30'E` or `13°30"N`, or if its minutes or
+  seconds look like stray decimals, as in `12 37 .2N` or `12°37'050N`.
 - A line that isn't understood, or two waypoints in a row at one place, is refused, and no cards are
   written. `--out` never overwrites the plan.

@@ -59,7 +59,8 @@ cards couldn't be written.
 | `hazard` | A `margin`, and one position for a rock, two for a line or more for a reef's outline. |
 
 Waypoints, landmarks and hazards may have `note` lines, which go on the cards. A position may also be
-written as `12°36'30"N 61°24'W` or `12.608, -61.4`. Distances are in `m` or `nm`.
+written as `12°36'30"N 61°24'W`, `12°36'.50N 61°24'.00W` or `12.608, -61.4`. An angle starts with its
+degrees, so half a degree east is `0°30'E` or `0.5E`. Distances are in `m` or `nm`.
 
 ## What's proved, and what's tested
 

@@ -4,13 +4,21 @@ import ./compass { Angle }
 import ./geometry { Point }
 
 const north_or_south = ascii_set("NSns")
+const number_characters = ascii_set("0123456789.")
+
+// The marks for degrees, minutes and seconds.
+const marks_by_place: List<List<Text>> = [
+  ["°", "º"],
+  ["'", "′", "’"],
+  ["\"", "\u{2033}", "”", "''", "′′", "’’"],
+]
 
 // In degrees, with north and east positive.
 pub data Position { latitude: F64, longitude: F64 }
 
 // Takes only digits and a point, so no sign, exponent or "nan".
 fn read_unsigned(text: Str) -> F64? {
-  if not text.bytes.all(byte => byte.is_digit() or byte == '.') { return none }
+  if not text.bytes.all(byte => number_characters.has(byte)) { return none }
   number = try text.to_float()
   if number.is_finite() { number } else { none }
 }
@@ -23,25 +31,42 @@ fn read_signed(text: Str) -> F64? {
   }
 }
 
+// Splits the text after the digits and points that it starts with.
+fn cut_number(text: Str) -> (Str, Str) {
+  end = text.bytes.skip(0, number_characters)
+  (text[..end], text[end..])
+}
+
+// Splits off a number and its mark, if it has one of these. A chart may print the mark ahead of the
+// fraction, as in 37'.20.
+fn cut_part(text: Str, marks: [Text]) -> (Text, Str) {
+  (number, after) = cut_number(text)
+  mark = marks.first_where(one => after.trim().starts_with(one)) else return (number, after)
+  rest = after.trim().trim_prefix(mark)
+  if not rest.starts_with(".") { return (number, rest) }
+
+  (fraction, beyond) = cut_number(rest)
+  (number + fraction, beyond)
+}
+
 // Reads degrees, and then any minutes and seconds. Only the last part may have a fraction.
 fn read_degrees(text: Str) -> F64? {
-  var spaced: Text = text
-  for mark in ["°", "º", "'", "′", "’", "\"", "\u{2033}", "”"] {
-    spaced = spaced.replace(mark, " ")
-  }
-
-  parts = spaced.words().list()
-  if not 1 <= parts.size <= 3 { return none }
-
-  var degrees = 0.0
-  for place, part in parts {
+  var rest = text.trim(), degrees = 0.0
+  for place, marks in marks_by_place {
+    (part, after) = cut_part(rest, marks)
     number = try read_unsigned(part)
-    if place > 0 and number >= 60.0 { return none }
-    if place < parts.size - 1 and part.has('.') { return none }
+
+    // A part such as .5 or 050 is more likely the decimals of the one before it.
+    (whole, fraction) = part.cut('.')
+    if place > 0 and not (number < 60.0 and 1 <= whole.size <= 2) { return none }
+
     degrees += number / 60.0.powi(place)
+    rest = after.trim()
+    if rest.is_empty() { return degrees }
+    if fraction is not none { return none }
   }
 
-  degrees
+  none
 }
 
 // Reads an angle that ends in the letter of its side, such as "61 24.5W".
