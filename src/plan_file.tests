@@ -75,6 +75,14 @@ test "a mistake is refused, with its line" {
   expect read(route + text) fails Mistake { line, message }
 }
 
+test "a comment can't swallow a hazard that was pasted in with other line endings" {
+  pasted = "# Rocks\nhazard Rock\nmargin 50m\n12.65 -61.4\n".replace("\n", each("\r", "\u{2028}"))
+  expect read(route + pasted) fails Mistake {
+    line: 6,
+    message: "there's a character here that can't be printed",
+  }
+}
+
 test "a plan needs a variation and a leg" {
   expect read(each("", route.replace("variation 15W", ""))) fails Mistake {
     line: none,
