@@ -83,6 +83,45 @@ test "a comment can't swallow a hazard that was pasted in with other line ending
   }
 }
 
+// Each way of ending a line that Unicode knows.
+table Ending          | text: Str {
+  line_feed           | "\n"
+  windows             | "\r\n"
+  carriage_return     | "\r"
+  vertical_tab        | "\u{b}"
+  form_feed           | "\u{c}"
+  next_line           | "\u{85}"
+  line_separator      | "\u{2028}"
+  paragraph_separator | "\u{2029}"
+}
+
+test "however a line ends, the plan is read in full or refused" (ending: Ending, is_twice: Bool) {
+  lines = (
+    route + """
+      # Land
+      island Cay
+      12.60 -61.30
+      12.61 -61.30
+      # The north shore
+      12.62 -61.31
+      12.61 -61.32
+      hazard Rock
+      margin 50m
+      note Awash
+      # Surveyed
+      12.65 -61.4
+      """
+  ).lines()
+  at = each(1..lines.size)
+  text = lines[..at].join("\n") + ending.text.repeat(1 + Int(is_twice)) + lines[at..].join("\n")
+  found = read(text) catch _ {
+    expect ending is not (:line_feed | :windows)
+    return
+  }
+
+  expect found == read(lines.join("\n"))
+}
+
 test "a plan needs a variation and a leg" {
   expect read(each("", route.replace("variation 15W", ""))) fails Mistake {
     line: none,
