@@ -38,5 +38,6 @@
   note on standard error. The cards are still made.
 - An angle is refused if a mark is out of its place, as in `30'E` or `13°30"N`, or if its minutes or
   seconds look like stray decimals, as in `12 37 .2N` or `12°37'050N`.
+- Lines end with LF or CR LF. A character that can't be printed is refused, even in a comment.
 - A line that isn't understood, or two waypoints in a row at one place, is refused, and no cards are
   written. `--out` never overwrites the plan.

@@ -46,13 +46,15 @@ fn entries(text: Str) -> List<Entry> {
   var found = List<Entry>(), meridian: F64? = none
   for index, raw in text.trim_prefix("\u{feff}").lines() {
     content = raw.trim().replace("\t", " ")
-    if content.is_empty() or content.starts_with("#") { continue }
-
     (word, rest) = content.cut(' ')
     line = Line { number: index + 1, keyword: word.lower_ascii(), value: (rest else "").trim() }
+
+    // Comments are checked too, since an odd line ending in one would hide the lines after it.
     if content.chars.any(char => char.is_unsafe_to_print()) {
       fail line.mistake("there's a character here that can't be printed")
     }
+
+    if content.is_empty() or content.starts_with("#") { continue }
 
     if Kind.from_name(line.keyword) is some(kind) {
       if line.value.is_empty() {
