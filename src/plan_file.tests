@@ -140,6 +140,22 @@ test "a leg across the 180th meridian goes the short way" {
   expect notation.position(found.waypoints[1].point) == "16°00.000'S 179°57.000'W"
 }
 
+test "a plan that's too wide for one chart is refused" {
+  text = """
+    variation 0
+    landmark Home
+    12 36N 61 24W
+    waypoint A
+    8 20S 118 35E
+    waypoint B
+    8 20S 118 38E
+    """
+  expect read(text) fails Mistake {
+    line: 7,
+    message: "with this position, the plan spans 180° of longitude or more",
+  }
+}
+
 test "an outline keeps all its corners, in order" {
   places = List.filled_by(200, at => (12.0 + F64(at) / 1024.0, -61.0 - F64(at % 7) / 1024.0))
   lines = places.map(((north, east)) => "{north} {east}\n").join("")
