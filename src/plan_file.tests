@@ -156,6 +156,39 @@ test "a plan that's too wide for one chart is refused" {
   }
 }
 
+type Longitude = Int where -180 <= it <= 180
+
+test "any two places are plotted the short way apart, if half the world holds the plan" (
+  east: [Longitude; 5],
+) {
+  text = """
+    variation 0
+    landmark Mast
+    0 {east[0]}
+    waypoint A
+    1 {east[1]}
+    waypoint B
+    2 {east[2]}
+    hazard Reef
+    margin 5m
+    3 {east[3]}
+    4 {east[4]}
+    """
+  found = read(text) catch _ {
+    expect not east.any(edge => east.all(other => (other - edge).floor_mod(360) < 180))
+    return
+  }
+
+  points = [found.landmarks[0].point, found.waypoints[0].point, found.waypoints[1].point]
+    + found.hazards[0].shape.corners
+  for from, start in points {
+    for to, end in points {
+      expect (end.x - start.x).abs() <= 180_000_000
+      expect (end.x - start.x - (east[to] - east[from]) * 1_000_000) % 360_000_000 == 0
+    }
+  }
+}
+
 test "an outline keeps all its corners, in order" {
   places = List.filled_by(200, at => (12.0 + F64(at) / 1024.0, -61.0 - F64(at % 7) / 1024.0))
   lines = places.map(((north, east)) => "{north} {east}\n").join("")
