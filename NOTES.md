@@ -21,7 +21,8 @@
 
 ## Other rules
 - Legs and sight lines are straight lines on a Mercator chart of WGS 84, plotted to about 11 cm.
-  Latitudes beyond 85° are refused, since that chart can't reach the poles.
+  Latitudes beyond 85° are refused, since that chart can't reach the poles. So is a plan that spans
+  180° of longitude or more.
 - Of the pairs of marks that cross well, we choose the one whose fix is moved least by an error in a
   bearing. The nearest third mark that crosses both well is added.
 - With no such pair, the card says "No position check", and gives the nearest mark in view, if any.

@@ -91,37 +91,39 @@ test "a damaged plan is refused or makes cards, and never crashes" (place: u16, 
   expect printed.ends_with("</html>\n")
 }
 
-// The chart's corners, and places that are one step of its grid apart.
-table Extreme       | position: Str {
-  origin            | "0 0"
-  beside_origin     | "0 0.000001"
-  north_east        | "85 180"
-  beside_north_east | "85 179.999999"
-  south_west        | "-85 -180"
-  grenadines        | "12.6 -61.4"
+// The corners of the widest chart, east or west of Greenwich, and places one step of its grid
+// apart.
+table Extreme    | east: Str       | west: Str {
+  equator        | "0 0"           | "0 -0.000001"
+  beside_equator | "0 0.000001"    | "0 -0.000002"
+  north          | "85 179.999999" | "85 180"
+  beside_north   | "85 179.999998" | "85 -179.999999"
+  south          | "-85 0"         | "-85 -180"
+  tropics        | "12.6 61.4"     | "12.6 -61.4"
 }
 
-test "a plan of extremes makes both cards" (places: [Extreme; 7], is_vast: Bool) {
-  if places[0] == places[1] { return }  // A leg with no length is refused.
+test "a plan of extremes makes both cards" (drawn: [Extreme; 7], is_west: Bool, is_vast: Bool) {
+  if drawn[0] == drawn[1] { return }  // A leg with no length is refused.
 
+  places = drawn.map(place => if is_west { place.west } else { place.east })
   distance = if is_vast { "9".repeat(308) + "m" } else { "0m" }
   printed = page_for("""
     variation 180W
     visibility {distance}
     waypoint A
-    {places[0].position}
+    {places[0]}
     waypoint B
-    {places[1].position}
+    {places[1]}
     island I
-    {places[2].position}
-    {places[3].position}
-    {places[4].position}
+    {places[2]}
+    {places[3]}
+    {places[4]}
     landmark L
     overlooks {distance}
-    {places[5].position}
+    {places[5]}
     hazard H
     margin {distance}
-    {places[6].position}
+    {places[6]}
     """)
   expect printed.count("<article>") == 2
   if is_vast { expect printed.count("WARNING: H") == 2 }

@@ -23,6 +23,9 @@ table Kind   | is_place: Bool | details: List<Text>   | may_repeat: Bool {
 type Line { number: Int, keyword: Text, value: Text }
 type Entry { kind: Kind, head: Line, points: List<Point> = [], details: List<Line> = [] }
 
+// The least and greatest longitudes so far. They may run on past 180°.
+type Span { west: F64, east: F64 }
+
 pub fn read(text: Str) -> Plan {
   var result = Plan { compass: Compass { variation: 0 }, waypoints: [] }
   var seen = Set<Kind>()
@@ -43,7 +46,7 @@ pub fn read(text: Str) -> Plan {
 }
 
 fn entries(text: Str) -> List<Entry> {
-  var found = List<Entry>(), meridian: F64? = none
+  var found = List<Entry>(), span: Span? = none
   for index, raw in text.trim_prefix("\u{feff}").lines() {
     content = raw.trim().replace("\t", " ")
     (word, rest) = content.cut(' ')
@@ -69,7 +72,7 @@ fn entries(text: Str) -> List<Entry> {
     if entry.kind.details.has(line.keyword) {
       entry.details.push(line)
     } else if entry.kind.is_place and not content[0].is_letter() {
-      entry.points.push(read_point(line, content, edit meridian))
+      entry.points.push(read_point(line, content, edit span))
     } else {
       fail line.unexpected()
     }
@@ -78,18 +81,26 @@ fn entries(text: Str) -> List<Entry> {
   found
 }
 
-// The chart is centred on the meridian of the first position, so that a plan can span 180°.
-fn read_point(line: Line, text: Str, edit meridian: F64?) -> Point {
+// Each position is plotted the short way round from the others, so that a plan can cross 180°.
+fn read_point(line: Line, text: Str, edit span: Span?) -> Point {
   position = notation.read_position(text)
     else fail line.mistake("expected a position such as 12 35.6N 61 24.8W")
   if position.latitude.abs() > chart.max_latitude or position.longitude.abs() > 180.0 {
     fail line.mistake("latitude can't be over {chart.max_latitude}°, or longitude over 180°")
   }
 
-  centre = meridian else position.longitude
-  meridian = centre
-  laps = ((position.longitude - centre) / 360.0).round()
-  chart.plot(position.latitude, position.longitude - laps * 360.0)
+  so_far = span else Span { west: position.longitude, east: position.longitude }
+  laps = ((position.longitude - so_far.west) / 360.0).round()
+  longitude = position.longitude - laps * 360.0
+  (west, east) = (min(so_far.west, longitude), max(so_far.east, longitude))
+
+  // On a wider chart, two places could be neighbours and yet lie at its opposite edges.
+  if east - west >= 180.0 {
+    fail line.mistake("with this position, the plan spans 180° of longitude or more")
+  }
+
+  span = Span { west, east }
+  chart.plot(position.latitude, longitude)
 }
 
 fn add_entry(edit plan: Plan, entry: Entry) {
