@@ -1,5 +1,6 @@
 import ./compass { Compass, Deviation }
-import ./plan { Hazard, Island, Landmark }
+import ./geometry { Shape }
+import ./plan { Hazard, Island, Landmark, Waypoint }
 import ./scenery { block, island, route, shape }
 
 test "the cards for a dog-leg say all that they should" {
@@ -151,4 +152,22 @@ test "a turn through north goes the short way, with the notes of the waypoint th
 
   mirrored = route([(0, 0), (1000, 1000), (0, 2000)])
   expect of(mirrored, cards.deck(mirrored), 0).onward == "Then turn to port, onto 315°C."
+}
+
+test "a rock on a slanting leg is on the track" {
+  (start, end) = (chart.plot(12.603333, -61.4), chart.plot(12.6, -61.403333))
+  trip = Plan {
+    ..route([]),
+    waypoints: [Waypoint { name: "A", point: start }, Waypoint { name: "B", point: end }],
+    hazards: [
+      Hazard {
+        name: "Rock",
+        shape: Shape { corners: [chart.plot(12.601667, -61.401667)] },
+        margin: 50.0,
+      },
+    ],
+  }
+
+  expect of(trip, cards.deck(trip), each(0, 1)).warnings
+    == ["WARNING: Rock (1) is on the track after 258 m. You pass inside its 50 m margin."]
 }
