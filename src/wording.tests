@@ -1,5 +1,5 @@
 import ./compass { Compass, Deviation }
-import ./geometry { Shape }
+import ./geometry { Point, Segment, Shape }
 import ./plan { Hazard, Island, Landmark, Waypoint }
 import ./scenery { block, island, route, shape }
 
@@ -170,4 +170,36 @@ test "a rock on a slanting leg is on the track" {
 
   expect of(trip, cards.deck(trip), each(0, 1)).warnings
     == ["WARNING: Rock (1) is on the track after 258 m. You pass inside its 50 m margin."]
+}
+
+type HalfLeg = Int where -20_000 <= it <= 20_000
+type Nudge = Int where -12 <= it <= 12
+
+// These are in the grid's units, of which a metre has nine.
+test "a rock beside a leg is on its own beam, or is on the track if it's too close to tell" (
+  east: HalfLeg,
+  north: HalfLeg,
+  nudge: (Nudge, Nudge),
+) {
+  leg = Segment { from: Point { x: -east, y: -north }, to: Point { x: east, y: north } }
+  length = 2.0 * F64(east).hypot(F64(north))
+  if length < 40.0 { return }  // The rock could be beyond its end.
+
+  rock = Point { x: nudge.0, y: nudge.1 }
+  trip = Plan {
+    ..route([]),
+    waypoints: [Waypoint { name: "A", point: leg.from }, Waypoint { name: "B", point: leg.to }],
+    hazards: [Hazard { name: "Rock", shape: Shape { corners: [rock] }, margin: 50.0 }],
+  }
+
+  to_port = F64(leg.side(rock)) / length
+  line = of(trip, cards.deck(trip), 0).warnings[0]
+  if line.contains("is on the track") {
+    expect to_port.abs() < 6.0
+  } else {
+    expect to_port.abs() > 3.0
+    expect line.contains(
+      if to_port > 0.0 { " m on the port beam" } else { " m on the starboard beam" }
+    )
+  }
 }
