@@ -34,6 +34,7 @@
 - Touching a margin counts as entering it. Margins are rounded outward, by under a metre for one of
   a few hundred metres in the Grenadines.
 - A hazard gets a note if the leg comes within half a mile of its margin.
+- A hazard within half a metre of a leg is "on the track", and is given no side.
 - A leg that crosses an island gets a warning, and still gets its cards.
 - A landmark that its own island always hides, or a position over 300 nm from every waypoint, gets a
   note on standard error. The cards are still made.

@@ -88,11 +88,14 @@ fn hazard_line(plan: Plan, card: Card, notice: Notice, label: Int) -> Text {
   }
 
   hazard = plan.hazards[notice.hazard]
-  passing = if notice.approach is some(approach) {
-    when = when_passed(card, approach.along)
-    "is {notation.distance(F64(approach.off))} {by_eye(approach.from_bow)} {when}"
-  } else {
-    "is on the track"
+  passing = match notice.approach {
+    none => "is on the track"
+    // So small a gap may come from plotting alone, so its direction means nothing.
+    some(approach) if approach.off == 0 => "is on the track {when_passed(card, approach.along)}"
+    some(approach) => {
+      when = when_passed(card, approach.along)
+      "is {notation.distance(F64(approach.off))} {by_eye(approach.from_bow)} {when}"
+    }
   }
 
   (heading, side) = if notice.is_warning { ("WARNING", "inside") } else { ("Nearby", "outside") }
