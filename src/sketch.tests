@@ -132,3 +132,19 @@ test "the north arrow's tip is toward north, whichever way the leg runs" {
     each(((0, 1000), "284.0 303.0"), ((1000, 0), "274.0 313.0"), ((-600, -800), "290.0 321.0"))
   expect first_sketch(route([(0, 0), end])).contains("<path d=\"M{tip}L")
 }
+
+test "marks that are close together on the sketch each keep a letter that can be read" {
+  trip = each(
+    Plan {
+      ..route([(0, 0), (0, 30_000)]),
+      landmarks: [mark("Red", 300, 30_300), mark("Green", -300, 30_200)],
+    },
+    Plan {
+      ..route([(0, 0), (0, 1000)]),
+      landmarks: [mark("Peak", -1300, 5600), mark("Church", 1300, 5600)],
+    },
+  )
+  drawn = first_sketch(trip)
+  (some(a), some(b)) = (badge_at(drawn, "A"), badge_at(drawn, "B")) else panic("both are drawn")
+  expect (a.0 - b.0).hypot(a.1 - b.1) >= 18.0
+}
