@@ -148,3 +148,32 @@ test "marks that are close together on the sketch each keep a letter that can be
   (some(a), some(b)) = (badge_at(drawn, "A"), badge_at(drawn, "B")) else panic("both are drawn")
   expect (a.0 - b.0).hypot(a.1 - b.1) >= 18.0
 }
+
+type Offset = Int where -900 <= it <= 900
+type Crowd = List<(Offset, Offset)> where it.size <= 20
+
+test "every letter and number on a card is on its sketch, clear of the others" (
+  marks: Crowd,
+  rocks: Crowd,
+) {
+  turn = each(100, 2000, 30_000)
+  trip = Plan {
+    ..route([(0, 0), (0, turn)]),
+    landmarks: marks.map(((east, north)) => mark("Mark", east, turn + north)),
+    hazards: rocks.map(((east, north)) => Hazard {
+      name: "Rock",
+      shape: shape([(east, turn + north)]),
+      margin: 400.0,
+    }),
+  }
+
+  labels = wording.of(trip, cards.deck(trip), 0).marks.map(one => one.label)
+    + List.filled_by(rocks.size, index => "{index + 1}")
+  drawn = first_sketch(trip)
+  centres = labels.filter_map(label => badge_at(drawn, label))
+  expect centres.size == labels.size
+  for index, (x, y) in centres {
+    expect Spot { x, y }.is_inside(9.0)
+    for other in centres[..index] { expect (x - other.0).hypot(y - other.1) > 17.8 }
+  }
+}
