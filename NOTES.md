@@ -35,6 +35,8 @@
   a few hundred metres in the Grenadines.
 - A hazard gets a note if the leg comes within half a mile of its margin.
 - A hazard within half a metre of a leg is "on the track", and is given no side.
+- On a sketch, a letter or number that would cover another moves aside, with a line to what it labels.
+  If dozens of hazards fill the sketch, the last numbers are left off it. The card still lists them.
 - A leg that crosses an island gets a warning, and still gets its cards.
 - A landmark that its own island always hides, or a position over 300 nm from every waypoint, gets a
   note on standard error. The cards are still made.

@@ -12,6 +12,12 @@ const badge_radius = 9.0
 // A badge for something that's beyond the sketch sits this far inside its edge.
 const badge_inset = 20.0
 
+// Where a badge may go if its usual spot is taken: a grid of 27 by 27, within that inset.
+const spare_spots: List<Spot> = List.filled_by(27 * 27, at => Spot {
+  x: badge_inset + 10.0 * F64(at % 27),
+  y: badge_inset + 10.0 * F64(at / 27),
+})
+
 pub fn draw(plan: Plan, card: Card) -> Html {
   marks = card.check.map(sight => plan.landmarks[sight.landmark].point)
   dangers = card.notices.map(
@@ -26,16 +32,21 @@ pub fn draw(plan: Plan, card: Card) -> Html {
   layers.append(marks.map(mark => sight_line(end, view.place(mark))))
   layers.push(track(start, end))
 
-  var taken: List<Bounds> = [box((start + end) / 2.0, 6.0, (start.y - end.y) / 2.0 + 10.0)]
+  middle = (start + end) / 2.0
+  var labels = Labels { track: box(middle, 6.0, (start.y - end.y) / 2.0 + 10.0) }
   for at, mark in marks {
-    layers.push(badge(wording.mark_labels[at], :mark, end, view.place(mark), edit taken))
+    spot = view.place(mark)
+    labels.add(wording.mark_labels[at], :mark, from: end, subject: spot, target: spot)
   }
 
   for at, point in dangers {
-    spot = beside(view.place(point), end.x, taken)
-    layers.push(badge("{at + 1}", :hazard, (start + end) / 2.0, spot, edit taken))
+    subject = view.place(point)
+    target = beside(subject, end.x, labels.taken())
+    labels.add("{at + 1}", :hazard, from: middle, subject, target)
   }
 
+  layers += labels.pointers + labels.badges
+  var taken = labels.taken()
   for island in plan.islands {
     if island_name(view, island, edit taken) is some(name) { layers.push(name) }
   }
@@ -117,7 +128,7 @@ fn beside(hazard: Spot, track_x: F64, taken: [Bounds]) -> Spot {
   away = if hazard.x < track_x { -15.0 } else { 15.0 }
   spots =
     [(away, 0.0), (0.0, 19.0), (0.0, -19.0), (-away, 0.0)].map(((x, y)) => hazard + Spot { x, y })
-  spots.first_where(spot => is_free(box(spot, badge_radius, badge_radius), taken)) else spots[0]
+  spots.first_where(spot => is_free(badge_room(spot), taken)) else spots[0]
 }
 
 fn is_free(room: Bounds, taken: [Bounds]) -> Bool { not taken.any(other => other.overlaps(room)) }
@@ -127,19 +138,48 @@ table Badge | edge: Str | fill: Str | ink: Str {
   hazard    | "#a01c10" | "#fff"    | "#a01c10"
 }
 
-// If the target is beyond the sketch, the badge stops at the edge, and points on toward it.
-fn badge(label: Str, kind: Badge, from: Spot, target: Spot, edit taken: List<Bounds>) -> Html {
-  spot = frame.toward(from, target, badge_inset)
-  taken.push(box(spot, badge_radius, badge_radius))
-  pointer: Html = if target.is_inside(badge_inset) {
-    ""
-  } else {
-    step = (target - from) / (target - from).length()
-    "<path d='{arrowhead(spot + step * 18.0, step)}' fill='{kind.edge}'/>"
+fn badge_room(spot: Spot) -> Bounds { box(spot, badge_radius, badge_radius) }
+
+// Pointers are kept apart from badges, so that they can be drawn beneath them all.
+type Labels {
+  track: Bounds,
+  rooms: List<Bounds> = [],
+  pointers: List<Html> = [],
+  badges: List<Html> = [],
+}
+
+fn Labels.taken(self) -> List<Bounds> { @rooms + [@track] }
+
+// The usual spot, unless another badge is in the way. It's none only if the sketch is full.
+fn Labels.spot_near(self, usual: Spot) -> Spot? {
+  if is_free(badge_room(usual), @rooms) { return usual }
+
+  taken = @taken()
+  free = spare_spots.filter(spot => is_free(badge_room(spot), taken))
+  free.min_by(spot => (spot - usual).length())
+}
+
+// A badge goes at its target. If that's beyond the sketch, it stops at the edge, and points on
+// toward it. If it has to make way for another, a line joins it to its subject.
+fn Labels.add(edit self, label: Str, kind: Badge, from: Spot, subject: Spot, target: Spot) {
+  usual = frame.toward(from, target, badge_inset)
+  spot = @spot_near(usual) else return
+  @rooms.push(badge_room(spot))
+  @badges.push(badge(label, kind, spot))
+  if spot != usual {
+    leader = path([frame.toward(from, subject, badge_inset), spot])
+    @pointers.push("<path d='{leader}' fill='none' stroke='{kind.edge}'/>")
   }
 
+  if not target.is_inside(badge_inset) {
+    step = (target - from) / (target - from).length()
+    @pointers.push("<path d='{arrowhead(spot + step * 18.0, step)}' fill='{kind.edge}'/>")
+  }
+}
+
+fn badge(label: Str, kind: Badge, spot: Spot) -> Html {
   """
-    {pointer}<circle cx="{number(spot.x)}" cy="{number(spot.y)}" r="{number(badge_radius)}" fill="{kind.fill}" stroke="{kind.edge}"/>
+    <circle cx="{number(spot.x)}" cy="{number(spot.y)}" r="{number(badge_radius)}" fill="{kind.fill}" stroke="{kind.edge}"/>
     <text x="{number(spot.x)}" y="{number(spot.y + 4.0)}" font-weight="bold" fill="{kind.ink}">{label}</text>
     """
 }

@@ -177,3 +177,26 @@ test "every letter and number on a card is on its sketch, clear of the others" (
     for other in centres[..index] { expect (x - other.0).hypot(y - other.1) > 17.8 }
   }
 }
+
+test "a letter that makes way for another is joined to its mark, by a line beneath both" {
+  drawn = first_sketch(Plan {
+    ..route([(0, 0), (0, 1000)]),
+    landmarks: [mark("Red", 50, 1000), mark("Green", 50, 950)],
+  })
+
+  expect badge_at(drawn, "A") == (155.7, 36.0) and badge_at(drawn, "B") == (160.0, 60.0)
+  (_, later) = drawn.cut_text("<path d='M155.7 47.4L160.0 60.0' fill='none' stroke='#14508c'/>")
+  expect later is some(above) and above.contains(">A<") and above.contains(">B<")
+}
+
+test "a sketch that's full keeps its letters and its first numbers" {
+  rock = Hazard { name: "Rock", shape: shape([(100, 900)]), margin: 10.0 }
+  drawn = first_sketch(Plan {
+    ..route([(0, 0), (0, 1000)]),
+    landmarks: [mark("Mast", 100, 900)],
+    hazards: List.filled(300, rock),
+  })
+
+  expect ["A", "1", "100"].all(label => badge_at(drawn, label) is not none)
+  expect badge_at(drawn, "300") is none
+}
