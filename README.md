@@ -74,7 +74,8 @@ Proved, for the cards of any plan once it's plotted on the program's chart, whos
   distance from the end of the leg. Their sight lines cross at 30° or more, and still do once the
   bearings are rounded.
 - If any two of the plan's landmarks are in view and cross that well, the card has two marks. It has a
-  third if another crosses both of those, and at least one if any is in view.
+  third if another crosses both of those, and at least one if any is in view. A landmark within 50 m
+  doesn't count. That a clear view is never taken for a hidden one is only tested.
 - A leg has a warning, both ways, if any part of it is within a hazard's margin, or if it starts or
   ends inside a reef. A margin is rounded outward to the grid. That the chart's scale is taken where
   it makes the margin widest is only tested. A leg also has a warning for each island that it touches.
