@@ -8,6 +8,19 @@
 - **Which compass takes the bearings?** We assume a hand-bearing compass, held clear of the boat's
   iron. So bearings get variation only, while the heading to steer gets deviation too.
 - **What is a useful angle?** We use the textbook rule: sight lines cross at 30° or more.
+- **Should a warning say more than where a hazard is closest?** It names that one spot. So a leg up
+  the middle of a horseshoe reef is warned of one side only, and a hazard that the leg runs over may
+  have no distance. We could give each side, and where the leg enters the margin.
+- **Should unlikely numbers be questioned?** We take them as written, with no note. So `margin 0.2m`
+  and `visibility 8m` are metres, `deviation 045 047 2W` is 47°02'W, and a waypoint with E for W makes
+  a leg of 7,000 nm. If only an island's first line is commented out, its positions join the
+  outline above. We could add a note for each.
+- **Is `12°36'50N` 50 seconds, or 36.50 minutes?** We take seconds. The two are 600 m apart, so we
+  could insist on the `"`.
+- **Can every landmark be seen from as far off?** We use one `visibility` for all, so a buoy can be
+  chosen at 11 nm. Each landmark could have a range of its own.
+- **Should a sight line have to clear land by some distance?** Any gap counts as clear, though over
+  12 nm the true line of sight is up to 2 m from the chart's straight line, or 17 m at 60°N.
 
 ## Rules that must always hold
 1. I'm never told to look for a landmark that one of my islands hides.
