@@ -62,6 +62,19 @@ Waypoints, landmarks and hazards may have `note` lines, which go on the cards. A
 written as `12°36'30"N 61°24'W`, `12°36'.50N 61°24'.00W` or `12.608, -61.4`. An angle starts with its
 degrees, so half a degree east is `0°30'E` or `0.5E`. Distances are in `m` or `nm`.
 
+## Limits
+
+- An outline has no heights, so an island hides its own landmark, except by `overlooks`. A landmark
+  stands on an island if it's inside the outline, or within about 22 cm of it. One that's further
+  offshore overlooks nothing, and no other island is ever seen over.
+- Bearings are for a hand-bearing compass, held clear of the boat's iron. They allow for variation
+  only, while the heading to steer allows for deviation too.
+- Sight lines cross at a useful angle if it's 30° or more.
+- Any gap between a sight line and land counts as clear. Over 12 nm, the true line of sight can be
+  2 m from the chart's straight line, or 17 m at 60°N.
+- Commenting out only an entry's first line gives its positions to the entry above, where they can
+  join an outline without a word. Comment out all of its lines.
+
 ## What's proved, and what's tested
 
 Proved, for the cards of any plan once it's plotted on the program's chart, whose grid is about 11 cm:
