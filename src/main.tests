@@ -55,3 +55,74 @@ test "a run that's refused says why, and changes no file" with scenarios {
 test "whatever fails, the file holds the old cards or all the new ones" with scenarios {
   with_tool(() => check_all_or_nothing("hop --out cards"))
 }
+
+const lagoon =
+  "title Lagoon\nvariation 15W\nwaypoint Outside\n12 36N 61 24W\nwaypoint Lagoon\n12 37N 61 24W\n"
+
+fn expect_cards(plan: Str, printed: Str, notes: Str = "") {
+  with_tool(() => {
+    write_file("plan", plan)
+    expect run_command("plan --text")
+      == CommandResult { stdout: "Lagoon\n{wording.legend}\n\n{printed}\n", stderr: notes }
+  })
+}
+
+test "a reef on both sides is warned of on both" with scenarios {
+  plan = lagoon + """
+    hazard Horseshoe Reef
+      margin 150m
+      12 36.45N 61 24.06W
+      12 37.3N 61 24.2W
+      12 37.3N 61 23.8W
+      12 36.7N 61 23.93W
+      12 36.7N 61 23.7W
+      12 37.5N 61 23.7W
+      12 37.5N 61 24.3W
+      12 36.45N 61 24.3W
+    """
+  expect_cards(plan, """
+    Outbound 1 of 1: Outside to Lagoon
+      Steer 015°C (015°M, 000°T) for 1.00 nm.
+      WARNING: Horseshoe Reef (1) is 109 m on the port beam after 830 m. It is also 127 m on the starboard beam after 0.70 nm. You pass inside its 150 m margin.
+      At Lagoon, 12°37.000'N 061°24.000'W.
+      No position check: no landmark is in clear view at a usable distance.
+      The passage ends here.
+
+    Return 1 of 1: Lagoon to Outside
+      Steer 195°C (195°M, 180°T) for 1.00 nm.
+      WARNING: Horseshoe Reef (1) is 109 m on the starboard beam after 0.55 nm. It is also 127 m on the port beam after 553 m. You pass inside its 150 m margin.
+      At Outside, 12°36.000'N 061°24.000'W.
+      No position check: no landmark is in clear view at a usable distance.
+      The passage ends here.
+    """)
+}
+
+test "a reef that's closest ahead is also warned of on each beam" with scenarios {
+  plan = lagoon + """
+    hazard Pocket Reef
+      margin 150m
+      12 36.7N 61 24.07W
+      12 37.03N 61 24.1W
+      12 37.03N 61 23.8W
+      12 36.3N 61 23.935W
+      12 36.3N 61 23.7W
+      12 37.5N 61 23.7W
+      12 37.5N 61 24.3W
+      12 36.7N 61 24.3W
+    """
+  expect_cards(plan, """
+    Outbound 1 of 1: Outside to Lagoon
+      Steer 015°C (015°M, 000°T) for 1.00 nm.
+      WARNING: Pocket Reef (1) is 55 m ahead at the end. It is also 127 m on the port beam after 0.70 nm. It is also 118 m on the starboard beam after 553 m. You pass inside its 150 m margin.
+      At Lagoon, 12°37.000'N 061°24.000'W.
+      No position check: no landmark is in clear view at a usable distance.
+      The passage ends here.
+
+    Return 1 of 1: Lagoon to Outside
+      Steer 195°C (195°M, 180°T) for 1.00 nm.
+      WARNING: Pocket Reef (1) is 55 m astern at the start. It is also 118 m on the port beam after 0.70 nm. It is also 127 m on the starboard beam after 553 m. You pass inside its 150 m margin.
+      At Outside, 12°36.000'N 061°24.000'W.
+      No position check: no landmark is in clear view at a usable distance.
+      The passage ends here.
+    """)
+}
