@@ -203,3 +203,106 @@ test "a rock beside a leg is on its own beam, or is on the track if it's too clo
     )
   }
 }
+
+// Below, a leg is four squares long. A corner is so many squares to starboard of its start, and so
+// many ahead. A square has 840 steps, so a walk from corner to corner lands on every line between.
+const steps = 840
+const leg_steps = 4 * steps
+
+type Across = Int where -4 <= it <= 4
+type Ahead = Int where -2 <= it <= 6
+type Outline = List<(Across, Ahead)> where 1 <= it.size <= 6
+type HalfSquares = Int where 0 <= it <= 8
+
+// One step ahead, in the grid's units.
+table Heading | x: Int | y: Int {
+  north       | 0      | 5
+  east        | 5      | 0
+  north_east  | 3      | 4
+  south_west  | -4     | -3
+}
+
+fn Heading.place(self, across: Int, ahead: Int) -> Point {
+  Point { x: ahead * @x + across * @y, y: ahead * @y - across * @x }
+}
+
+fn Heading.metres(self, from: (Int, Int), to: (Int, Int)) -> Int {
+  chart.whole_metres(Segment { from: @place(from.0, from.1), to: @place(to.0, to.1) })
+}
+
+// The leg out and back, past one reef.
+fn Heading.trip(self, corners: [(Int, Int)], margin: HalfSquares) -> Plan {
+  start = @place(0, 0)
+  reef = Hazard {
+    name: "Reef",
+    shape: Shape { corners: corners.map(((x, y)) => @place(x * steps, y * steps)) },
+    margin: chart.metres(Segment { from: start, to: @place(margin * steps / 2, 0) }),
+  }
+
+  Plan {
+    ..route([]),
+    waypoints: [
+      Waypoint { name: "A", point: start },
+      Waypoint { name: "B", point: @place(0, leg_steps) },
+    ],
+    hazards: [reef],
+  }
+}
+
+// Each step of the outline that's level with the leg, as it lies from the boat on this card.
+fn walk_beside(corners: [(Int, Int)], is_return: Bool) -> List<(Int, Int)> {
+  var found = List<(Int, Int)>()
+  for at, from in corners {
+    to = corners[(at + 1) % corners.size]
+    for step in 0..steps {
+      across = from.0 * (steps - step) + to.0 * step
+      ahead = from.1 * (steps - step) + to.1 * step
+      if 0 <= ahead <= leg_steps {
+        found.push(if is_return { (-across, leg_steps - ahead) } else { (across, ahead) })
+      }
+    }
+  }
+
+  found
+}
+
+fn Heading.when(self, ahead: Int) -> Text {
+  if ahead == 0 { return "at the start" }
+  if ahead == leg_steps { return "at the end" }
+  "after {notation.distance(F64(@metres((0, 0), (0, ahead))))}"
+}
+
+// Most outlines cross the leg. This makes two arms of the corners, and joins them beyond its end.
+fn horseshoe(port: Outline, starboard: Outline) -> List<(Int, Int)> {
+  left: List<(Int, Int)> = port.map(((x, y)) => (-max(x.abs(), 1), y))
+  right: List<(Int, Int)> = starboard.map(((x, y)) => (max(x.abs(), 1), y))
+  left + [(-1, 5), (1, 5)] + right + [(4, 6), (-4, 6)]
+}
+
+test "a warning names each side that a walk finds the reef abeam on, inside its margin" (
+  drawn: (Outline, Outline),
+  heading: Heading,
+  margin: HalfSquares,
+) {
+  corners: List<(Int, Int)> = each(drawn.0.map(((x, y)) => (x, y)), horseshoe(drawn.0, drawn.1))
+  trip = heading.trip(corners, margin)
+  deck = cards.deck(trip)
+  for index in 0..2 {
+    words = of(trip, deck, index)
+    expect not words.nearby.any(line => line.contains("It is also"))
+
+    (first, rest) = (words.warnings.first() else "").cut_text(". ")
+    var more = ""
+    for (side, sign) in [("port", -1), ("starboard", 1)] {
+      if first.contains(side) or first.contains("on the track") { continue }
+
+      inside = walk_beside(corners, index == 1)
+        .filter(((across, _)) => 0 < across * sign <= margin * steps / 2)
+      (across, ahead) = inside.min_by(((x, y)) => (x.abs(), y)) else continue
+      off = notation.distance(F64(heading.metres((0, ahead), (across, ahead))))
+      more.add("It is also {off} on the {side} beam {heading.when(ahead)}. ")
+    }
+
+    expect (rest else "").cut_text("You pass inside").0 == more
+  }
+}
