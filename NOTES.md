@@ -32,6 +32,9 @@ None.
 - Words such as "on the port bow" are relative to the card's own leg, before the turn.
 - Touching a margin counts as entering it. Margins are rounded outward, by under a metre for one of
   a few hundred metres in the Grenadines.
+- A warning gives the hazard's closest spot. Then, port first, it gives the closest spot that's abeam
+  inside the margin on each side that it hasn't named, and the earliest of equals. Abeam means square
+  to the leg, ends included. "Ahead" and "astern" name no side.
 - A hazard gets a note if the leg comes within half a mile of its margin.
 - A hazard within half a metre of a leg is "on the track", and is given no side.
 - On a sketch, a letter or number that would cover another moves aside, with a line to what it labels.

@@ -1,7 +1,7 @@
 // A Mercator chart of the WGS 84 ellipsoid, on which a steady heading is a straight line. One unit
 // of its grid is a millionth of a degree of longitude, which is 11 cm at most.
 import ./compass { Direction }
-import ./geometry { Coordinate, Point, Reach, Segment, Shape }
+import ./geometry { Coordinate, Offset, Point, Reach, Segment, Shape, Side }
 
 // A Mercator chart can't reach the poles.
 pub const max_latitude = 85.0
@@ -171,4 +171,19 @@ pub fn closest_approach(line: Segment, shape: Shape) -> Segment {
   }
 
   ways.min_by(way => geometry.squared_distance(way.from, way.to)) else panic("a shape has a corner")
+}
+
+// The way from a line, square to it, to a place that's abeam.
+pub fn way_abeam(line: Segment, side: Side, spot: Offset) -> Segment {
+  squared_length = F64(geometry.squared_distance(line.from, line.to))
+  (east, north) = (F64(line.to.x - line.from.x), F64(line.to.y - line.from.y))
+  along = F64(spot.along) / squared_length
+  to_port = F64(if side is :port { spot.off } else { -spot.off }) / squared_length
+  Segment {
+    from: point_along(line, along),
+    to: Point {
+      x: snap(F64(line.from.x) + east * along - north * to_port),
+      y: snap(F64(line.from.y) + north * along + east * to_port),
+    },
+  }
 }

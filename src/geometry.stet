@@ -1,5 +1,5 @@
-// Plane geometry on a grid of whole numbers. Nothing here rounds, so a line that only grazes a
-// corner always counts as touching it.
+// Plane geometry on a grid of whole numbers. No test of touching rounds, so a line that only grazes
+// a corner always counts as touching it.
 part geometry_proofs, inside_proofs, margin_proofs
 
 pub type Coordinate = Int where -400_000_000 <= it <= 400_000_000
@@ -132,4 +132,53 @@ pub fn Shape.is_near(self, reach: Reach, point: Point) -> Bool {
   }
 
   @encloses(point)
+}
+
+pub type Side = port | starboard
+
+// How far a place lies off to one side of a line, and how far along it. Like `side` and `progress`,
+// both are multiplied by the line's length.
+pub data Offset { off: Int, along: Int }
+
+fn Segment.offset(self, side: Side, point: Point) -> Offset {
+  off = match side {
+    :port => @side(point)
+    :starboard => -@side(point)
+  }
+
+  Offset { off, along: @progress(point) }
+}
+
+// The place between two others that's this far along. It's rounded down, so that it never seems
+// further off than it is.
+fn between(behind: Offset, ahead: Offset, along: Int) -> Offset {
+  require behind.along <= along <= ahead.along, behind.along < ahead.along
+
+  sum = i128(behind.off) * (ahead.along - along) + i128(ahead.off) * (along - behind.along)
+  Offset { off: Int(sum.floor_div(ahead.along - behind.along)), along }
+}
+
+// The ends of the part of an edge that's square to some place on the line.
+fn Segment.ends_abeam(self, side: Side, edge: Segment) -> List<Offset> {
+  (a, b) = (@offset(side, edge.from), @offset(side, edge.to))
+  (behind, ahead) = if a.along <= b.along { (a, b) } else { (b, a) }
+  last = squared_distance(@from, @to)
+  if ahead.along < 0 or behind.along > last { return [] }
+
+  [
+    if behind.along >= 0 { behind } else { between(behind, ahead, 0) },
+    if ahead.along <= last { ahead } else { between(behind, ahead, last) },
+  ]
+}
+
+fn Segment.is_in_reach(self, reach: Reach, spot: Offset) -> Bool {
+  spot.off >= 0 and i128(spot.off) * spot.off <= i128(reach * reach) * squared_distance(@from, @to)
+}
+
+// The closest place that's abeam on one side and within reach, and the earliest of equals. The line
+// mustn't touch the shape, so that each edge is closest at an end of the part that's abeam.
+pub fn Shape.closest_abeam(self, line: Segment, side: Side, reach: Reach) -> Offset? {
+  var spots = List<Offset>()
+  for corner in 0..@corners.size { spots += line.ends_abeam(side, @edge(corner)) }
+  spots.filter(spot => line.is_in_reach(reach, spot)).min_by(spot => (spot.off, spot.along))
 }

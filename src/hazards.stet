@@ -1,7 +1,7 @@
 // Finds the hazards that a leg has to warn of, and those that are only worth a note.
 import ./chart
 import ./compass { Angle }
-import ./geometry { Places, Segment }
+import ./geometry { Places, Point, Segment, Side }
 import ./plan { Hazard }
 
 // A hazard gets a note if the leg comes this close to its margin.
@@ -10,8 +10,15 @@ const nearby_metres = 0.5 * chart.metres_per_mile
 // Where a leg is closest to a hazard, in metres, and how the hazard lies from the bow there.
 pub data Approach { along: Int, off: Int, from_bow: Angle }
 
-// `hazard` is an index into the plan's hazards. There's no approach if the leg runs over it.
-pub data Notice { hazard: Size, is_warning: Bool, approach: Approach? }
+// Where a hazard is closest on one beam, in metres.
+pub data Beam { side: Side, along: Int, off: Int }
+
+pub data Notice {
+  hazard: Size,  // This is an index into the plan's hazards.
+  is_warning: Bool,
+  approach: Approach?,     // There's none if the leg runs over the hazard.
+  beams: List<Beam> = [],  // These are the sides on which it's abeam inside its margin, port first.
+}
 
 pub fn comes_within(leg: Segment, hazard: Hazard, metres: F64) -> Bool {
   hazard.shape.is_within(chart.reach_around(hazard.shape, metres), leg)
@@ -59,7 +66,12 @@ pub fn notices(hazards: [Hazard], leg: Segment) -> List<Notice> {
 
     is_warning = comes_within(leg, hazard, hazard.margin)
     if is_warning or comes_within(leg, hazard, hazard.margin + nearby_metres) {
-      found.push(Notice { hazard: index, is_warning, approach: approach(leg, hazard) })
+      found.push(Notice {
+        hazard: index,
+        is_warning,
+        approach: approach(leg, hazard),
+        beams: if is_warning { beams(leg, hazard) } else { [] },
+      })
     }
   }
 
@@ -75,8 +87,26 @@ fn approach(leg: Segment, hazard: Hazard) -> Approach? {
 
   gap = chart.closest_approach(leg, hazard.shape)
   Approach {
-    along: chart.whole_metres(Segment { from: leg.from, to: gap.from }),
+    along: metres_to(leg, gap.from),
     off: chart.whole_metres(gap),
     from_bow: compass.turn(chart.direction(leg), chart.direction(gap)),
   }
+}
+
+fn beams(leg: Segment, hazard: Hazard) -> List<Beam> {
+  if hazard.shape.touches(leg) { return [] }
+
+  reach = chart.reach_around(hazard.shape, hazard.margin)
+  var found = List<Beam>()
+  for side in Side.all {
+    spot = hazard.shape.closest_abeam(leg, side, reach) else continue
+    gap = chart.way_abeam(leg, side, spot)
+    found.push(Beam { side, along: metres_to(leg, gap.from), off: chart.whole_metres(gap) })
+  }
+
+  found
+}
+
+fn metres_to(leg: Segment, place: Point) -> Int {
+  chart.whole_metres(Segment { from: leg.from, to: place })
 }

@@ -46,6 +46,7 @@ test "warnings come first, and hazards change sides on the way back" {
       hazard: 1,
       is_warning: true,
       approach: Approach { along: 501, off: 50, from_bow: -9000 },
+      beams: [Beam { side: :port, along: 501, off: 50 }],
     },
     Notice {
       hazard: 0,

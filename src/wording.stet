@@ -88,22 +88,32 @@ fn hazard_line(plan: Plan, card: Card, notice: Notice, label: Int) -> Text {
   }
 
   hazard = plan.hazards[notice.hazard]
-  passing = match notice.approach {
-    none => "is on the track"
-    // So small a gap may come from plotting alone, so its direction means nothing.
-    some(approach) if approach.off == 0 => "is on the track {when_passed(card, approach.along)}"
-    some(approach) => {
-      when = when_passed(card, approach.along)
-      "is {notation.distance(F64(approach.off))} {by_eye(approach.from_bow)} {when}"
-    }
-  }
-
   (heading, side) = if notice.is_warning { ("WARNING", "inside") } else { ("Nearby", "outside") }
   margin = notation.distance(hazard.margin)
   with_notes(
-    "{heading}: {hazard.name} ({label}) {passing}. You pass {side} its {margin} margin.",
+    "{heading}: {hazard.name} ({label}) {passing(card, notice)} You pass {side} its {margin} margin.",
     hazard.notes,
   )
+}
+
+// Where the hazard is closest, and then each other side that it's abeam on.
+fn passing(card: Card, notice: Notice) -> Text {
+  approach = notice.approach else return "is on the track."
+  when = when_passed(card, approach.along)
+
+  // So small a gap may come from plotting alone, so its direction means nothing.
+  if approach.off == 0 { return "is on the track {when}." }
+
+  look = by_eye(approach.from_bow)
+  var text = "is {notation.distance(F64(approach.off))} {look} {when}."
+  for beam in notice.beams {
+    if look.contains(beam.side.name) { continue }
+
+    off = notation.distance(F64(beam.off))
+    text.add(" It is also {off} on the {beam.side.name} beam {when_passed(card, beam.along)}.")
+  }
+
+  text
 }
 
 spec fn describes(plan: Plan, shown: Mark, at: Int, sight: Sight) -> Bool {
