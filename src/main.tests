@@ -126,3 +126,42 @@ test "a reef that's closest ahead is also warned of on each beam" with scenarios
       The passage ends here.
     """)
 }
+
+test "a reef across the leg has its distance, and its place among the warnings" with scenarios {
+  plan = lagoon + """
+    hazard Bar
+      margin 100m
+      12 36.7N 61 24.1W
+      12 36.7N 61 23.9W
+      12 36.8N 61 23.9W
+      12 36.8N 61 24.1W
+    hazard Rock
+      margin 100m
+      12 36.2N 61 23.97W
+    hazard Flats
+      margin 50m
+      12 36.9N 61 24.1W
+      12 36.9N 61 23.9W
+      12 37.1N 61 23.9W
+      12 37.1N 61 24.1W
+    """
+  expect_cards(plan, """
+    Outbound 1 of 1: Outside to Lagoon
+      Steer 015°C (015°M, 000°T) for 1.00 nm.
+      WARNING: Rock (1) is 54 m on the starboard beam after 369 m. You pass inside its 100 m margin.
+      WARNING: Bar (2) is on the track after 0.70 nm. You pass inside its 100 m margin.
+      WARNING: Flats (3) is on the track after 0.90 nm. You pass inside its 50 m margin.
+      At Lagoon, 12°37.000'N 061°24.000'W.
+      No position check: no landmark is in clear view at a usable distance.
+      The passage ends here.
+
+    Return 1 of 1: Lagoon to Outside
+      Steer 195°C (195°M, 180°T) for 1.00 nm.
+      WARNING: Flats (1) is on the track at the start. You pass inside its 50 m margin.
+      WARNING: Bar (2) is on the track after 369 m. You pass inside its 100 m margin.
+      WARNING: Rock (3) is 54 m on the port beam after 0.80 nm. You pass inside its 100 m margin.
+      At Outside, 12°36.000'N 061°24.000'W.
+      No position check: no landmark is in clear view at a usable distance.
+      The passage ends here.
+    """)
+}
