@@ -306,3 +306,71 @@ test "a warning names each side that a walk finds the reef abeam on, inside its 
     expect (rest else "").cut_text("You pass inside").0 == more
   }
 }
+
+test "a reef on the track is given where a walk first finds it" (drawn: Outline, heading: Heading) {
+  corners: List<(Int, Int)> = drawn.map(((x, y)) => (x, y))
+  trip = heading.trip(corners, 8)
+  deck = cards.deck(trip)
+  for index, card in deck {
+    var met = walk_beside(corners, index == 1).filter(((x, _)) => x == 0).map(((_, y)) => y)
+    if trip.hazards[0].shape.encloses(card.from.point) { met.push(0) }
+
+    line = of(trip, deck, index).warnings.first() else ""
+    if met.min() is some(first) {
+      expect line.starts_with("WARNING: Reef (1) is on the track {heading.when(first)}. You pass")
+    } else {
+      expect not line.contains("on the track")
+    }
+  }
+}
+
+type Wobble = Int where -2 <= it <= 2
+
+// Plotting leaves each end a few centimetres to one side, so the ledge may cross the leg anywhere.
+test "a ledge that lies along a leg is met at its near end" (
+  wobbles: [Wobble; 4],
+  heading: Heading,
+) {
+  (near, far) = (heading.place(0, steps), heading.place(0, 3 * steps))
+  var trip = heading.trip([(0, 1)], 1)
+  trip.hazards[0].shape = Shape {
+    corners: [
+      Point { x: near.x + wobbles[0], y: near.y + wobbles[1] },
+      Point { x: far.x + wobbles[2], y: far.y + wobbles[3] },
+    ],
+  }
+
+  line = of(trip, cards.deck(trip), each(0, 1)).warnings[0]
+  metres = line.strip_prefix("WARNING: Reef (1) is on the track after ")?.cut(' ').0.to_int()
+  expect metres is some(along) and (F64(along) - 467.5).abs() < 1.0
+}
+
+table Danger  | corners_east: List<Int> {
+  rock_beside | [50]
+  rock_on     | [0]
+  bar         | [-300, 300]
+}
+
+type Hundreds = Int where 0 <= it <= 10
+type Dangers = List<(Danger, Hundreds)> where it.size <= 12
+
+test "warnings are numbered as the leg comes to them, and ties keep the plan's order" (
+  dangers: Dangers,
+) {
+  trip = Plan {
+    ..route([(0, 0), (0, 1000)]),
+    hazards: List.filled_by(dangers.size, at => Hazard {
+      name: "H{at}",
+      shape: shape(dangers[at].0.corners_east.map(east => (east, 100 * dangers[at].1))),
+      margin: 100.0,
+    }),
+  }
+
+  (index, sense) = each((0, 1), (1, -1))
+  order = List.filled_by(dangers.size, at => at).sorted_by(at => (sense * dangers[at].1, at))
+  lines = of(trip, cards.deck(trip), index).warnings
+  expect lines.size == order.size
+  for place, at in order {
+    expect lines[place].starts_with("WARNING: H{at} ({place + 1})")
+  }
+}
