@@ -36,7 +36,10 @@ None.
   inside the margin on each side that it hasn't named, and the earliest of equals. Abeam means square
   to the leg, ends included. "Ahead" and "astern" name no side.
 - A hazard gets a note if the leg comes within half a mile of its margin.
-- A hazard within half a metre of a leg is "on the track", and is given no side.
+- A hazard within half a metre of a leg is "on the track", and is given no side. The card says where
+  the leg first meets it, which is where it touches, or sooner if a corner or the start is that close.
+- Warnings are in order of the distance in their first sentence, to the metre, and so are the notes
+  that follow them. Ties keep the plan's order. A warning of land comes before them all.
 - On a sketch, a letter or number that would cover another moves aside, with a line to what it labels.
   If dozens of hazards fill the sketch, the last numbers are left off it. The card still lists them.
 - A leg that crosses an island gets a warning, and still gets its cards.

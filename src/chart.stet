@@ -152,16 +152,17 @@ pub fn reach_around(shape: Shape, distance: F64) -> Reach {
   reach_for(distance / least_scale(shape, distance))
 }
 
-fn nearest_point(line: Segment, point: Point) -> Point {
-  progress = line.progress(point)
+fn point_at(line: Segment, progress: Int) -> Point {
   squared_length = geometry.squared_distance(line.from, line.to)
   if progress <= 0 { return line.from }
   if progress >= squared_length { return line.to }
   point_along(line, F64(progress) / F64(squared_length))
 }
 
-// The shortest way from a line to a shape that it doesn't touch.
-pub fn closest_approach(line: Segment, shape: Shape) -> Segment {
+fn nearest_point(line: Segment, point: Point) -> Point { point_at(line, line.progress(point)) }
+
+// The shortest ways from a line to each corner of a shape, and from each of its ends to each edge.
+fn ways_to(line: Segment, shape: Shape) -> List<Segment> {
   var ways = List<Segment>()
   for at, corner in shape.corners {
     ways.push(Segment { from: nearest_point(line, corner), to: corner })
@@ -170,7 +171,24 @@ pub fn closest_approach(line: Segment, shape: Shape) -> Segment {
     }
   }
 
-  ways.min_by(way => geometry.squared_distance(way.from, way.to)) else panic("a shape has a corner")
+  ways
+}
+
+// The shortest way from a line to a shape that it doesn't touch.
+pub fn closest_approach(line: Segment, shape: Shape) -> Segment {
+  ways_to(line, shape).min_by(way => geometry.squared_distance(way.from, way.to))
+    else panic("a shape has a corner")
+}
+
+// Where a line first meets a shape. A gap that rounds to 0 m counts, since it may come from
+// plotting alone.
+pub fn first_meeting(line: Segment, shape: Shape) -> Point? {
+  near = F64(reach_around(shape, 0.5))  // This only saves measuring every way in metres.
+  var places = ways_to(line, shape)
+    .filter(way => units_long(way) <= near and whole_metres(way) == 0)
+    .map(way => way.from)
+  if shape.first_touch(line) is some(progress) { places.push(point_at(line, progress)) }
+  places.min_by(place => line.progress(place))
 }
 
 // The way from a line, square to it, to a place that's abeam.
@@ -180,7 +198,7 @@ pub fn way_abeam(line: Segment, side: Side, spot: Offset) -> Segment {
   along = F64(spot.along) / squared_length
   to_port = F64(if side is :port { spot.off } else { -spot.off }) / squared_length
   Segment {
-    from: point_along(line, along),
+    from: point_at(line, spot.along),
     to: Point {
       x: snap(F64(line.from.x) + east * along - north * to_port),
       y: snap(F64(line.from.y) + north * along + east * to_port),

@@ -182,3 +182,27 @@ pub fn Shape.closest_abeam(self, line: Segment, side: Side, reach: Reach) -> Off
   for corner in 0..@corners.size { spots += line.ends_abeam(side, @edge(corner)) }
   spots.filter(spot => line.is_in_reach(reach, spot)).min_by(spot => (spot.off, spot.along))
 }
+
+// How far along the line it first meets an edge, measured as `progress` is, and rounded down.
+fn Segment.first_meeting(self, edge: Segment) -> Int? {
+  if not @meets(edge) { return none }
+
+  (a, b) = (@offset(:port, edge.from), @offset(:port, edge.to))
+  if a.off == b.off { return max(min(a.along, b.along), 0) }  // The edge lies along the line.
+
+  Int((i128(a.along) * b.off - i128(b.along) * a.off).floor_div(b.off - a.off))
+}
+
+// How far along the line it's first on the outline or inside it, measured as `progress` is.
+pub fn Shape.first_touch(self, line: Segment) -> Int? {
+  claim (result is not none) == @touches(line)
+
+  if @encloses(line.from) { return 0 }
+
+  var meetings = List<Int>()
+  for corner in 0..@corners.size {
+    if line.first_meeting(@edge(corner)) is some(along) { meetings.push(along) }
+  }
+
+  meetings.min()
+}

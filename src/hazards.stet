@@ -7,7 +7,8 @@ import ./plan { Hazard }
 // A hazard gets a note if the leg comes this close to its margin.
 const nearby_metres = 0.5 * chart.metres_per_mile
 
-// Where a leg is closest to a hazard, in metres, and how the hazard lies from the bow there.
+// Where a leg is closest to a hazard, in metres, and how the hazard lies from the bow there. One
+// that's on the track is 0 m off and dead ahead, where the leg first meets it.
 pub data Approach { along: Int, off: Int, from_bow: Angle }
 
 // Where a hazard is closest on one beam, in metres.
@@ -16,7 +17,7 @@ pub data Beam { side: Side, along: Int, off: Int }
 pub data Notice {
   hazard: Size,  // This is an index into the plan's hazards.
   is_warning: Bool,
-  approach: Approach?,     // There's none if the leg runs over the hazard.
+  approach: Approach,
   beams: List<Beam> = [],  // These are the sides on which it's abeam inside its margin, port first.
 }
 
@@ -53,8 +54,8 @@ spec fn is_found_both_ways(leg: Segment, hazard: Hazard) -> Bool {
   comes_within(leg, hazard, hazard.margin) and comes_within(leg.reversed(), hazard, hazard.margin)
 }
 
-// Lists the warnings and then the notes. Each are in the order that the leg passes them, except
-// that hazards on the track come first.
+// Lists the warnings and then the notes. Each are in the order that the leg comes to them, and ties
+// keep the plan's order.
 pub fn notices(hazards: [Hazard], leg: Segment) -> List<Notice> {
   claim every index, hazard in hazards {
     comes_within(leg, hazard, hazard.margin) == warns_of(result, index)
@@ -75,15 +76,17 @@ pub fn notices(hazards: [Hazard], leg: Segment) -> List<Notice> {
     }
   }
 
-  found.sorted_by(notice => (not notice.is_warning, notice.approach?.along else -1))
+  found.sorted_by(notice => (not notice.is_warning, notice.approach.along))
 }
 
 pub spec fn warns_of(found: [Notice], hazard: Int) -> Bool {
   any notice in found { notice.hazard == hazard and notice.is_warning }
 }
 
-fn approach(leg: Segment, hazard: Hazard) -> Approach? {
-  if hazard.shape.touches(leg) { return none }
+fn approach(leg: Segment, hazard: Hazard) -> Approach {
+  if chart.first_meeting(leg, hazard.shape) is some(place) {
+    return Approach { along: metres_to(leg, place), off: 0, from_bow: 0 }
+  }
 
   gap = chart.closest_approach(leg, hazard.shape)
   Approach {

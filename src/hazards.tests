@@ -41,13 +41,13 @@ test "a margin may be larger than the world" {
 test "warnings come first, and hazards change sides on the way back" {
   dangers = [rock(200, 1500), rock(-50, 500), rock(0, 1000)]
   expect notices(dangers, northward()) == [
-    Notice { hazard: 2, is_warning: true, approach: none },
     Notice {
       hazard: 1,
       is_warning: true,
       approach: Approach { along: 501, off: 50, from_bow: -9000 },
       beams: [Beam { side: :port, along: 501, off: 50 }],
     },
+    Notice { hazard: 2, is_warning: true, approach: Approach { along: 1002, off: 0, from_bow: 0 } },
     Notice {
       hazard: 0,
       is_warning: false,
@@ -56,7 +56,7 @@ test "warnings come first, and hazards change sides on the way back" {
   ]
   back = notices(dangers, northward().reversed())
   expect back.map(notice => notice.hazard) == [2, 1, 0]
-  expect back.filter_map(notice => notice.approach?.from_bow) == [9000, -9000]
+  expect back.map(notice => notice.approach.from_bow) == [0, 9000, -9000]
 }
 
 test "notes come in sailing order" {

@@ -84,6 +84,18 @@ test "each hazard has the number that the card gives it" {
   }
 }
 
+test "a hazard on the track takes its number from where the leg meets it" {
+  drawn = first_sketch(Plan {
+    ..route([(0, 0), (0, 1000)]),
+    hazards: [
+      Hazard { name: "Bar", shape: shape([(-250, 750), (500, 750)]), margin: 10.0 },
+      Hazard { name: "Rock", shape: shape([(250, 250)]), margin: 300.0 },
+    ],
+  })
+
+  expect badge_at(drawn, "1") == (222.0, 207.0) and badge_at(drawn, "2") == (78.0, 93.0)
+}
+
 test "a reef's margin is drawn as wide as a rock's, on every side" {
   (reef, edge) = each(
     (block(250, 250, 500, 500), "M207.0 207.0L264.0 207.0L264.0 150.0L207.0 150.0Z"),

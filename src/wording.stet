@@ -98,10 +98,8 @@ fn hazard_line(plan: Plan, card: Card, notice: Notice, label: Int) -> Text {
 
 // Where the hazard is closest, and then each other side that it's abeam on.
 fn passing(card: Card, notice: Notice) -> Text {
-  approach = notice.approach else return "is on the track."
+  approach = notice.approach
   when = when_passed(card, approach.along)
-
-  // So small a gap may come from plotting alone, so its direction means nothing.
   if approach.off == 0 { return "is on the track {when}." }
 
   look = by_eye(approach.from_bow)

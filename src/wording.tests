@@ -68,7 +68,7 @@ test "a card says when its leg runs aground, has no marks or needs no turn" {
   words = of(trip, cards.deck(trip), 0)
   expect words.warnings == [
     "WARNING: this leg crosses land at Cay.",
-    "WARNING: Rock (1) is on the track. You pass inside its 0 m margin.",
+    "WARNING: Rock (1) is on the track after 701 m. You pass inside its 0 m margin.",
   ]
   expect words.crossing == "No position check: no landmark is in clear view at a usable distance."
   expect words.onward == "Then hold 000°C."
