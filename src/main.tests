@@ -165,3 +165,13 @@ test "a reef across the leg has its distance, and its place among the warnings" 
       The passage ends here.
     """)
 }
+
+test "a number after a minutes mark isn't taken as seconds" with scenarios {
+  with_tool(() => {
+    write_file("plan", lagoon + "hazard Rock\nmargin 100m\n12°36'50N 61°24'03W\n")
+    expect run_command("plan --text") == CommandResult {
+      exit_code: 1,
+      stderr: "pilotage: line 9: a number follows the minutes mark: mark it as seconds, as in 36'50\", or use a decimal point, as in 36.50'\n",
+    }
+  })
+}
