@@ -203,3 +203,28 @@ test "a variation with no side is refused" {
     message: "expected a variation such as 15W",
   }
 }
+
+type UnderSixty = Int where 0 <= it < 60
+
+test "wherever an angle goes, a number after a minutes mark needs a seconds mark" (
+  minutes: UnderSixty,
+  last: UnderSixty,
+  is_spaced: (Bool, Bool),
+) {
+  (template, line) = each(
+    ("variation @W\nwaypoint A\n12 -61\nwaypoint B\n13 -61", 1),
+    (route + "deviation 090 @E", 6),
+    (route + "waypoint C\n@N 61W", 7),
+    (route + "hazard Rock\nmargin 50m\n12N @W", 8),
+  )
+  degrees = if is_spaced.0 { "12 " } else { "12°" }
+  gap = if is_spaced.1 { " " } else { "" }
+  angle = "{degrees}{minutes}{each("'", "′", "’")}{gap}{last}"
+  expect read(template.replace("@", angle)) fails Mistake { line: at, message }
+    and at == line
+    and message.contains("mark it as seconds")
+    and message.contains("use a decimal point")
+
+  expect read(template.replace("@", angle + "\""))
+    == read(template.replace("@", "12 {minutes} {last}"))
+}
