@@ -60,7 +60,8 @@ cards couldn't be written.
 
 Waypoints, landmarks and hazards may have `note` lines, which go on the cards. A position may also be
 written as `12°36'30"N 61°24'W`, `12°36'.50N 61°24'.00W` or `12.608, -61.4`. An angle starts with its
-degrees, so half a degree east is `0°30'E` or `0.5E`. Distances are in `m` or `nm`.
+degrees, so half a degree east is `0°30'E` or `0.5E`. A number after a minutes mark needs a seconds
+mark, so `12°36'30N` is refused. Distances are in `m` or `nm`.
 
 ## Limits
 

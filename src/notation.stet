@@ -16,6 +16,9 @@ const marks_by_place: List<List<Text>> = [
 // In degrees, with north and east positive.
 pub data Position { latitude: F64, longitude: F64 }
 
+// The 50 in 36'50 could be seconds or the decimals of the minutes, which are 600 m apart.
+pub data UnmarkedSeconds {}
+
 // Takes only digits and a point, so no sign, exponent or "nan".
 fn read_unsigned(text: Str) -> F64? {
   if not text.bytes.all(byte => number_characters.has(byte)) { return none }
@@ -37,24 +40,26 @@ fn cut_number(text: Str) -> (Str, Str) {
   (text[..end], text[end..])
 }
 
-// Splits off a number and its mark, if it has one of these. A chart may print the mark ahead of the
-// fraction, as in 37'.20.
-fn cut_part(text: Str, marks: [Text]) -> (Text, Str) {
+// Splits off a number and its mark, and says whether it has one of these. A chart may print the
+// mark ahead of the fraction, as in 37'.20.
+fn cut_part(text: Str, marks: [Text]) -> (Text, Bool, Str) {
   (number, after) = cut_number(text)
-  mark = marks.first_where(one => after.trim().starts_with(one)) else return (number, after)
+  mark = marks.first_where(one => after.trim().starts_with(one)) else return (number, false, after)
   rest = after.trim().trim_prefix(mark)
-  if not rest.starts_with(".") { return (number, rest) }
+  if not rest.starts_with(".") { return (number, true, rest) }
 
   (fraction, beyond) = cut_number(rest)
-  (number + fraction, beyond)
+  (number + fraction, true, beyond)
 }
 
 // Reads degrees, and then any minutes and seconds. Only the last part may have a fraction.
 fn read_degrees(text: Str) -> F64? {
-  var rest = text.trim(), degrees = 0.0
+  var rest = text.trim(), degrees = 0.0, follows_mark = false
   for place, marks in marks_by_place {
-    (part, after) = cut_part(rest, marks)
+    (part, is_marked, after) = cut_part(rest, marks)
     number = try read_unsigned(part)
+    if place == 2 and follows_mark and not is_marked { fail UnmarkedSeconds {} }
+    follows_mark = is_marked
 
     // A part such as .5 or 050 is more likely the decimals of the one before it.
     (whole, fraction) = part.cut('.')

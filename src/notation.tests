@@ -34,9 +34,15 @@ test "a fraction may follow its mark, as it does on a chart" {
   expect read_correction("14°.8W") == -1480
 }
 
+test "seconds are read if they're marked, or if the minutes aren't" {
+  found = read_position(each("12°36'50\"N 61W", "12 36 50N 61W", "12°36 50N 61W"))
+  expect found is some(position) and position.latitude.is_near(12.0 + 2210.0 / 3600.0, 1e-9)
+}
+
 test "a number isn't taken for a unit that it wasn't meant as" {
   expect read_correction("30'E") is none
-  expect read_position(each("13°30\"N 61W", "12 37 .2N 61W", "12°37'050N 61W")) is none
+  expect read_position(each("13°30\"N 61W", "12 37 .2N 61W")) is none
+  expect read_position("12°37'050N 61W") fails UnmarkedSeconds {}
 }
 
 test "a correction needs its side, unless it's zero" {
@@ -112,6 +118,16 @@ test "an angle means what its marks say, and is refused if its parts are out of 
   }
 
   text = parts.map(part => part.written()).join("")
+  if parts is [a, b, c]
+      and a.mark is (none | some(:degrees))
+      and b.mark == Unit.minutes
+      and c.mark != Unit.seconds
+      and (a.fraction, b.fraction) == (none, none) {
+    expect read_position("{text}N {text}W") fails UnmarkedSeconds {}
+    expect read_correction("{text}E") fails UnmarkedSeconds {}
+    return
+  }
+
   position = read_position("{text}N {text}W")
   correction = read_correction("{text}E")
   expect (position is not none) == is_in_order and (correction is not none) == is_in_order

@@ -31,7 +31,9 @@ pub fn read(text: Str) -> Plan {
   var seen = Set<Kind>()
   for entry in entries(text) {
     if not seen.add(entry.kind) and not entry.kind.may_repeat { fail entry.head.repeated() }
-    add_entry(edit result, entry)
+    add_entry(edit result, entry) catch notation.UnmarkedSeconds(_) {
+      fail entry.head.unmarked_seconds()
+    }
   }
 
   if not seen.has(:variation) {
@@ -83,8 +85,8 @@ fn entries(text: Str) -> List<Entry> {
 
 // Each position is plotted the short way round from the others, so that a plan can cross 180°.
 fn read_point(line: Line, text: Str, edit span: Span?) -> Point {
-  position = notation.read_position(text)
-    else fail line.mistake("expected a position such as 12 35.6N 61 24.8W")
+  found = notation.read_position(text) catch _ { fail line.unmarked_seconds() }
+  position = found else fail line.mistake("expected a position such as 12 35.6N 61 24.8W")
   if position.latitude.abs() > chart.max_latitude or position.longitude.abs() > 180.0 {
     fail line.mistake("latitude can't be over {chart.max_latitude}°, or longitude over 180°")
   }
@@ -191,3 +193,10 @@ fn Line.distance(self) -> F64 {
 fn Line.mistake(self, message: Str) -> Mistake { Mistake { line: @number, message } }
 fn Line.repeated(self) -> Mistake { @mistake("'{@keyword}' is given twice") }
 fn Line.unexpected(self) -> Mistake { @mistake("didn't expect '{@keyword}' here") }
+
+fn Line.unmarked_seconds(self) -> Mistake {
+  @mistake(
+    "a number follows the minutes mark: mark it as seconds, as in 36'50\", "
+      + "or use a decimal point, as in 36.50'"
+  )
+}
