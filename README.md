@@ -42,6 +42,9 @@ cards couldn't be written.
     landmark Radio mast
       12 37.3N 61 23.4W
       overlooks 400m
+    landmark Channel buoy
+      12 36.5N 61 24.3W
+      range 2nm
 
     hazard Whale Rock
       12 36.8N 61 23.95W
@@ -52,10 +55,10 @@ cards couldn't be written.
 |-|-|
 | `variation` | Required. Degrees east or west, or `0`. |
 | `deviation` | A heading on the steering compass, and its deviation. Give as many as you have. Headings between them are interpolated. |
-| `visibility` | How far off a landmark may be. It's 12 nm if you leave it out. |
+| `visibility` | How far off any landmark may be, whatever its `range`. It's 12 nm if you leave it out. |
 | `waypoint` | One position. List at least two, in outbound order. |
 | `island` | Three or more positions round its shore. The outline closes by itself. |
-| `landmark` | One position. **If it's inland, it needs `overlooks`**, or its own island hides it. `overlooks 400m` says that it shows above that island's land within 400 m of it. |
+| `landmark` | One position. **If it's inland, it needs `overlooks`**, or its own island hides it. `overlooks 400m` says that it shows above that island's land within 400 m of it. `range 2nm` says that it can't be seen from further off than that. |
 | `hazard` | A `margin`, and one position for a rock, two for a line or more for a reef's outline. |
 
 Waypoints, landmarks and hazards may have `note` lines, which go on the cards. A position may also be

@@ -175,3 +175,34 @@ test "a number after a minutes mark isn't taken as seconds" with scenarios {
     }
   })
 }
+
+test "a landmark is chosen only within its range, and within the visibility" with scenarios {
+  plan = lagoon + """
+    visibility 8nm
+    landmark Buoy
+      12 38.7N 61 24.2W
+      range 2nm
+    landmark Peak
+      12 37N 61 18W
+    landmark Volcano
+      12 29.7N 61 28.5W
+      range 30nm
+    """
+  expect_cards(plan, """
+    Outbound 1 of 1: Outside to Lagoon
+      Steer 015°C (015°M, 000°T) for 1.00 nm.
+      At Lagoon, 12°37.000'N 061°24.000'W.
+        A  008°M  Buoy, 1.70 nm off, ahead.
+        B  105°M  Peak, 5.87 nm off, on the starboard beam.
+      Sight lines cross: A and B at 83°.
+      The passage ends here.
+
+    Return 1 of 1: Lagoon to Outside
+      Steer 195°C (195°M, 180°T) for 1.00 nm.
+      At Outside, 12°36.000'N 061°24.000'W.
+        A  095°M  Peak, 5.95 nm off, on the port beam.
+        B  230°M  Volcano, 7.66 nm off, on the starboard bow.
+      Sight lines cross: A and B at 45°.
+      The passage ends here.
+    """)
+}

@@ -120,6 +120,7 @@ test "a plan of extremes makes both cards" (drawn: [Extreme; 7], is_west: Bool, 
     {places[4]}
     landmark L
     overlooks {distance}
+    range {distance}
     {places[5]}
     hazard H
     margin {distance}

@@ -15,6 +15,7 @@ pub data Landmark {
   name: Text,
   point: Point,
   overlooks: F64 = default_overlook,  // It shows above its own island within this distance.
+  range: F64? = none,                 // It can't be seen from further off than this.
   notes: List<Text> = [],
 }
 

@@ -9,15 +9,15 @@ import ./plan { Hazard, Island, Landmark, Plan, Waypoint, default_overlook }
 pub data Mistake { line: Int?, message: Text }
 
 // What may begin an entry, and what may come on the lines below it.
-table Kind   | is_place: Bool | details: List<Text>   | may_repeat: Bool {
-  title      | false          | []                    | false
-  variation  | false          | []                    | false
-  deviation  | false          | []                    | true
-  visibility | false          | []                    | false
-  waypoint   | true           | ["note"]              | true
-  island     | true           | []                    | true
-  landmark   | true           | ["note", "overlooks"] | true
-  hazard     | true           | ["note", "margin"]    | true
+table Kind   | is_place: Bool | details: List<Text>            | may_repeat: Bool {
+  title      | false          | []                             | false
+  variation  | false          | []                             | false
+  deviation  | false          | []                             | true
+  visibility | false          | []                             | false
+  waypoint   | true           | ["note"]                       | true
+  island     | true           | []                             | true
+  landmark   | true           | ["note", "overlooks", "range"] | true
+  hazard     | true           | ["note", "margin"]             | true
 }
 
 type Line { number: Int, keyword: Text, value: Text }
@@ -143,6 +143,7 @@ fn add_entry(edit plan: Plan, entry: Entry) {
         name,
         point: entry.only_point(),
         overlooks,
+        range: entry.distance("range"),
         notes: entry.notes(),
       })
     }

@@ -14,6 +14,7 @@ test "every part of a plan is read" {
     landmark Mast #2
       12 36.5N 61 18.1W
       overlooks 200m
+      range 2nm
       note Red and white
     hazard Rock
       margin 0.5nm
@@ -38,6 +39,7 @@ test "every part of a plan is read" {
       name: "Mast #2",
       point: chart.plot(12.60833333, -61.30166667),
       overlooks: 200.0,
+      range: 3704.0,
       notes: ["Red and white"],
     },
   ]
@@ -63,6 +65,10 @@ test "a mistake is refused, with its line" {
     ("hazard Rock\n12 -61\nmargin 5m\nmargin 6m", 9, "'margin' is given twice"),
     ("island Cay\n12 -61\n13 -61", 6, "Cay needs at least three positions below it"),
     ("landmark Mast\n12 -61\n13 -61", 6, "Mast needs exactly one position below it"),
+    ("landmark Buoy\n12 -61\nrange 2", 8, "expected a distance such as 150m or 0.2nm"),
+    ("landmark Buoy\nrange 2nm\n12 -61\nrange 3nm", 9, "'range' is given twice"),
+    ("range 2nm", 6, "didn't expect 'range' here"),
+    ("hazard Rock\n12 -61\nmargin 5m\nrange 2nm", 9, "didn't expect 'range' here"),
     ("waypoint C\n12.7 -61.4", 6, "C is in the same place as the waypoint before it"),
     ("waypoint C\n12 35N", 7, "expected a position such as 12 35.6N 61 24.8W"),
     ("waypoint C\n86 0", 7, "latitude can't be over 85°, or longitude over 180°"),

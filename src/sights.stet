@@ -32,6 +32,12 @@ spec fn has_clear_view(plan: Plan, eye: Point, landmark: Landmark) -> Bool {
   }
 }
 
+// Rule 8. The half metre is so that plotting can't hide a landmark that's exactly at its range.
+spec fn is_within_own_range(line: Segment, landmark: Landmark) -> Bool {
+  range = landmark.range else return true
+  chart.metres(line) returns _ and chart.metres(line) < range + 0.5
+}
+
 // The direction and distance of a landmark that's in view. These specs say `returns` because the
 // prover can't follow the chart's trigonometry far enough to see that it never panics.
 spec fn view_of(plan: Plan, eye: Point, landmark: Landmark) -> (Int, Int)? {
@@ -40,7 +46,7 @@ spec fn view_of(plan: Plan, eye: Point, landmark: Landmark) -> (Int, Int)? {
 
   metres = chart.whole_metres(line)
   is_in_range = not (metres < 50 or F64(metres) > plan.visibility)
-  if is_in_range and has_clear_view(plan, eye, landmark) {
+  if is_in_range and is_within_own_range(line, landmark) and has_clear_view(plan, eye, landmark) {
     (chart.direction(line), metres)
   } else {
     none
@@ -69,7 +75,7 @@ spec fn leaves_none_out(plan: Plan, eye: Point, check: [Sight]) -> Bool {
   }
 }
 
-// Rules 1 and 6, in terms of the plan's own landmarks.
+// Rules 1, 6 and 8, in terms of the plan's own landmarks.
 pub spec fn is_sound_check(plan: Plan, eye: Point, check: [Sight]) -> Bool {
   (every sight in check { is_true_sight(plan, eye, sight) })
     and check.size <= 3
@@ -88,6 +94,7 @@ fn sight_of(plan: Plan, eye: Point, index: Size) -> Sight? {
   line = Segment { from: eye, to: landmark.point }
   metres = chart.whole_metres(line)
   if metres < min_metres or F64(metres) > plan.visibility { return none }
+  if landmark.range is some(range) and not (chart.metres(line) < range + 0.5) { return none }
   if plan.islands.any(island => hides(island, landmark, eye)) { return none }
 
   Sight { landmark: index, direction: chart.direction(line), metres }

@@ -70,6 +70,28 @@ test "the plan's visibility sets the range, whether it's under 12 miles or over"
   expect position_check(hazy, at(0, 0)).map(sight => sight.landmark) == [1]
 }
 
+test "a mark beyond its own range gives way to the rest" {
+  others = [mark("east", 1000, 0), mark("far north", 0, 9000)]
+  buoy = mark("buoy", 0, 2000)
+  expect chosen([Landmark { ..buoy, range: 2010.0 }] + others) == ["buoy", "east"]
+  expect chosen([Landmark { ..buoy, range: 1990.0 }] + others) == ["east", "far north"]
+}
+
+test "a long range doesn't outdo the plan's visibility" {
+  expect chosen([Landmark { ..mark("volcano", 0, 22_300), range: 55_000.0 }]) == []
+}
+
+type Afar = Int where 100 <= it <= 15_000
+
+test "a mark is in view exactly at its range, and not a metre beyond" (east: Afar, north: Afar) {
+  buoy = mark("buoy", east, north)
+  metres = chart.metres(Segment { from: at(0, 0), to: buoy.point })
+
+  // Plotting may have moved it up to 16 cm further off.
+  expect chosen([Landmark { ..buoy, range: metres - each(0.0, 0.16) }]) == ["buoy"]
+  expect chosen([Landmark { ..buoy, range: metres - 0.6 }]) == []
+}
+
 test "the one mark that gives a check is found, wherever it comes in a long list" {
   var marks = List.filled_by(300, index => mark("north {index}", 0, 1000 + index))
   marks.insert(each(0, 40, 150, 300), mark("east", 9000, 0))
