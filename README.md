@@ -15,7 +15,8 @@ a chart.
 
 Open the page in a browser and print it. `--text` gives the same words without the sketches. The exit
 code is 1 for a mistake in the plan, 2 for a wrong command line or an unreadable plan, and 3 if the
-cards couldn't be written.
+cards couldn't be written. A likely slip, such as `margin 0.2m`, gets a note on standard error, and
+the cards are still made from the plan as it's written.
 
 ## Writing a plan
 

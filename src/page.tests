@@ -1,9 +1,11 @@
+import ./doubts
 import ./plan_file
 
 const sample: [u8] = embed "../examples/tobago-cays.plan"
 
 fn page_for(source: Str) -> Text {
   trip = plan_file.read(source)
+  _ = doubts.about(trip)  // A crash while looking for slips would lose the cards too.
   html(trip, cards.deck(trip)).into_text()
 }
 
