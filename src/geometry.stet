@@ -185,6 +185,8 @@ pub fn Shape.closest_abeam(self, line: Segment, side: Side, reach: Reach) -> Off
 
 // How far along the line it first meets an edge, measured as `progress` is, and rounded down.
 fn Segment.first_meeting(self, edge: Segment) -> Int? {
+  claim (result is not none) == @meets(edge)
+
   if not @meets(edge) { return none }
 
   (a, b) = (@offset(:port, edge.from), @offset(:port, edge.to))
@@ -201,6 +203,8 @@ pub fn Shape.first_touch(self, line: Segment) -> Int? {
 
   var meetings = List<Int>()
   for corner in 0..@corners.size {
+    invariant meetings.is_empty() == every done in 0..corner { not line.meets(@edge(done)) }
+
     if line.first_meeting(@edge(corner)) is some(along) { meetings.push(along) }
   }
 
