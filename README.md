@@ -88,15 +88,18 @@ Proved, for the cards of any plan once it's plotted on the program's chart, whos
   inside one. The exception is an island that the landmark stands on, where the line is first cut
   short, at the nearest point of the grid. That the cut is as long as what the landmark `overlooks`,
   and which islands a landmark stands on, are only tested.
-- A card's marks are within the plan's `visibility`, and each has its own landmark's bearing and
-  distance from the end of the leg. Their sight lines cross at 30° or more, and still do once the
-  bearings are rounded.
+- A card's marks are within the plan's `visibility` and their own `range`, to half a metre, and each
+  has its own landmark's bearing and distance from the end of the leg. Their sight lines cross at 30°
+  or more, and still do once the bearings are rounded.
 - If any two of the plan's landmarks are in view and cross that well, the card has two marks. It has a
   third if another crosses both of those, and at least one if any is in view. A landmark within 50 m
   doesn't count. That a clear view is never taken for a hidden one is only tested.
 - A leg has a warning, both ways, if any part of it is within a hazard's margin, or if it starts or
   ends inside a reef. A margin is rounded outward to the grid. That the chart's scale is taken where
   it makes the margin widest is only tested. A leg also has a warning for each island that it touches.
+- Unless a warning says that its hazard is on the track, it names each side on which any of the
+  outline is abeam and within the margin, both ways. One that the leg touches is always on the track.
+  That it names no needless side, and calls no other hazard on the track, are only tested.
 - The inside of an outline is what lies across its shore from the open sea.
 - The heading to steer is a whole degree from 0 to 359, and no other is closer to the leg's own course,
   given the variation and the deviation between the nearest two rows of the plan. A bearing allows for
@@ -107,7 +110,8 @@ Proved, for the cards of any plan once it's plotted on the program's chart, whos
 
 The proofs take the chart's trigonometry as given, so plotting a position and measuring a line's
 direction and length are only tested. So are reading the plan, which of the usable marks are best,
-notes on nearby hazards, the rest of the wording, the sketches, and that no plan crashes the program.
+the distances in a warning, the order of warnings, notes on nearby hazards, notes on likely slips, the
+rest of the wording, the sketches, and that no plan crashes the program.
 
 One script checks every card of a 100-leg route against a separate model, once among 100 islands and
 600 landmarks, and once in haze among cays whose marks are all ashore. It checks the headings and the

@@ -183,6 +183,8 @@ pub fn closest_approach(line: Segment, shape: Shape) -> Segment {
 // Where a line first meets a shape. A gap that rounds to 0 m counts, since it may come from
 // plotting alone.
 pub fn first_meeting(line: Segment, shape: Shape) -> Point? {
+  claim if shape.touches(line) { result is not none }
+
   near = F64(reach_around(shape, 0.5))  // This only saves measuring every way in metres.
   var places = ways_to(line, shape)
     .filter(way => units_long(way) <= near and whole_metres(way) == 0)

@@ -1,6 +1,6 @@
 // Plane geometry on a grid of whole numbers. No test of touching rounds, so a line that only grazes
 // a corner always counts as touching it.
-part geometry_proofs, inside_proofs, margin_proofs
+part geometry_proofs, inside_proofs, margin_proofs, abeam_proofs
 
 pub type Coordinate = Int where -400_000_000 <= it <= 400_000_000
 
@@ -178,8 +178,23 @@ fn Segment.is_in_reach(self, reach: Reach, spot: Offset) -> Bool {
 // The closest place that's abeam on one side and within reach, and the earliest of equals. The line
 // mustn't touch the shape, so that each edge is closest at an end of the part that's abeam.
 pub fn Shape.closest_abeam(self, line: Segment, side: Side, reach: Reach) -> Offset? {
+  claim every corner in 0..@corners.size {
+    line.ends_abeam(side, @edge(corner)) returns _
+      and every end in line.ends_abeam(side, @edge(corner)) {
+        if line.is_in_reach(reach, end) { result is some(spot) and spot.off <= end.off }
+      }
+  }
+
   var spots = List<Offset>()
-  for corner in 0..@corners.size { spots += line.ends_abeam(side, @edge(corner)) }
+  for corner in 0..@corners.size {
+    invariant every done in 0..corner {
+      line.ends_abeam(side, @edge(done)) returns _
+        and every end in line.ends_abeam(side, @edge(done)) { spots.has(end) }
+    }
+
+    spots += line.ends_abeam(side, @edge(corner))
+  }
+
   spots.filter(spot => line.is_in_reach(reach, spot)).min_by(spot => (spot.off, spot.along))
 }
 

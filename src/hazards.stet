@@ -54,6 +54,47 @@ spec fn is_found_both_ways(leg: Segment, hazard: Hazard) -> Bool {
   comes_within(leg, hazard, hazard.margin) and comes_within(leg.reversed(), hazard, hazard.margin)
 }
 
+// Rule 7, from the boat's side: some place on the outline is square to some place on the leg, and
+// in the margin.
+pub proof fn passing_abeam_is_found(
+  leg: Segment,
+  hazard: Hazard,
+  notice: Notice,
+  side: Side,
+  corner: Int,
+  places: Places,
+) {
+  spec reach = chart.reach_around(hazard.shape, hazard.margin)
+
+  require notice.approach.off != 0, has_every_beam(leg, hazard, notice)
+  require 0 <= corner < hazard.shape.corners.size, places.steps > 0, places.are_on_both()
+  require places.are_abeam(side, leg, hazard.shape.edge(corner))
+  require places.are_within(reach, leg, hazard.shape.edge(corner))
+
+  claim any beam in notice.beams { beam.side == side }
+
+  geometry.no_side_is_missed(hazard.shape, corner, leg, side, reach, places)
+}
+
+// A hazard that's on the track needs no side.
+pub spec fn has_every_beam(leg: Segment, hazard: Hazard, notice: Notice) -> Bool {
+  notice.approach.off == 0
+    or (not hazard.shape.touches(leg)
+      and has_beam_if_abeam(leg, hazard, :port, notice.beams)
+      and has_beam_if_abeam(leg, hazard, :starboard, notice.beams))
+}
+
+spec fn has_beam_if_abeam(leg: Segment, hazard: Hazard, side: Side, found: [Beam]) -> Bool {
+  if not (hazard.margin >= 0.0 and chart.reach_around(hazard.shape, hazard.margin) returns _) {
+    return false
+  }
+
+  reach = chart.reach_around(hazard.shape, hazard.margin)
+  hazard.shape.closest_abeam(leg, side, reach) returns _
+    and (hazard.shape.closest_abeam(leg, side, reach) is none
+      or any beam in found { beam.side == side })
+}
+
 // Lists the warnings and then the notes. Each are in the order that the leg comes to them, and ties
 // keep the plan's order.
 pub fn notices(hazards: [Hazard], leg: Segment) -> List<Notice> {
@@ -61,9 +102,12 @@ pub fn notices(hazards: [Hazard], leg: Segment) -> List<Notice> {
     comes_within(leg, hazard, hazard.margin) == warns_of(result, index)
   }
 
+  claim every notice in result { gives_every_side(hazards, leg, notice) }
+
   var found = List<Notice>()
   for index, hazard in hazards {
     invariant every notice in found { notice.hazard < index }
+    invariant every notice in found { gives_every_side(hazards, leg, notice) }
 
     is_warning = comes_within(leg, hazard, hazard.margin)
     if is_warning or comes_within(leg, hazard, hazard.margin + nearby_metres) {
@@ -83,7 +127,14 @@ pub spec fn warns_of(found: [Notice], hazard: Int) -> Bool {
   any notice in found { notice.hazard == hazard and notice.is_warning }
 }
 
+pub spec fn gives_every_side(hazards: [Hazard], leg: Segment, notice: Notice) -> Bool {
+  hazards.get(notice.hazard) is some(hazard)
+    and (not notice.is_warning or has_every_beam(leg, hazard, notice))
+}
+
 fn approach(leg: Segment, hazard: Hazard) -> Approach {
+  claim if hazard.shape.touches(leg) { result.off == 0 }
+
   if chart.first_meeting(leg, hazard.shape) is some(place) {
     return Approach { along: metres_to(leg, place), off: 0, from_bow: 0 }
   }
@@ -97,6 +148,11 @@ fn approach(leg: Segment, hazard: Hazard) -> Approach {
 }
 
 fn beams(leg: Segment, hazard: Hazard) -> List<Beam> {
+  claim if not hazard.shape.touches(leg) {
+    has_beam_if_abeam(leg, hazard, :port, result)
+      and has_beam_if_abeam(leg, hazard, :starboard, result)
+  }
+
   if hazard.shape.touches(leg) { return [] }
 
   reach = chart.reach_around(hazard.shape, hazard.margin)

@@ -2,7 +2,7 @@
 import ./cards { Card }
 import ./chart
 import ./compass { Angle, WholeDegrees }
-import ./hazards { Notice }
+import ./hazards { Beam, Notice }
 import ./notation
 import ./plan { Plan }
 import ./sights { Sight }
@@ -87,6 +87,8 @@ fn hazard_line(plan: Plan, card: Card, notice: Notice, label: Int) -> Text {
     result.starts_with("WARNING: {plan.hazards[notice.hazard].name}")
   }
 
+  claim result.contains(passing(card, notice))
+
   hazard = plan.hazards[notice.hazard]
   (heading, side) = if notice.is_warning { ("WARNING", "inside") } else { ("Nearby", "outside") }
   margin = notation.distance(hazard.margin)
@@ -98,20 +100,31 @@ fn hazard_line(plan: Plan, card: Card, notice: Notice, label: Int) -> Text {
 
 // Where the hazard is closest, and then each other side that it's abeam on.
 fn passing(card: Card, notice: Notice) -> Text {
+  claim if notice.approach.off != 0 {
+    every beam in notice.beams { result.contains(beam.side.name) }
+  }
+
   approach = notice.approach
   when = when_passed(card, approach.along)
   if approach.off == 0 { return "is on the track {when}." }
 
   look = by_eye(approach.from_bow)
   var text = "is {notation.distance(F64(approach.off))} {look} {when}."
-  for beam in notice.beams {
-    if look.contains(beam.side.name) { continue }
+  for at, beam in notice.beams {
+    invariant text.contains(look)
+    invariant every done in notice.beams[..at] { text.contains(done.side.name) }
 
-    off = notation.distance(F64(beam.off))
-    text.add(" It is also {off} on the {beam.side.name} beam {when_passed(card, beam.along)}.")
+    if not look.contains(beam.side.name) { text.add(also_abeam(card, beam)) }
   }
 
   text
+}
+
+fn also_abeam(card: Card, beam: Beam) -> Text {
+  claim result.contains(beam.side.name)
+
+  off = notation.distance(F64(beam.off))
+  " It is also {off} on the {beam.side.name} beam {when_passed(card, beam.along)}."
 }
 
 spec fn describes(plan: Plan, shown: Mark, at: Int, sight: Sight) -> Bool {
