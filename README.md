@@ -114,5 +114,6 @@ the distances in a warning, the order of warnings, notes on nearby hazards, note
 rest of the wording, the sketches, and that no plan crashes the program.
 
 One script checks every card of a 100-leg route against a separate model, once among 100 islands and
-600 landmarks, and once in haze among cays whose marks are all ashore. It checks the headings and the
-warnings, that each mark is in view, and that no better one was left out.
+600 landmarks, and once in haze among horseshoe reefs, and cays whose marks are all ashore. It checks
+the headings, the warnings with their sides and order, that each mark is in view, and that no better
+one was left out.

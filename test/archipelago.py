@@ -11,12 +11,12 @@ import random
 import re
 import subprocess
 
-from model import apart, bearing, clearance, cuts, edges, gap_to_line, is_inside, metres, touches
+from model import abeam, apart, bearing, clearance, cuts, edges, first_meeting, gap_to_line, is_inside, metres, touches
 
 random.seed(1)
 
 Plan = collections.namedtuple("Plan", "route islands marks hazards visibility")
-Mark = collections.namedtuple("Mark", "kind place overlooks")
+Mark = collections.namedtuple("Mark", "kind place overlooks range", defaults=[None])
 
 
 def somewhere():
@@ -43,6 +43,16 @@ def marks_on(corners):
     ]
 
 
+def horseshoe(start, end):
+    """A reef round the end of a leg, with a ragged arm down each side of it."""
+    def arm(sign):
+        return [complex(random.uniform(0.004, 0.008) * -i, sign * random.uniform(0.0005, 0.003)) for i in range(3)]
+
+    beyond = random.uniform(0.0003, 0.001)
+    corners = arm(1)[::-1] + [beyond + 0.003j, beyond - 0.003j] + arm(-1) + [0.004 - 0.006j, 0.004 + 0.006j]
+    return [end + corner * (end - start) / abs(end - start) for corner in corners]
+
+
 def write(plan):
     with open("random.plan", "w") as file:
         def entry(head, places=()):
@@ -59,6 +69,8 @@ def write(plan):
             entry(f"landmark L{i}", [mark.place])
             if mark.overlooks is not None:
                 entry(f"overlooks {mark.overlooks}m")
+            if mark.range is not None:
+                entry(f"range {mark.range}m")
         for i, (corners, margin) in enumerate(plan.hazards):
             entry(f"hazard H{i}\nmargin {margin}m", corners)
 
@@ -77,6 +89,8 @@ def islands_near(plan, start, end):
 def is_in_view(plan, eye, mark):
     distance = abs(metres(eye, mark.place))
     if not 50 <= round(distance) <= (plan.visibility or 12 * 1852):
+        return False
+    if mark.range is not None and round(distance) > mark.range:
         return False
     for corners in islands_near(plan, eye, mark.place).values():
         landfall = min(cuts(eye, mark.place, corners), default=1)
@@ -119,6 +133,7 @@ def check_marks(plan, card, eye, seen):
         seen[mark.kind if mark.overlooks is None else f"overlooking {mark.kind}"] += 1
     assert ("No position check" in card) == (len(chosen) < 2), card
     seen[f"{len(chosen)} marks"] += 1
+    seen["ranged"] += any(mark.range is not None for mark in chosen)
 
     # Plotting may put a waypoint that's centimetres from a shore on land, where nothing is in view.
     if not chosen and any(clearance(eye, eye, shore) < 0.16 for shore in islands_near(plan, eye, eye).values()):
@@ -137,6 +152,42 @@ def check_marks(plan, card, eye, seen):
             assert not in_view(mark), card
 
 
+WHEN = r"at the start|at the end|after [\d.]+ n?m"
+
+
+def along(when, start, end):
+    if when.startswith("at the"):
+        return 0 if when == "at the start" else abs(metres(start, end))
+    _, number, unit = when.split()
+    return float(number) * (1852 if unit == "nm" else 1)
+
+
+def check_passing(line, start, end, corners, margin, seen):
+    """The warning says where the leg meets its hazard, or else gives each side that it's abeam on."""
+    def is_at(when, distance):
+        return abs(along(when, start, end) - distance) < (11 if when.endswith("nm") else 1.5)
+
+    first = line.split(". ")[0]
+    more = re.findall(rf"It is also (\d+) m on the (\w+) beam ({WHEN})", line)
+    assert len(more) == line.count("It is also"), line
+    if "on the track" in first:
+        assert clearance(start, end, corners) < 0.7 and not more, line
+        assert is_at(re.search(WHEN, first)[0], first_meeting(start, end, corners)), line
+        seen["on the track"] += 1
+        return
+
+    seen[f"{len(more)} more sides"] += 1
+    for side, sign in [("port", 1), ("starboard", -1)]:
+        off, distance = abeam(start, end, corners, sign) or (math.inf, None)
+        if more and more[0][1] == side:
+            said, _, when = more.pop(0)
+            assert side not in first and off < margin + 1, line
+            assert abs(int(said) - off) < 1 and is_at(when, distance), line
+        else:
+            assert side in first or off > margin, line
+    assert not more, line
+
+
 def check_warnings(plan, card, start, end, seen):
     aground = [i for i, shore in islands_near(plan, start, end).items() if touches(start, end, shore)]
     assert list(map(int, re.findall(r"WARNING: this leg crosses land at I(\d+)", card))) == aground, card
@@ -148,6 +199,12 @@ def check_warnings(plan, card, start, end, seen):
         assert gap < margin + 1 if is_warned else gap > margin, card
         assert gap < margin + 927 if is_warned or is_noted else gap > margin + 926, card
         seen["warning"] += is_warned
+        if is_warned:
+            check_passing(re.search(rf"WARNING: H{i} .*", card)[0], start, end, corners, margin, seen)
+
+    # Miles are printed to 19 m, so a later warning may seem that much sooner.
+    alongs = [along(when, start, end) for when in re.findall(rf"WARNING: H.*? ({WHEN})", card)]
+    assert all(sooner < later + 19 for sooner, later in zip(alongs, alongs[1:])), card
 
 
 def check(plan):
@@ -184,7 +241,11 @@ assert large["3 marks"] > 100 and large["warning"] > 20, "the archipelago is too
 
 # Here cays crowd the route, every mark is ashore, and haze leaves few to choose from.
 cays = [ring(random.choice(route) + step(0.005, 0.03), 0.008, random.randrange(3, 12)) for _ in range(50)]
-hazy = check(Plan(route, cays, [mark for cay in cays for mark in marks_on(cay)], hazards, visibility=2500))
+ashore = [mark for cay in cays for mark in marks_on(cay)]
+ashore[::4] = [mark._replace(range=random.randrange(500, 4000)) for mark in ashore[::4]]
+lagoons = [(horseshoe(*leg), random.randrange(100, 400)) for leg in zip(route[::3], route[1::3])]
+hazy = check(Plan(route, cays, ashore, hazards + lagoons, visibility=2500))
 kinds = ["headland", "shore", "overlooking headland", "overlooking shore", "overlooking inland"]
+kinds += ["ranged", "on the track", "0 more sides", "1 more sides", "2 more sides"]
 for case in kinds + ["0 marks", "1 marks", "2 marks", "3 marks", "two islands"]:
     assert hazy[case] >= 10, f"too few cards have this case: {case}"

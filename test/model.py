@@ -6,6 +6,7 @@ and uses floats. That's good to well under a metre over these distances.
 A place is longitude + latitude * 1j, in degrees.
 """
 import cmath
+import itertools
 import math
 
 
@@ -60,3 +61,23 @@ def clearance(start, end, corners):
         min(gap_to_line(a, start, end), gap_to_line(start, a, b), gap_to_line(end, a, b))
         for a, b in edges(corners)
     )
+
+
+def abeam(start, end, corners, sign):
+    """The closest place that's abeam to port (1) or starboard (-1), as metres off and along."""
+    leg = metres(start, end)
+    turned = [metres(start, corner) * abs(leg) / leg for corner in corners]
+    spots = [(place.imag, place.real) for place in turned if 0 <= place.real <= abs(leg)]
+    for (a, b), along in itertools.product(edges(turned), [0, abs(leg)]):
+        if (a.real - along) * (b.real - along) < 0:
+            spots.append(((a + (b - a) * (along - a.real) / (b.real - a.real)).imag, along))
+    return min(((off * sign, along) for off, along in spots if off * sign > 0), default=None)
+
+
+def first_meeting(start, end, corners):
+    """How many metres along the line it first touches the outline, or comes within half a metre."""
+    if clearance(start, start, corners) < 0.5:
+        return 0
+    grazed = [abs(metres(start, corner)) for corner in corners if gap_to_line(corner, start, end) < 0.5]
+    length = abs(metres(start, end))
+    return min([share * length for share in cuts(start, end, corners)] + grazed, default=length)
