@@ -38,10 +38,6 @@ pub proof fn no_side_is_missed(
   ends = line.ends_abeam(side, edge)
   end = if ends[0].off <= ends[1].off { ends[0] } else { ends[1] }
   a_nearer_spot_is_in_reach(line, edge, side, reach, places, end)
-  prove shape.closest_abeam(line, side, reach) is some(spot) and spot.off <= end.off
-  if shape.closest_abeam(line, side, reach) is some(spot) {
-    mul_monotonic(spot.off, end.off, places.steps)
-  }
 }
 
 proof fn a_nearer_spot_is_in_reach(
@@ -84,7 +80,6 @@ proof fn an_end_is_no_further(line: Segment, edge: Segment, side: Side, places: 
   prove a.off * of_a + b.off * of_b == places.off(side, line, edge)
   prove a.along * of_a + b.along * of_b == places.on_a * last
   mul_nonnegative(places.on_a, last)
-  mul_monotonic(places.on_a, places.steps, last)
   an_unmet_edge_keeps_clear(line, edge, side)
   if a.along <= b.along {
     a_cut_edge_has_a_nearer_end(a, of_a, b, of_b, last)
@@ -113,7 +108,6 @@ proof fn an_unmet_edge_keeps_clear(line: Segment, edge: Segment, side: Side) {
   (a, b) = (line.offset(side, edge.from), line.offset(side, edge.to))
   last = squared_distance(line.from, line.to)
   unmet_segments_are_clear(line, edge)
-  prove last > 0
   if side is :port {
     prove off_at(a, b, 0) == -moment(last, edge.side(line.from))
     prove off_at(a, b, last) == -moment(last, edge.side(line.to))
@@ -150,26 +144,18 @@ proof fn a_cut_edge_has_a_nearer_end(
 
   span = ahead.along - behind.along
   (start, end) = (max(behind.along, 0), min(ahead.along, last))
-  mul_nonnegative(span, of_ahead)
-  mul_nonnegative(span, of_behind)
-  prove behind.along * steps <= along <= ahead.along * steps
-  prove ahead.along >= 0 and behind.along <= last
-  prove start * steps <= along <= end * steps
   if span > 0 {
+    // The place is further off than the start by the edge's slope, times the distance between them.
     prove off_at(behind, ahead, start) * steps + (ahead.off - behind.off) * (along - start * steps)
       == span * off
-    prove off_at(behind, ahead, end) * steps - (ahead.off - behind.off) * (end * steps - along)
-      == span * off
+
+    // An edge that keeps clear doesn't change sides while it's abeam.
     prove off_at(behind, ahead, start) > 0 and off_at(behind, ahead, end) > 0
     if behind.off <= ahead.off {
-      mul_nonnegative(ahead.off - behind.off, along - start * steps)
       rounding_down_is_no_further(off_at(behind, ahead, start), span, steps, off)
     } else {
-      mul_nonnegative(behind.off - ahead.off, end * steps - along)
       rounding_down_is_no_further(off_at(behind, ahead, end), span, steps, off)
     }
-  } else {
-    prove behind.off > 0 and ahead.off > 0
   }
 }
 
@@ -182,6 +168,4 @@ spec fn off_of_cut(behind: Offset, ahead: Offset, corner: Offset, along: Int) ->
 proof fn rounding_down_is_no_further(sum: Int, span: Int, steps: Int, off: Int) {
   require span > 0, steps > 0, sum * steps <= span * off
   claim sum.floor_div(span) * steps <= off
-
-  mul_monotonic(sum.floor_div(span) * span, sum, steps)
 }

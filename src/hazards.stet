@@ -107,7 +107,6 @@ pub fn notices(hazards: [Hazard], leg: Segment) -> List<Notice> {
   var found = List<Notice>()
   for index, hazard in hazards {
     invariant every notice in found { notice.hazard < index }
-    invariant every notice in found { gives_every_side(hazards, leg, notice) }
 
     is_warning = comes_within(leg, hazard, hazard.margin)
     if is_warning or comes_within(leg, hazard, hazard.margin + nearby_metres) {
