@@ -27,8 +27,8 @@ None.
 - With no such pair, the card says "No position check", and gives the nearest mark in view, if any.
 - A landmark within 50 m of the waypoint isn't used there.
 - A landmark with no `overlooks` overlooks 1 m, so one that's on the shoreline shows from the sea.
-- A landmark is in view up to its `range`, and the plan's `visibility` still limits it. Both are
-  judged to within half a metre, so that plotting can't hide a mark that's exactly at its range.
+- A landmark is in view up to half a metre beyond its `range`, so that plotting can't hide one that's
+  exactly at it.
 - Words such as "on the port bow" are relative to the card's own leg, before the turn.
 - Touching a margin counts as entering it. Margins are rounded outward, by under a metre for one of
   a few hundred metres in the Grenadines.

@@ -100,6 +100,7 @@ fn hazard_line(plan: Plan, card: Card, notice: Notice, label: Int) -> Text {
 
 // Where the hazard is closest, and then each other side that it's abeam on.
 fn passing(card: Card, notice: Notice) -> Text {
+  claim if notice.approach.off == 0 { result.starts_with("is on the track") }
   claim if notice.approach.off != 0 {
     every beam in notice.beams { result.contains(beam.side.name) }
   }
