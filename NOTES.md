@@ -1,15 +1,16 @@
 # Notes
 
 ## Open questions
-None.
+- Is `current 270 0kn` a current, in a plan with no `speed`? A rate of 0 means no current, but any
+  current with no `speed` is refused. For now it's refused, like any other `current` line there.
 
 ## Rules that must always hold
 1. I'm never told to look for a landmark that one of my islands hides.
 2. Every leg has one outbound card and one return card, in the order that I sail them.
 3. Every heading and bearing is a whole number of degrees from 0 to 359.
 4. Any leg that enters a hazard's margin carries a warning, whichever way I sail it.
-5. The heading to steer allows for my variation and deviation, and no other whole degree keeps me
-   closer to the leg.
+5. The heading to steer allows for my variation and deviation, and no whole compass degree is nearer
+   the heading that holds me on the leg in its current.
 6. A position check uses sight lines that cross at a useful angle. If my landmarks allow one, I get
    one, and if they don't, the card says so.
 7. Unless a hazard is on the track, its warning names every side on which I pass abeam of it inside
@@ -17,6 +18,9 @@ None.
 8. I'm never told to look for a landmark beyond its range, and I still get a position check whenever
    the others allow one.
 9. A note on standard error never changes the cards.
+10. If the current is weaker than I gave, down to none, each island or margin in the triangle between
+    the leg's ends and where slack water takes me has a warning or a caution, whichever way I sail.
+11. Speed and current never change the marks chosen, their bearings, or a WARNING or Nearby line.
 
 ## Other rules
 - Legs and sight lines are straight lines on a Mercator chart of WGS 84, plotted to about 11 cm.
@@ -29,7 +33,20 @@ None.
 - A landmark with no `overlooks` overlooks 1 m, so one that's on the shoreline shows from the sea.
 - A landmark is in view up to half a metre beyond its `range`, so that plotting can't hide one that's
   exactly at it.
-- Words such as "on the port bow" are relative to the card's own leg, before the turn.
+- A landmark's "on the port bow" is from the card's own heading, before the turn. Words about hazards
+  are relative to the leg.
+- "Then hold" means that the next leg has the same compass heading. Otherwise the turn is the shorter
+  way from one heading to the other, even if the track bends the other way.
+- Headings and deviations are worked to a hundredth of a degree, so two whole degrees that are equally
+  near to within that may go either way.
+- Times are to the nearest minute, and at least 1 min. "In all" adds the unrounded times, and starts
+  again for the return.
+- The plan's `current` is checked against my speed even if every leg has its own.
+- Cautions come between the warnings and the Nearby lines: islands, then hazards, each in the plan's
+  order. They have no number and no notes. Whatever has a warning on a card has no caution there.
+- The triangle is drawn on the chart, from the unrounded heading and time. An island within about
+  22 cm of it counts as touched. If slack water would take me over a pole, half way round the world or
+  off the chart, everything without a warning gets a caution.
 - Touching a margin counts as entering it. Margins are rounded outward, by under a metre for one of
   a few hundred metres in the Grenadines.
 - A warning gives the hazard's closest spot. Then, port first, it gives the closest spot that's abeam
