@@ -4,6 +4,7 @@ import ./compass { Direction, WholeDegrees }
 import ./geometry { Segment }
 import ./hazards { Notice }
 import ./plan { Plan, Waypoint }
+import ./sailing { Run }
 import ./sights { Sight }
 
 pub table Way | title: Str {
@@ -18,7 +19,9 @@ pub data Card {
   to: Waypoint,
   course: Direction,
   steer: WholeDegrees,
-  check: List<Sight>,  // These are the marks to sight from the end of the leg.
+  run: Run?,                  // It's none if the plan has no speed.
+  minutes_in_all: F64 = 0.0,  // This is the time to the end of the leg, from this way's start.
+  check: List<Sight>,         // These are the marks to sight from the end of the leg.
   notices: List<Notice>,
   islands_crossed: List<Text>,
 }
@@ -53,7 +56,17 @@ pub fn deck(plan: Plan) -> List<Card> {
     legs,
     at => card(plan, :homeward, at + 1, stops[legs - at], stops[legs - at - 1]),
   )
-  outbound + homeward
+  with_running_time(outbound) + with_running_time(homeward)
+}
+
+fn with_running_time(take cards: List<Card>) -> List<Card> {
+  var minutes = 0.0
+  for edit one in cards {
+    if one.run is some(run) { minutes += run.minutes }
+    one.minutes_in_all = minutes
+  }
+
+  cards
 }
 
 spec fn sails(made: Card, way: Way, from: Waypoint, to: Waypoint) -> Bool {
@@ -104,6 +117,7 @@ fn card(plan: Plan, way: Way, number: Int, from: Waypoint, to: Waypoint) -> Card
     to,
     course,
     steer: plan.compass.heading_to_steer(course),
+    run: plan.speed.map(speed => sailing.run(leg, speed)),
     check: sights.position_check(plan, to.point),
     notices: hazards.notices(plan.hazards, leg),
     islands_crossed: plan.islands

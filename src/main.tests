@@ -59,11 +59,15 @@ test "whatever fails, the file holds the old cards or all the new ones" with sce
 const lagoon =
   "title Lagoon\nvariation 15W\nwaypoint Outside\n12 36N 61 24W\nwaypoint Lagoon\n12 37N 61 24W\n"
 
+const compasses = "°C steering compass, °M hand-bearing compass, °T true."
+
 fn expect_cards(plan: Str, printed: Str, notes: Str = "") {
   with_tool(() => {
     write_file("plan", plan)
-    expect run_command("plan --text")
-      == CommandResult { stdout: "Lagoon\n{wording.legend}\n\n{printed}\n", stderr: notes }
+    expect run_command("plan --text") == CommandResult {
+      stdout: "Lagoon\n{compasses} No allowance for current or leeway.\n\n{printed}\n",
+      stderr: notes,
+    }
   })
 }
 
@@ -296,4 +300,72 @@ test "notes leave the text and the page just as the plan makes them" with scenar
       expect ran.stderr.count("pilotage: note: ") == made.size
     }
   })
+}
+
+const channel = "title Channel\nvariation 15W\n"
+
+fn expect_timed_cards(plan: Str, printed: Str) {
+  legend = "{compasses} Current only where stated. No allowance for leeway."
+  with_tool(() => {
+    write_file("plan", channel + plan)
+    expect run_command("plan --text")
+      == CommandResult { stdout: "Channel\n{legend}\n\n{printed}\n" }
+  })
+}
+
+test "with a speed, each leg is timed, and the total starts again for the return" with scenarios {
+  plan = """
+    speed 4.5kn
+    waypoint A
+      12 30N 61 24W
+    waypoint B
+      12 30.02N 61 24W
+    waypoint C
+      12 32.36N 61 24W
+    waypoint D
+      12 32.36N 61 21.55W
+    """
+  expect_timed_cards(plan, """
+    Outbound 1 of 3: A to B
+      Steer 015°C (015°M, 000°T) for 0.02 nm.
+      Time: 1 min at 4.5 kn over the ground, 1 min in all.
+      At B, 12°30.020'N 061°24.000'W.
+      No position check: no landmark is in clear view at a usable distance.
+      Then hold 015°C.
+
+    Outbound 2 of 3: B to C
+      Steer 015°C (015°M, 000°T) for 2.33 nm.
+      Time: 31 min at 4.5 kn over the ground, 31 min in all.
+      At C, 12°32.360'N 061°24.000'W.
+      No position check: no landmark is in clear view at a usable distance.
+      Then turn to starboard, onto 105°C.
+
+    Outbound 3 of 3: C to D
+      Steer 105°C (105°M, 090°T) for 2.40 nm.
+      Time: 32 min at 4.5 kn over the ground, 1 h 03 min in all.
+      At D, 12°32.360'N 061°21.550'W.
+      No position check: no landmark is in clear view at a usable distance.
+      The passage ends here.
+
+    Return 1 of 3: D to C
+      Steer 285°C (285°M, 270°T) for 2.40 nm.
+      Time: 32 min at 4.5 kn over the ground, 32 min in all.
+      At C, 12°32.360'N 061°24.000'W.
+      No position check: no landmark is in clear view at a usable distance.
+      Then turn to port, onto 195°C.
+
+    Return 2 of 3: C to B
+      Steer 195°C (195°M, 180°T) for 2.33 nm.
+      Time: 31 min at 4.5 kn over the ground, 1 h 03 min in all.
+      At B, 12°30.020'N 061°24.000'W.
+      No position check: no landmark is in clear view at a usable distance.
+      Then hold 195°C.
+
+    Return 3 of 3: B to A
+      Steer 195°C (195°M, 180°T) for 0.02 nm.
+      Time: 1 min at 4.5 kn over the ground, 1 h 03 min in all.
+      At A, 12°30.000'N 061°24.000'W.
+      No position check: no landmark is in clear view at a usable distance.
+      The passage ends here.
+    """)
 }

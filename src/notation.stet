@@ -119,6 +119,20 @@ pub fn read_distance(text: Str) -> F64? {
   if metres.is_finite() { metres } else { none }
 }
 
+// Reads "6kn" or "1.5 kn", with one decimal place at most, and returns tenths of a knot.
+pub fn read_knots(text: Str) -> Size? {
+  number = (try (text.strip_suffix("kn") else text.strip_suffix("KN"))).trim()
+  if number.cut('.').1 is some(fraction) and fraction.size > 1 { return none }
+  Size.of(try ((try read_unsigned(number)) * 10.0).round().to_int())
+}
+
+pub fn knots(speed: F64) -> Text { "{speed.to_fixed(1)} kn" }
+
+pub fn duration(minutes: F64) -> Text {
+  whole = max(minutes.round().to_int() else panic("a leg takes a finite time"), 1)
+  if whole < 60 { "{whole} min" } else { "{whole / 60} h {(whole % 60).zero_pad(2)} min" }
+}
+
 pub fn miles(metres: F64) -> Text { "{(metres / chart.metres_per_mile).to_fixed(2)} nm" }
 
 // Short distances are easier to judge in metres.

@@ -137,3 +137,33 @@ test "an angle means what its marks say, and is refused if its parts are out of 
 
   if correction is some(angle) { expect (F64(angle) - meant * 100.0).abs() < 0.501 }
 }
+
+test read_knots {
+  "6kn"                    => 60
+  "4.4 kn"                 => 44
+  "12.3KN"                 => 123
+  "0kn"                    => 0
+  "6"                      => none
+  "kn"                     => none
+  "6kt"                    => none
+  "-1kn"                   => none
+  "1e1kn"                  => none
+  "1,5kn"                  => none
+  "1.25kn"                 => none
+  "1.50kn"                 => none
+  "99999999999999999999kn" => none
+}
+
+test "every tenth of a knot reads back as it's written" {
+  for tenths in 0..=300 { expect read_knots(knots(F64(tenths) / 10.0)) == tenths }
+}
+
+test duration {
+  0.01   => "1 min"
+  1.49   => "1 min"
+  1.5    => "2 min"
+  59.49  => "59 min"
+  59.5   => "1 h 00 min"
+  63.0   => "1 h 03 min"
+  1559.7 => "26 h 00 min"
+}

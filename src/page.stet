@@ -33,7 +33,7 @@ fn article(plan: Plan, deck: [Card], index: Int) -> Html {
     <div>
     <p class="steer">Steer <b>{words.steer}</b> for <b>{words.distance}</b></p>
     <p class="aside">{words.course}</p>
-    <p>{words.arrival}</p>
+    {paragraph(words.time)}<p>{words.arrival}</p>
     <table>{words.marks.map(mark_row)}</table>
     <p>{words.crossing}</p>
     <p><b>{words.onward}</b></p>
@@ -41,7 +41,7 @@ fn article(plan: Plan, deck: [Card], index: Int) -> Html {
     {sketch.draw(plan, deck[index])}
     </div>
     {words.nearby.map(line => aside(line))}
-    <footer>{plan.title}. {wording.legend}</footer>
+    <footer>{plan.title}. {wording.legend(plan)}</footer>
     </article>
 
     """
@@ -49,6 +49,11 @@ fn article(plan: Plan, deck: [Card], index: Int) -> Html {
 
 fn warning(line: Str) -> Html { "<p class='warning'>{line}</p>\n" }
 fn aside(line: Str) -> Html { "<p class='aside'>{line}</p>\n" }
+
+fn paragraph(line: Text?) -> Html {
+  text = line else return ""
+  "<p>{text}</p>\n"
+}
 
 fn mark_row(mark: Mark) -> Html {
   """

@@ -45,7 +45,7 @@ const obstacles = """
   """
 
 test "each printed card has its own sketch, and all its words in order" {
-  source = sample.utf8_lossy() + each("", obstacles)
+  source = each("", "speed 6kn\n") + sample.utf8_lossy() + each("", obstacles)
   trip = plan_file.read(source)
   deck = cards.deck(trip)
   expect deck.any(card => card.check.size == 3)
@@ -56,14 +56,16 @@ test "each printed card has its own sketch, and all its words in order" {
     words = wording.of(trip, deck, index)
     var lines: List<Text> = [words.place_in_deck, words.leg]
     lines += words.warnings
-    lines.extend(["Steer", words.steer, "for", words.distance, words.course, words.arrival])
+    lines.extend(["Steer", words.steer, "for", words.distance, words.course])
+    if words.time is some(line) { lines.push(line) }
+    lines.push(words.arrival)
     for mark in words.marks {
       lines.extend([mark.label, mark.bearing, mark.name, mark.hint])
     }
 
     lines.extend([words.crossing, words.onward])
     lines += words.nearby
-    lines.push("{trip.title}. {wording.legend}")
+    lines.push("{trip.title}. {wording.legend(trip)}")
 
     drawing = sketch.draw(trip, deck[index]).into_text()
     expect shown.contains(drawing) and shown.count("<svg") == 1

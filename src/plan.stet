@@ -2,6 +2,7 @@
 import ./chart
 import ./compass { Compass }
 import ./geometry { Point, Segment, Shape }
+import ./sailing { Speed }
 
 pub const default_visibility = 12.0 * chart.metres_per_mile
 
@@ -25,6 +26,7 @@ pub data Plan {
   title: Text = "Pilotage cards",
   compass: Compass,
   visibility: F64 = default_visibility,
+  speed: Speed? = none,
   waypoints: List<Waypoint>,
   islands: List<Island> = [],
   landmarks: List<Landmark> = [],

@@ -5,6 +5,7 @@ import ./compass { Compass, Deviation }
 import ./geometry { Point, Shape }
 import ./notation
 import ./plan { Hazard, Island, Landmark, Plan, Waypoint, default_overlook }
+import ./sailing { Speed }
 
 pub data Mistake { line: Int?, message: Text }
 
@@ -14,6 +15,7 @@ table Kind   | is_place: Bool | details: List<Text>            | may_repeat: Boo
   variation  | false          | []                             | false
   deviation  | false          | []                             | true
   visibility | false          | []                             | false
+  speed      | false          | []                             | false
   waypoint   | true           | ["note"]                       | true
   island     | true           | []                             | true
   landmark   | true           | ["note", "overlooks", "range"] | true
@@ -111,6 +113,8 @@ fn add_entry(edit plan: Plan, entry: Entry) {
   match entry.kind {
     :title => plan.title = name
     :visibility => plan.visibility = head.distance()
+    :speed => plan.speed = read_speed(head.value)
+      else fail head.mistake("expected a speed from 1 to 30 kn, such as 6kn or 5.5kn")
     :variation => plan.compass.variation = notation.read_correction(head.value)
       else fail head.mistake("expected a variation such as 15W")
     :deviation => {
@@ -169,6 +173,8 @@ fn read_deviation(text: Str) -> Deviation? {
   // Many deviation cards write north as 360.
   Deviation { heading: heading % 360, error: try notation.read_correction(try error) }
 }
+
+fn read_speed(text: Str) -> Speed? { Speed.of(try notation.read_knots(text)) }
 
 fn Entry.only_point(self) -> Point {
   [point] = @points else fail @head.mistake("{@head.value} needs exactly one position below it")

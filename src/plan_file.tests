@@ -234,3 +234,17 @@ test "wherever an angle goes, a number after a minutes mark needs a seconds mark
   expect read(template.replace("@", angle + "\""))
     == read(template.replace("@", "12 {minutes} {last}"))
 }
+
+test "a speed is from 1 to 30 kn, and is given once" {
+  expect read(route).speed is none
+  expect read("speed 1kn\n" + route).speed == 10 and read(route + "Speed 30.0 kn").speed == 300
+  expect read(route + "speed " + each("0.9kn", "30.1kn", "6.25kn", "6", "fast")) fails Mistake {
+    line: 6,
+    message: "expected a speed from 1 to 30 kn, such as 6kn or 5.5kn",
+  }
+
+  expect read(route + "speed 6kn\nspeed 6kn") fails Mistake {
+    line: 7,
+    message: "'speed' is given twice",
+  }
+}

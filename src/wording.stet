@@ -10,8 +10,15 @@ import ./sights { Sight }
 // A card and its sketch both label the marks with these letters, and the hazards with numbers.
 pub const mark_labels: List<Text> = ["A", "B", "C"]
 
-pub const legend =
-  "°C steering compass, °M hand-bearing compass, °T true. No allowance for current or leeway."
+pub fn legend(plan: Plan) -> Text {
+  allowance = if plan.speed is none {
+    "No allowance for current or leeway."
+  } else {
+    "Current only where stated. No allowance for leeway."
+  }
+
+  "°C steering compass, °M hand-bearing compass, °T true. {allowance}"
+}
 
 pub data Mark { label: Text, name: Text, bearing: Text, hint: Text }
 
@@ -21,6 +28,7 @@ pub data Words {
   steer: Text,
   course: Text,
   distance: Text,
+  time: Text?,
   warnings: List<Text>,
   nearby: List<Text>,
   arrival: Text,
@@ -59,6 +67,7 @@ pub fn of(plan: Plan, deck: [Card], index: Int) -> Words {
     steer: degrees(card.steer, "C"),
     course: "{magnetic}, {degrees(compass.nearest_degree(card.course), "T")}",
     distance: notation.miles(chart.metres(card.leg())),
+    time: time_line(card),
     warnings,
     nearby,
     arrival: with_notes("At {card.to.name}, {notation.position(card.to.point)}.", card.to.notes),
@@ -72,6 +81,12 @@ fn degrees(whole: WholeDegrees, north: Str) -> Text { "{whole.zero_pad(3)}°{nor
 
 fn with_notes(sentence: Str, notes: [Text]) -> Text {
   if notes.is_empty() { sentence } else { "{sentence} {notes.join(" ")}" }
+}
+
+fn time_line(card: Card) -> Text? {
+  run = try card.run
+  (time, in_all) = (notation.duration(run.minutes), notation.duration(card.minutes_in_all))
+  "Time: {time} at {notation.knots(run.ground_knots)} over the ground, {in_all} in all."
 }
 
 fn when_passed(card: Card, along: Int) -> Text {
@@ -196,11 +211,12 @@ fn onward(deck: [Card], index: Int) -> Text {
 
 // The cards without their sketches, for a quick look in a terminal.
 pub fn plain_text(plan: Plan, deck: [Card]) -> Text {
-  var text = "{plan.title}\n{legend}\n"
+  var text = "{plan.title}\n{legend(plan)}\n"
   for index in 0..deck.size {
     words = of(plan, deck, index)
     text.add("\n{words.place_in_deck}: {words.leg}\n")
     text.add("  Steer {words.steer} ({words.course}) for {words.distance}.\n")
+    if words.time is some(line) { text.add("  {line}\n") }
     for line in words.warnings + words.nearby { text.add("  {line}\n") }
     text.add("  {words.arrival}\n")
     for one in words.marks {
