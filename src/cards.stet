@@ -4,7 +4,7 @@ import ./compass { Direction, WholeDegrees }
 import ./geometry { Segment }
 import ./hazards { Notice }
 import ./plan { Plan, Waypoint }
-import ./sailing { Run }
+import ./sailing { Current, Run }
 import ./sights { Sight }
 
 pub table Way | title: Str {
@@ -17,7 +17,9 @@ pub data Card {
   number: Int,  // It counts from 1 in each direction.
   from: Waypoint,
   to: Waypoint,
-  course: Direction,
+  course: Direction,  // This is the leg's own direction, over the ground.
+  current: Current?,
+  heading: Direction,  // This is where the bow points, to hold that course in that current.
   steer: WholeDegrees,
   run: Run?,                  // It's none if the plan has no speed.
   minutes_in_all: F64 = 0.0,  // This is the time to the end of the leg, from this way's start.
@@ -96,10 +98,15 @@ spec fn warns_of_every_danger(plan: Plan, made: Card) -> Bool {
 
 spec fn steers_along_its_leg(plan: Plan, made: Card) -> Bool {
   made.course == chart.direction(made.leg())
+    and (if made.run is some(run) {
+      made.heading == run.heading
+    } else {
+      made.heading == made.course
+    })
     and 0 <= made.steer <= 359
     and (every other in 0..360 {
-      plan.compass.off_course(made.steer, made.course)
-        <= plan.compass.off_course(other, made.course)
+      plan.compass.off_course(made.steer, made.heading)
+        <= plan.compass.off_course(other, made.heading)
     })
 }
 
@@ -110,14 +117,19 @@ fn card(plan: Plan, way: Way, number: Int, from: Waypoint, to: Waypoint) -> Card
 
   leg = Segment { from: from.point, to: to.point }
   course = chart.direction(leg)
+  current = plan.flowing_current()
+  run = plan.speed.map(speed => sailing.run(leg, speed, current))
+  heading = run?.heading else course
   Card {
     way,
     number,
     from,
     to,
     course,
-    steer: plan.compass.heading_to_steer(course),
-    run: plan.speed.map(speed => sailing.run(leg, speed)),
+    current,
+    heading,
+    steer: plan.compass.heading_to_steer(heading),
+    run,
     check: sights.position_check(plan, to.point),
     notices: hazards.notices(plan.hazards, leg),
     islands_crossed: plan.islands

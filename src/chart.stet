@@ -50,12 +50,12 @@ pub fn metres_per_unit(latitude: F64) -> F64 {
   radius * (1.0 / units_per_degree).to_radians()
 }
 
-// The true direction. It's rounded down, so that rounding it again to a degree adds no error.
-pub fn direction(line: Segment) -> Direction {
-  degrees = F64(line.to.x - line.from.x).atan2(F64(line.to.y - line.from.y)).to_degrees()
-  hundredths = (degrees * F64(compass.degree)).floor().to_int() else panic("an angle is finite")
-  hundredths.floor_mod(compass.full_turn)
+// The true direction, unrounded.
+pub fn degrees(line: Segment) -> F64 {
+  F64(line.to.x - line.from.x).atan2(F64(line.to.y - line.from.y)).to_degrees()
 }
+
+pub fn direction(line: Segment) -> Direction { compass.direction_of(degrees(line)) }
 
 // The point is that share of the way along the line, to the nearest unit of the grid.
 spec fn is_along(line: Segment, share: F64, point: Point) -> Bool {

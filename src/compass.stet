@@ -14,6 +14,12 @@ pub type Angle = Int where -half_turn <= it <= half_turn
 // A heading or a bearing, as a card shows it.
 pub type WholeDegrees = Int where 0 <= it <= 359
 
+// It's rounded down, so that rounding it again to a degree adds no error.
+pub fn direction_of(degrees: F64) -> Direction {
+  hundredths = (degrees * F64(degree)).floor().to_int() else panic("an angle is finite")
+  hundredths.floor_mod(full_turn)
+}
+
 pub fn nearest_degree(direction: Direction) -> WholeDegrees {
   claim never panics
   claim turn(direction, result * degree).abs() <= 50

@@ -369,3 +369,64 @@ test "with a speed, each leg is timed, and the total starts again for the return
       The passage ends here.
     """)
 }
+
+test "the heading allows for the current, afresh each way" with scenarios {
+  plan = """
+    deviation 000 1E
+    deviation 090 3E
+    deviation 180 1W
+    deviation 270 2W
+    speed 6kn
+    current 270 1.5kn
+    waypoint Clifton
+      12 35.35N 61 24.55W
+    waypoint Palm
+      12 36.15N 61 23.95W
+    landmark Beacon
+      12 37.11N 61 23.29W
+    landmark Tower
+      12 36.02N 61 24.72W
+    hazard Newlands Rock
+      margin 200m
+      12 35.81N 61 24.32W
+    """
+  expect_timed_cards(plan, """
+    Outbound 1 of 1: Clifton to Palm
+      Steer 061°C (063°M, 048°T) for 0.99 nm.
+      Time: 12 min at 5.0 kn over the ground, 12 min in all.
+      Current: 1.5 kn toward 270°T. Your track is 036°T. In slack water, steer 049°C.
+      WARNING: Newlands Rock (1) is 168 m on the port beam after 930 m. You pass inside its 200 m margin.
+      At Palm, 12°36.150'N 061°23.950'W.
+        A  049°M  Beacon, 1.15 nm off, on the port bow.
+        B  275°M  Tower, 0.76 nm off, on the port quarter.
+      Sight lines cross: A and B at 46°.
+      The passage ends here.
+
+    Return 1 of 1: Palm to Clifton
+      Steer 221°C (220°M, 205°T) for 0.99 nm.
+      Time: 9 min at 6.8 kn over the ground, 9 min in all.
+      Current: 1.5 kn toward 270°T. Your track is 216°T. In slack water, steer 233°C.
+      WARNING: Newlands Rock (1) is 168 m on the starboard beam after 902 m. You pass inside its 200 m margin.
+      At Clifton, 12°35.350'N 061°24.550'W.
+        A  050°M  Beacon, 2.14 nm off, on the port quarter.
+        B  001°M  Tower, 0.69 nm off, on the starboard quarter.
+      Sight lines cross: A and B at 49°.
+      The passage ends here.
+    """)
+}
+
+fn expect_refusal(plan: Str, message: Str) {
+  with_tool(() => {
+    write_file("plan", channel + plan)
+    expect run_command("plan --text")
+      == CommandResult { exit_code: 1, stderr: "pilotage: {message}\n" }
+  })
+}
+
+test "a current that's too strong is refused at its line, though the speed comes later"
+    with scenarios {
+  expect_refusal(
+    "current 270 4.6kn\nspeed 6kn\nwaypoint A\n12 30N 61 24W\nwaypoint B\n12 31N 61 24W\n",
+    "line 3: a current can't be over three quarters of your speed",
+  )
+}

@@ -33,7 +33,7 @@ fn article(plan: Plan, deck: [Card], index: Int) -> Html {
     <div>
     <p class="steer">Steer <b>{words.steer}</b> for <b>{words.distance}</b></p>
     <p class="aside">{words.course}</p>
-    {paragraph(words.time)}<p>{words.arrival}</p>
+    {paragraph(words.time)}{paragraph(words.current)}<p>{words.arrival}</p>
     <table>{words.marks.map(mark_row)}</table>
     <p>{words.crossing}</p>
     <p><b>{words.onward}</b></p>

@@ -45,7 +45,9 @@ const obstacles = """
   """
 
 test "each printed card has its own sketch, and all its words in order" {
-  source = each("", "speed 6kn\n") + sample.utf8_lossy() + each("", obstacles)
+  source = each("", "speed 6kn\n", "speed 6kn\ncurrent 270 1.5kn\n")
+    + sample.utf8_lossy()
+    + each("", obstacles)
   trip = plan_file.read(source)
   deck = cards.deck(trip)
   expect deck.any(card => card.check.size == 3)
@@ -58,6 +60,7 @@ test "each printed card has its own sketch, and all its words in order" {
     lines += words.warnings
     lines.extend(["Steer", words.steer, "for", words.distance, words.course])
     if words.time is some(line) { lines.push(line) }
+    if words.current is some(line) { lines.push(line) }
     lines.push(words.arrival)
     for mark in words.marks {
       lines.extend([mark.label, mark.bearing, mark.name, mark.hint])

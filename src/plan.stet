@@ -2,7 +2,7 @@
 import ./chart
 import ./compass { Compass }
 import ./geometry { Point, Segment, Shape }
-import ./sailing { Speed }
+import ./sailing { Current, Speed }
 
 pub const default_visibility = 12.0 * chart.metres_per_mile
 
@@ -27,10 +27,17 @@ pub data Plan {
   compass: Compass,
   visibility: F64 = default_visibility,
   speed: Speed? = none,
+  current: Current? = none,
   waypoints: List<Waypoint>,
   islands: List<Island> = [],
   landmarks: List<Landmark> = [],
   hazards: List<Hazard> = [],
+}
+
+// A rate of 0 means no current.
+pub fn Plan.flowing_current(self) -> Current? {
+  current = try @current
+  if current.rate == 0 { none } else { current }
 }
 
 // Plotting can move a landmark that's on the shore, between two corners, just out to sea.

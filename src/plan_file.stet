@@ -1,11 +1,11 @@
 // Reads a plan from text. README.md describes the format. Anything that isn't understood is
 // refused, since a skipped line could be a reef.
 import ./chart
-import ./compass { Compass, Deviation }
+import ./compass { Compass, Deviation, WholeDegrees }
 import ./geometry { Point, Shape }
 import ./notation
 import ./plan { Hazard, Island, Landmark, Plan, Waypoint, default_overlook }
-import ./sailing { Speed }
+import ./sailing { Current, Speed }
 
 pub data Mistake { line: Int?, message: Text }
 
@@ -16,6 +16,7 @@ table Kind   | is_place: Bool | details: List<Text>            | may_repeat: Boo
   deviation  | false          | []                             | true
   visibility | false          | []                             | false
   speed      | false          | []                             | false
+  current    | false          | []                             | false
   waypoint   | true           | ["note"]                       | true
   island     | true           | []                             | true
   landmark   | true           | ["note", "overlooks", "range"] | true
@@ -31,13 +32,15 @@ type Span { west: F64, east: F64 }
 pub fn read(text: Str) -> Plan {
   var result = Plan { compass: Compass { variation: 0 }, waypoints: [] }
   var seen = Set<Kind>()
-  for entry in entries(text) {
+  all = entries(text)
+  for entry in all {
     if not seen.add(entry.kind) and not entry.kind.may_repeat { fail entry.head.repeated() }
     add_entry(edit result, entry) catch notation.UnmarkedSeconds(_) {
       fail entry.head.unmarked_seconds()
     }
   }
 
+  check_currents(all, result.speed)
   if not seen.has(:variation) {
     fail Mistake { line: none, message: "the plan needs a line such as 'variation 15W'" }
   }
@@ -115,6 +118,7 @@ fn add_entry(edit plan: Plan, entry: Entry) {
     :visibility => plan.visibility = head.distance()
     :speed => plan.speed = read_speed(head.value)
       else fail head.mistake("expected a speed from 1 to 30 kn, such as 6kn or 5.5kn")
+    :current => plan.current = head.current()
     :variation => plan.compass.variation = notation.read_correction(head.value)
       else fail head.mistake("expected a variation such as 15W")
     :deviation => {
@@ -165,6 +169,19 @@ fn add_entry(edit plan: Plan, entry: Entry) {
   }
 }
 
+// This waits for the whole plan, since the speed may come after a current.
+fn check_currents(all: [Entry], given: Speed?) {
+  for entry in all {
+    if entry.kind is not :current { continue }
+
+    line = entry.head
+    speed = given else fail line.mistake("a current needs a line such as 'speed 6kn' in the plan")
+    if not line.current().can_be_stemmed_at(speed) {
+      fail line.mistake("a current can't be over three quarters of your speed")
+    }
+  }
+}
+
 fn read_deviation(text: Str) -> Deviation? {
   (digits, error) = text.cut(' ')
   heading = try digits.trim_suffix("°").to_int()
@@ -175,6 +192,14 @@ fn read_deviation(text: Str) -> Deviation? {
 }
 
 fn read_speed(text: Str) -> Speed? { Speed.of(try notation.read_knots(text)) }
+
+fn read_current(text: Str) -> Current? {
+  (digits, rate) = text.cut(' ')
+  toward = try digits.trim_suffix("°").parse_digits(10)
+  if toward > 360 { return none }
+
+  Current { toward: WholeDegrees(toward % 360), rate: try notation.read_knots(try rate) }
+}
 
 fn Entry.only_point(self) -> Point {
   [point] = @points else fail @head.mistake("{@head.value} needs exactly one position below it")
@@ -195,6 +220,11 @@ fn Entry.distance(self, keyword: Str) -> F64? {
 
 fn Line.distance(self) -> F64 {
   notation.read_distance(@value) else fail @mistake("expected a distance such as 150m or 0.2nm")
+}
+
+fn Line.current(self) -> Current {
+  read_current(@value)
+    else fail @mistake("expected where the current goes and its rate, such as 270 1.5kn")
 }
 
 fn Line.mistake(self, message: Str) -> Mistake { Mistake { line: @number, message } }

@@ -248,3 +248,51 @@ test "a speed is from 1 to 30 kn, and is given once" {
     message: "'speed' is given twice",
   }
 }
+
+test "a current goes toward a whole degree from 0 to 360" {
+  (text, toward, rate) = each(("270 1.5kn", 270, 15), ("360°  2 kn", 0, 20), ("005 0kn", 5, 0))
+  expect read("{route}current {text}\nspeed 6kn").current == Current { toward, rate }
+}
+
+test "a current that can't be read is refused" {
+  text = each(
+    "270",
+    "1.5kn",
+    "361 1kn",
+    "-90 1kn",
+    "270.5 1kn",
+    "W 1kn",
+    "270 1",
+    "270 1.25kn",
+    "270 -1kn",
+    "270 1kn 2kn",
+  )
+  expect read("{route}speed 6kn\ncurrent {text}") fails Mistake {
+    line: 7,
+    message: "expected where the current goes and its rate, such as 270 1.5kn",
+  }
+}
+
+test "a current needs a speed, and is given once" {
+  expect read(route + "current 270 " + each("1kn", "0kn")) fails Mistake {
+    line: 6,
+    message: "a current needs a line such as 'speed 6kn' in the plan",
+  }
+
+  expect read(route + "speed 6kn\ncurrent 270 1kn\ncurrent 270 1kn") fails Mistake {
+    line: 8,
+    message: "'current' is given twice",
+  }
+}
+
+test "at every speed, a current may be three quarters of it, and no more" {
+  for speed in 10..=300 {
+    most = speed * 3 / 4
+    start = "{route}speed {speed / 10}.{speed % 10}kn\ncurrent 090"
+    expect read("{start} {most / 10}.{most % 10}kn").current?.rate == most
+    expect read("{start} {(most + 1) / 10}.{(most + 1) % 10}kn") fails Mistake {
+      line: 7,
+      message: "a current can't be over three quarters of your speed",
+    }
+  }
+}

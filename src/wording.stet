@@ -5,6 +5,7 @@ import ./compass { Angle, WholeDegrees }
 import ./hazards { Beam, Notice }
 import ./notation
 import ./plan { Plan }
+import ./sailing
 import ./sights { Sight }
 
 // A card and its sketch both label the marks with these letters, and the hazards with numbers.
@@ -29,6 +30,7 @@ pub data Words {
   course: Text,
   distance: Text,
   time: Text?,
+  current: Text?,
   warnings: List<Text>,
   nearby: List<Text>,
   arrival: Text,
@@ -60,14 +62,15 @@ pub fn of(plan: Plan, deck: [Card], index: Int) -> Words {
     if notice.is_warning { warnings.push(line) } else { nearby.push(line) }
   }
 
-  magnetic = degrees(plan.compass.magnetic(card.course), "M")
+  magnetic = degrees(plan.compass.magnetic(card.heading), "M")
   Words {
     place_in_deck: "{card.way.title} {card.number} of {plan.waypoints.size - 1}",
     leg: "{card.from.name} to {card.to.name}",
     steer: degrees(card.steer, "C"),
-    course: "{magnetic}, {degrees(compass.nearest_degree(card.course), "T")}",
+    course: "{magnetic}, {degrees(compass.nearest_degree(card.heading), "T")}",
     distance: notation.miles(chart.metres(card.leg())),
     time: time_line(card),
+    current: current_line(plan, card),
     warnings,
     nearby,
     arrival: with_notes("At {card.to.name}, {notation.position(card.to.point)}.", card.to.notes),
@@ -87,6 +90,13 @@ fn time_line(card: Card) -> Text? {
   run = try card.run
   (time, in_all) = (notation.duration(run.minutes), notation.duration(card.minutes_in_all))
   "Time: {time} at {notation.knots(run.ground_knots)} over the ground, {in_all} in all."
+}
+
+fn current_line(plan: Plan, card: Card) -> Text? {
+  current = try card.current
+  "Current: {notation.knots(sailing.knots(current.rate))} toward {degrees(current.toward, "T")}. "
+    + "Your track is {degrees(compass.nearest_degree(card.course), "T")}. "
+    + "In slack water, steer {degrees(plan.compass.heading_to_steer(card.course), "C")}."
 }
 
 fn when_passed(card: Card, along: Int) -> Text {
@@ -154,7 +164,7 @@ fn mark(plan: Plan, card: Card, at: Int) -> Mark {
 
   sight = card.check[at]
   landmark = plan.landmarks[sight.landmark]
-  look = by_eye(compass.turn(card.course, sight.direction))
+  look = by_eye(compass.turn(card.heading, sight.direction))
   Mark {
     label: mark_labels[at],
     name: landmark.name,
@@ -203,7 +213,7 @@ fn onward(deck: [Card], index: Int) -> Text {
   if deck.get(index + 1) is some(next) and next.way == card.way {
     heading = degrees(next.steer, "C")
     if next.steer == card.steer { return "Then hold {heading}." }
-    return "Then turn to {side_of(compass.turn(card.course, next.course))}, onto {heading}."
+    return "Then turn to {side_of(compass.turn(card.heading, next.heading))}, onto {heading}."
   }
 
   "The passage ends here."
@@ -217,6 +227,7 @@ pub fn plain_text(plan: Plan, deck: [Card]) -> Text {
     text.add("\n{words.place_in_deck}: {words.leg}\n")
     text.add("  Steer {words.steer} ({words.course}) for {words.distance}.\n")
     if words.time is some(line) { text.add("  {line}\n") }
+    if words.current is some(line) { text.add("  {line}\n") }
     for line in words.warnings + words.nearby { text.add("  {line}\n") }
     text.add("  {words.arrival}\n")
     for one in words.marks {

@@ -1,6 +1,7 @@
 import ./compass { Compass, Deviation }
 import ./geometry { Point, Segment, Shape }
 import ./plan { Hazard, Island, Landmark, Waypoint }
+import ./sailing { Current }
 import ./scenery { block, island, route, shape }
 
 test "the cards for a dog-leg say all that they should" {
@@ -373,4 +374,24 @@ test "warnings are numbered as the leg comes to them, and ties keep the plan's o
   for place, at in order {
     expect lines[place].starts_with("WARNING: H{at} ({place + 1})")
   }
+}
+
+test "a landmark is placed from the bow, and a hazard from the leg" {
+  trip = Plan {
+    ..route([(0, 0), (0, 1000)]),
+    speed: 50,
+    current: Current { toward: 270, rate: 20 },
+    landmarks: [scenery.mark("Mast", 0, 1500)],
+    hazards: [Hazard { name: "Rock", shape: shape([(0, 1200)]), margin: 50.0 }],
+  }
+
+  words = of(trip, cards.deck(trip), 0)
+  expect words.steer == "024°C" and words.marks[0].hint == "501 m off, on the port bow."
+  expect words.nearby[0].starts_with("Nearby: Rock (1) is 200 m ahead at the end.")
+}
+
+test "a rate of 0 is no current" {
+  slack = Plan { ..route([(0, 0), (300, 1000)]), speed: 50 }
+  still = Plan { ..slack, current: Current { toward: 270, rate: 0 } }
+  expect plain_text(still, cards.deck(still)) == plain_text(slack, cards.deck(slack))
 }
