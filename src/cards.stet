@@ -117,7 +117,7 @@ fn card(plan: Plan, way: Way, number: Int, from: Waypoint, to: Waypoint) -> Card
 
   leg = Segment { from: from.point, to: to.point }
   course = chart.direction(leg)
-  current = plan.flowing_current()
+  current = plan.current_after(if way is :outbound { from } else { to })
   run = plan.speed.map(speed => sailing.run(leg, speed, current))
   heading = run?.heading else course
   Card {

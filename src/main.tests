@@ -430,3 +430,78 @@ test "a current that's too strong is refused at its line, though the speed comes
     "line 3: a current can't be over three quarters of your speed",
   )
 }
+
+test "a leg's own current replaces the plan's, out and back" with scenarios {
+  plan = """
+    speed 5kn
+    current 360 2kn
+    waypoint A
+      12 30N 61 24W
+      leg current 270 2kn
+    waypoint B
+      12 31N 61 24W
+      leg current 000 0kn
+    waypoint C
+      12 32N 61 23.8W
+    waypoint D
+      12 32N 61 22.5W
+    """
+  expect_timed_cards(plan, """
+    Outbound 1 of 3: A to B
+      Steer 039°C (039°M, 024°T) for 1.00 nm.
+      Time: 13 min at 4.6 kn over the ground, 13 min in all.
+      Current: 2.0 kn toward 270°T. Your track is 000°T. In slack water, steer 015°C.
+      At B, 12°31.000'N 061°24.000'W.
+      No position check: no landmark is in clear view at a usable distance.
+      Then turn to port, onto 026°C.
+
+    Outbound 2 of 3: B to C
+      Steer 026°C (026°M, 011°T) for 1.01 nm.
+      Time: 12 min at 5.0 kn over the ground, 25 min in all.
+      At C, 12°32.000'N 061°23.800'W.
+      No position check: no landmark is in clear view at a usable distance.
+      Then turn to starboard, onto 129°C.
+
+    Outbound 3 of 3: C to D
+      Steer 129°C (129°M, 114°T) for 1.27 nm.
+      Time: 17 min at 4.6 kn over the ground, 42 min in all.
+      Current: 2.0 kn toward 000°T. Your track is 090°T. In slack water, steer 105°C.
+      At D, 12°32.000'N 061°22.500'W.
+      No position check: no landmark is in clear view at a usable distance.
+      The passage ends here.
+
+    Return 1 of 3: D to C
+      Steer 261°C (261°M, 246°T) for 1.27 nm.
+      Time: 17 min at 4.6 kn over the ground, 17 min in all.
+      Current: 2.0 kn toward 000°T. Your track is 270°T. In slack water, steer 285°C.
+      At C, 12°32.000'N 061°23.800'W.
+      No position check: no landmark is in clear view at a usable distance.
+      Then turn to port, onto 206°C.
+
+    Return 2 of 3: C to B
+      Steer 206°C (206°M, 191°T) for 1.01 nm.
+      Time: 12 min at 5.0 kn over the ground, 29 min in all.
+      At B, 12°31.000'N 061°24.000'W.
+      No position check: no landmark is in clear view at a usable distance.
+      Then turn to port, onto 171°C.
+
+    Return 3 of 3: B to A
+      Steer 171°C (171°M, 156°T) for 1.00 nm.
+      Time: 13 min at 4.6 kn over the ground, 42 min in all.
+      Current: 2.0 kn toward 270°T. Your track is 180°T. In slack water, steer 195°C.
+      At A, 12°30.000'N 061°24.000'W.
+      No position check: no landmark is in clear view at a usable distance.
+      The passage ends here.
+    """)
+}
+
+test "a leg current is refused with no speed, or under the last waypoint" with scenarios {
+  expect_refusal(
+    "waypoint A\n12 30N 61 24W\n  leg current 270 1kn\nwaypoint B\n12 31N 61 24W\n",
+    "line 5: a current needs a line such as 'speed 6kn' in the plan",
+  )
+  expect_refusal(
+    "speed 6kn\nwaypoint A\n12 30N 61 24W\nwaypoint B\n12 31N 61 24W\n  leg current 270 1kn\n",
+    "line 8: there's no leg after the last waypoint",
+  )
+}

@@ -9,7 +9,13 @@ pub const default_visibility = 12.0 * chart.metres_per_mile
 // Just enough for a landmark on the shoreline itself to show from the sea.
 pub const default_overlook = 1.0
 
-pub data Waypoint { name: Text, point: Point, notes: List<Text> = [] }
+pub data Waypoint {
+  name: Text,
+  point: Point,
+  leg_current: Current? = none,  // It replaces the plan's, between here and the next waypoint.
+  notes: List<Text> = [],
+}
+
 pub data Island { name: Text, outline: Shape }
 
 pub data Landmark {
@@ -34,9 +40,9 @@ pub data Plan {
   hazards: List<Hazard> = [],
 }
 
-// A rate of 0 means no current.
-pub fn Plan.flowing_current(self) -> Current? {
-  current = try @current
+// The current between this waypoint and the next, whichever way it's sailed. A rate of 0 is none.
+pub fn Plan.current_after(self, stop: Waypoint) -> Current? {
+  current = try (stop.leg_current else @current)
   if current.rate == 0 { none } else { current }
 }
 

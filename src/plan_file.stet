@@ -17,7 +17,7 @@ table Kind   | is_place: Bool | details: List<Text>            | may_repeat: Boo
   visibility | false          | []                             | false
   speed      | false          | []                             | false
   current    | false          | []                             | false
-  waypoint   | true           | ["note"]                       | true
+  waypoint   | true           | ["note", "leg current"]        | true
   island     | true           | []                             | true
   landmark   | true           | ["note", "overlooks", "range"] | true
   hazard     | true           | ["note", "margin"]             | true
@@ -56,8 +56,7 @@ fn entries(text: Str) -> List<Entry> {
   var found = List<Entry>(), span: Span? = none
   for index, raw in text.trim_prefix("\u{feff}").lines() {
     content = raw.trim().replace("\t", " ")
-    (word, rest) = content.cut(' ')
-    line = Line { number: index + 1, keyword: word.lower_ascii(), value: (rest else "").trim() }
+    line = Line.of(index + 1, content)
 
     // Comments are checked too, since an odd line ending in one would hide the lines after it.
     if content.chars.any(char => char.is_unsafe_to_print()) {
@@ -86,6 +85,22 @@ fn entries(text: Str) -> List<Entry> {
   }
 
   found
+}
+
+// A keyword is one word, except for "leg current".
+fn Line.of(number: Int, content: Str) -> Line {
+  (keyword, value) = cut_word(content)
+  (second, rest) = cut_word(value)
+  if keyword == "leg" and second == "current" {
+    return Line { number, keyword: "leg current", value: rest }
+  }
+
+  Line { number, keyword, value }
+}
+
+fn cut_word(text: Str) -> (Text, Str) {
+  (word, rest) = text.cut(' ')
+  (word.lower_ascii(), (rest else "").trim())
 }
 
 // Each position is plotted the short way round from the others, so that a plan can cross 180°.
@@ -136,7 +151,8 @@ fn add_entry(edit plan: Plan, entry: Entry) {
         fail head.mistake("{name} is in the same place as the waypoint before it")
       }
 
-      plan.waypoints.push(Waypoint { name, point, notes: entry.notes() })
+      leg_current = entry.detail("leg current").map(line => line.current())
+      plan.waypoints.push(Waypoint { name, point, leg_current, notes: entry.notes() })
     }
     :island => {
       if entry.points.size < 3 {
@@ -171,10 +187,12 @@ fn add_entry(edit plan: Plan, entry: Entry) {
 
 // This waits for the whole plan, since the speed may come after a current.
 fn check_currents(all: [Entry], given: Speed?) {
-  for entry in all {
-    if entry.kind is not :current { continue }
+  last_waypoint = all.find_last_where(entry => entry.kind is :waypoint)
+  for at, entry in all {
+    found = if entry.kind is :current { entry.head } else { entry.detail("leg current") }
+    line = found else continue
+    if at == last_waypoint { fail line.mistake("there's no leg after the last waypoint") }
 
-    line = entry.head
     speed = given else fail line.mistake("a current needs a line such as 'speed 6kn' in the plan")
     if not line.current().can_be_stemmed_at(speed) {
       fail line.mistake("a current can't be over three quarters of your speed")
@@ -210,13 +228,16 @@ fn Entry.notes(self) -> List<Text> {
   @details.filter(line => line.keyword == "note").map(line => line.value)
 }
 
-fn Entry.distance(self, keyword: Str) -> F64? {
+// The line for a detail that may be given only once.
+fn Entry.detail(self, keyword: Str) -> Line? {
   match @details.filter(line => line.keyword == keyword) {
     [] => none
-    [line] => line.distance()
+    [line] => line
     [_, second, ..] => fail second.repeated()
   }
 }
+
+fn Entry.distance(self, keyword: Str) -> F64? { (try @detail(keyword)).distance() }
 
 fn Line.distance(self) -> F64 {
   notation.read_distance(@value) else fail @mistake("expected a distance such as 150m or 0.2nm")

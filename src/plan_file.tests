@@ -296,3 +296,33 @@ test "at every speed, a current may be three quarters of it, and no more" {
     }
   }
 }
+
+const next_stop = "waypoint C\n12.8 -61.4\nspeed 6kn\n"
+
+test "a leg current belongs to the waypoint above it, whatever comes before the next" {
+  line = each("leg current 300 2kn", "Leg \t CURRENT  300 2kn")
+  found = read("{route}{line}\nlandmark Mast\n12 -61\n{next_stop}")
+  expect found.waypoints.map(stop => stop.leg_current)
+    == [none, Current { toward: 300, rate: 20 }, none]
+  expect found.current is none
+}
+
+test "a mistake in a leg current is refused, with its line" {
+  (text, line, message) = each(
+    ("leg current", 6, "expected where the current goes and its rate, such as 270 1.5kn"),
+    ("leg current 361 1kn", 6, "expected where the current goes and its rate, such as 270 1.5kn"),
+    ("leg current 300 4.6kn", 6, "a current can't be over three quarters of your speed"),
+    ("leg current 300 1kn\nleg current 300 0kn", 7, "'leg current' is given twice"),
+    ("leg speed 5kn", 6, "didn't expect 'leg' here"),
+    ("current 270 1kn\nleg current 300 1kn", 7, "didn't expect 'leg current' here"),
+    ("landmark Mast\n12 -61\nleg current 300 1kn", 8, "didn't expect 'leg current' here"),
+  )
+  expect read("{route}{text}\n{next_stop}") fails Mistake { line, message }
+}
+
+test "the last waypoint has no leg, even if other entries follow it" {
+  expect read(route + "leg current 300 0kn\nspeed 6kn") fails Mistake {
+    line: 6,
+    message: "there's no leg after the last waypoint",
+  }
+}

@@ -395,3 +395,15 @@ test "a rate of 0 is no current" {
   still = Plan { ..slack, current: Current { toward: 270, rate: 0 } }
   expect plain_text(still, cards.deck(still)) == plain_text(slack, cards.deck(slack))
 }
+
+test "the turn goes by the headings, whatever the track does" {
+  // The track bends 30° to starboard, and the first leg's current is met by heading off it.
+  (rate, onward) = each(
+    (20, "Then turn to starboard, onto 030°C."),
+    (30, "Then hold 030°C."),
+    (40, "Then turn to port, onto 030°C."),
+  )
+  var trip = Plan { ..route([(0, 0), (0, 1000), (1000, 2732)]), speed: 60 }
+  trip.waypoints[0].leg_current = Current { toward: 270, rate }
+  expect of(trip, cards.deck(trip), 0).onward == onward
+}
