@@ -94,6 +94,31 @@ pub fn whole_metres(line: Segment) -> Int {
   metres(line).round().to_int() else panic("a distance on the chart is finite")
 }
 
+// It's none off the grid, and half way round the world, where the plan could come round again.
+fn step_from(start: Point, heading: F64, units: Int) -> Point? {
+  (east, north) = (F64(units) * heading.to_radians().sin(), F64(units) * heading.to_radians().cos())
+  if east.abs() >= 180.0 * units_per_degree { return none }
+
+  Point {
+    x: try Coordinate.of(try (F64(start.x) + east).round().to_int()),
+    y: try Coordinate.of(try (F64(start.y) + north).round().to_int()),
+  }
+}
+
+// Where a steady heading leads after this distance, or none if the chart ends first. The scale
+// changes on the way, so this searches for the line that's long enough.
+pub fn destination(start: Point, heading: F64, distance: F64) -> Point? {
+  var short = 0, long = geometry.max_reach
+  while long - short > 1 {
+    middle = (short + long) / 2
+    is_short = step_from(start, heading, middle) is some(end)
+      and metres(Segment { from: start, to: end }) < distance
+    if is_short { short = middle } else { long = middle }
+  }
+
+  step_from(start, heading, long)
+}
+
 // How much of a line comes before its last stretch. That stretch has a scale of its own, which
 // depends on where it begins, so this starts from the whole line's and corrects it twice.
 fn share_before(line: Segment, last_metres: F64) -> F64 {

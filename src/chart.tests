@@ -115,3 +115,28 @@ test "a step in a line's direction goes along it" (leg: Segment) {
   miss = (length * angle.sin() - east).hypot(length * angle.cos() - north)
   expect miss <= length * 0.005001.to_radians()
 }
+
+type AnyLatitude = Int where -85 <= it <= 85
+type Miles = Int where 1 <= it <= 100
+
+test "a destination is at its heading and distance, at any latitude" (
+  latitude: AnyLatitude,
+  heading: compass.WholeDegrees,
+  miles: Miles,
+) {
+  (start, distance) = (plot(F64(latitude), -61.0), F64(miles) * 1852.0)
+  end = destination(start, F64(heading), distance) else panic("it's on the chart")
+  line = Segment { from: start, to: end }
+  expect compass.turn(direction(line), heading * 100).abs() <= 1
+  expect distance <= metres(line) < distance + 0.2
+}
+
+test "there's no destination over a pole, half way round the world or off the grid" {
+  expect destination(plot(85.0, 0.0), 0.0, 600_000.0) is none
+  expect destination(plot(0.0, 0.0), 270.0, 20_100_000.0) is none
+  expect destination(plot(0.0, 350.0), 90.0, 6_000_000.0) is none
+
+  // From 85°N to the equator is 9,443.5 km along the meridian.
+  end = destination(plot(85.0, 0.0), 180.0, 9_443_500.0) else panic("it's on the chart")
+  expect latitude_of(end).abs() < 0.02
+}

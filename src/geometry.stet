@@ -134,6 +134,29 @@ pub fn Shape.is_near(self, reach: Reach, point: Point) -> Bool {
   @encloses(point)
 }
 
+// Its corners may run either way round, or lie in line.
+pub data Triangle { a: Point, b: Point, c: Point }
+
+fn Triangle.sides(self) -> [Segment; 3] {
+  [Segment { from: @a, to: @b }, Segment { from: @b, to: @c }, Segment { from: @c, to: @a }]
+}
+
+fn Triangle.surrounds(self, point: Point) -> Bool {
+  [ab, bc, ca] = @sides()
+  (first, second, third) = (ab.side(point), bc.side(point), ca.side(point))
+  min(first, min(second, third)) > 0 or max(first, max(second, third)) < 0
+}
+
+// Whether any part of the triangle is inside the shape, or no more than `reach` from it. A shape
+// that's clear of all three sides is wholly inside or wholly outside.
+pub fn Triangle.comes_within(self, reach: Reach, shape: Shape) -> Bool {
+  [ab, bc, ca] = @sides()
+  shape.is_within(reach, ab)
+    or shape.is_within(reach, bc)
+    or shape.is_within(reach, ca)
+    or shape.corners.any(corner => @surrounds(corner))
+}
+
 pub type Side = port | starboard
 
 // How far a place lies off to one side of a line, and how far along it. Like `side` and `progress`,

@@ -87,3 +87,46 @@ test "a point is inside if the outline turns round it" (first: Pair, rest: List<
     expect outline.is_near(reach, point(eye)) == outline.is_within(reach, here)
   }
 }
+
+fn triangle(
+  a: (Coordinate, Coordinate),
+  b: (Coordinate, Coordinate),
+  c: (Coordinate, Coordinate),
+) -> Triangle {
+  Triangle { a: point(a), b: point(b), c: point(c) }
+}
+
+test "a triangle finds a shape that's wholly inside it, or all round it" {
+  wide = each(triangle((-99, -9), (99, -9), (0, 99)), triangle((99, -9), (-99, -9), (0, 99)))
+  expect wide.comes_within(0, horseshoe())
+  expect triangle((1, 1), (5, 1), (1, 5)).comes_within(0, horseshoe())
+
+  in_the_bay = triangle((12, 12), (18, 12), (15, 50))
+  expect in_the_bay.comes_within(2, horseshoe()) and not in_the_bay.comes_within(1, horseshoe())
+}
+
+test "a flat triangle reaches no further than its corners" {
+  flat = triangle((0, 0), (0, 4), (0, 16))
+  expect flat.comes_within(0, shape([(0, 16)])) and not flat.comes_within(3, shape([(0, 20)]))
+}
+
+// Lines from one corner sweep the whole triangle. On this finer grid, they're under 12 units apart.
+test "a triangle is as close to a shape as the closest line of a fan across it" (
+  corners: [Pair; 3],
+  outline: [Pair; 3],
+) {
+  [a, b, c] = corners
+  reef = shape(outline[..each(1..=3)].map(((x, y)) => (x * 60, y * 60)))
+  fan = List.filled_by(
+    61,
+    at => line((a.0 * 60, a.1 * 60), (b.0 * (60 - at) + c.0 * at, b.1 * (60 - at) + c.1 * at)),
+  )
+  area = Triangle { a: fan[0].from, b: fan[0].to, c: fan[60].to }
+  for reach in [0, 20, 90] {
+    if area.comes_within(reach, reef) {
+      expect fan.any(ray => reef.is_within(reach + 6, ray))
+    } else {
+      expect not fan.any(ray => reef.is_within(reach, ray))
+    }
+  }
+}

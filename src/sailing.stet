@@ -1,7 +1,7 @@
 // How the boat holds a leg, at its speed through the water and in the leg's current.
 import ./chart
 import ./compass { Direction, WholeDegrees }
-import ./geometry { Segment }
+import ./geometry { Point, Segment }
 
 // These are in tenths of a knot.
 pub type Speed = Int where 10 <= it <= 300
@@ -15,8 +15,12 @@ pub fn knots(tenths: Int) -> F64 { F64(tenths) / 10.0 }
 // The boat can hold any leg in such a current, and still make a quarter of its speed.
 pub fn Current.can_be_stemmed_at(self, speed: Speed) -> Bool { 4 * @rate <= 3 * speed }
 
-// The heading is true.
-pub data Run { heading: Direction, ground_knots: F64, minutes: F64 }
+pub data Run {
+  heading: Direction,  // from true north
+  ground_knots: F64,
+  minutes: F64,
+  slack_end: Point?,  // That heading and time lead here in slack water, unless it's off the chart.
+}
 
 // The boat heads off the leg by just enough to cancel the part of the current that runs across it.
 pub fn run(leg: Segment, speed: Speed, current: Current?) -> Run {
@@ -26,10 +30,13 @@ pub fn run(leg: Segment, speed: Speed, current: Current?) -> Run {
   (to_starboard, ahead) = if current is some(water) { water.parts(track) } else { (0.0, 0.0) }
   aim_off = (-to_starboard / knots(speed)).asin()
   ground_knots = knots(speed) * aim_off.cos() + ahead
+  heading = track + aim_off.to_degrees()
+  hours = chart.metres(leg) / chart.metres_per_mile / ground_knots
   Run {
-    heading: compass.direction_of(track + aim_off.to_degrees()),
+    heading: compass.direction_of(heading),
     ground_knots,
-    minutes: 60.0 * chart.metres(leg) / chart.metres_per_mile / ground_knots,
+    minutes: 60.0 * hours,
+    slack_end: chart.destination(leg.from, heading, knots(speed) * hours * chart.metres_per_mile),
   }
 }
 

@@ -27,6 +27,14 @@ test "the heading and the current together take the boat to the waypoint, on tim
   length = F64(end.0).hypot(F64(end.1))
   expect (east - needed * F64(end.0) / length).hypot(north - needed * F64(end.1) / length) < slack
   expect (made.ground_knots - needed).abs() < 1e-9
+
+  // Slack water leaves the boat short of the waypoint by all that the current would have carried
+  // it.
+  place = made.slack_end else panic("it's on the chart")
+  units = 9.0 * length / needed
+  missed =
+    (F64(leg.to.x - place.x) - water.0 * units).hypot(F64(leg.to.y - place.y) - water.1 * units)
+  expect missed < 2.0 + length * 0.001
 }
 
 test "a current that's dead ahead or astern leaves the heading alone" {
