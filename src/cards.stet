@@ -1,4 +1,5 @@
 // Expands a plan into one card for each leg in each direction.
+import ./cautions { Cautions }
 import ./chart
 import ./compass { Direction, WholeDegrees }
 import ./geometry { Segment }
@@ -26,6 +27,7 @@ pub data Card {
   check: List<Sight>,         // These are the marks to sight from the end of the leg.
   notices: List<Notice>,
   islands_crossed: List<Text>,
+  cautions: Cautions,
 }
 
 pub fn Card.leg(self) -> Segment { Segment { from: @from.point, to: @to.point } }
@@ -135,5 +137,6 @@ fn card(plan: Plan, way: Way, number: Int, from: Waypoint, to: Waypoint) -> Card
     islands_crossed: plan.islands
       .filter(island => island.outline.touches(leg))
       .map(island => island.name),
+    cautions: if current is none { Cautions {} } else { cautions.about(plan, leg, run?.slack_end) },
   }
 }

@@ -505,3 +505,92 @@ test "a leg current is refused with no speed, or under the last waypoint" with s
     "line 8: there's no leg after the last waypoint",
   )
 }
+
+test "what a weaker current puts in the way gets a caution, unless it has a warning"
+    with scenarios {
+  plan = """
+    speed 5kn
+    current 270 2kn
+    waypoint South
+      12 30N 61 24W
+    waypoint North
+      12 34N 61 24W
+    island Long Cay
+      12 33.2N 61 22.8W
+      12 33.4N 61 22.5W
+      12 33.1N 61 22.3W
+    hazard Whale Rock
+      margin 50m
+      12 33.49N 61 23.32W
+    hazard Wreck
+      margin 150m
+      12 31.01N 61 23.97W
+    hazard Lee Rock
+      margin 100m
+      12 32.01N 61 24.19W
+    hazard Spit
+      margin 300m
+      12 31.52N 61 23.27W
+    """
+  expect_timed_cards(plan, """
+    Outbound 1 of 1: South to North
+      Steer 039°C (039°M, 024°T) for 3.98 nm.
+      Time: 52 min at 4.6 kn over the ground, 52 min in all.
+      Current: 2.0 kn toward 270°T. Your track is 000°T. In slack water, steer 015°C.
+      WARNING: Wreck (1) is 54 m on the starboard beam after 1.01 nm. You pass inside its 150 m margin.
+      CAUTION: in a weaker current, this heading can take you onto Long Cay.
+      CAUTION: in a weaker current, this heading can take you inside the margin of Whale Rock.
+      CAUTION: in a weaker current, this heading can take you inside the margin of Spit.
+      Nearby: Lee Rock (2) is 344 m on the port beam after 2.00 nm. You pass outside its 100 m margin.
+      At North, 12°34.000'N 061°24.000'W.
+      No position check: no landmark is in clear view at a usable distance.
+      The passage ends here.
+
+    Return 1 of 1: North to South
+      Steer 171°C (171°M, 156°T) for 3.98 nm.
+      Time: 52 min at 4.6 kn over the ground, 52 min in all.
+      Current: 2.0 kn toward 270°T. Your track is 180°T. In slack water, steer 195°C.
+      WARNING: Wreck (1) is 54 m on the port beam after 2.98 nm. You pass inside its 150 m margin.
+      CAUTION: in a weaker current, this heading can take you inside the margin of Spit.
+      Nearby: Lee Rock (2) is 344 m on the starboard beam after 1.98 nm. You pass outside its 100 m margin.
+      At South, 12°30.000'N 061°24.000'W.
+      No position check: no landmark is in clear view at a usable distance.
+      The passage ends here.
+    """)
+}
+
+test "a weaker current against the boat takes it past the waypoint" with scenarios {
+  plan = """
+    speed 4.4kn
+    current 180 3.3kn
+    waypoint South
+      12 30N 61 24W
+    waypoint North
+      12 30.5N 61 24W
+    hazard Bar
+      margin 100m
+      12 31.7N 61 24.1W
+      12 31.7N 61 23.9W
+    hazard Far Rock
+      margin 100m
+      12 32.3N 61 24W
+    """
+  expect_timed_cards(plan, """
+    Outbound 1 of 1: South to North
+      Steer 015°C (015°M, 000°T) for 0.50 nm.
+      Time: 27 min at 1.1 kn over the ground, 27 min in all.
+      Current: 3.3 kn toward 180°T. Your track is 000°T. In slack water, steer 015°C.
+      CAUTION: in a weaker current, this heading can take you inside the margin of Bar.
+      At North, 12°30.500'N 061°24.000'W.
+      No position check: no landmark is in clear view at a usable distance.
+      The passage ends here.
+
+    Return 1 of 1: North to South
+      Steer 195°C (195°M, 180°T) for 0.50 nm.
+      Time: 4 min at 7.7 kn over the ground, 4 min in all.
+      Current: 3.3 kn toward 180°T. Your track is 180°T. In slack water, steer 195°C.
+      At South, 12°30.000'N 061°24.000'W.
+      No position check: no landmark is in clear view at a usable distance.
+      The passage ends here.
+    """)
+}

@@ -28,7 +28,7 @@ fn article(plan: Plan, deck: [Card], index: Int) -> Html {
   """
     <article>
     <h2><small>{words.place_in_deck}</small> {words.leg}</h2>
-    {words.warnings.map(line => warning(line))}
+    {words.warnings.map(line => warning(line))}{words.cautions.map(line => caution(line))}
     <div class="columns">
     <div>
     <p class="steer">Steer <b>{words.steer}</b> for <b>{words.distance}</b></p>
@@ -48,6 +48,7 @@ fn article(plan: Plan, deck: [Card], index: Int) -> Html {
 }
 
 fn warning(line: Str) -> Html { "<p class='warning'>{line}</p>\n" }
+fn caution(line: Str) -> Html { "<p class='caution'>{line}</p>\n" }
 fn aside(line: Str) -> Html { "<p class='aside'>{line}</p>\n" }
 
 fn paragraph(line: Text?) -> Html {

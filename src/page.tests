@@ -3,6 +3,8 @@ import ./plan_file
 
 const sample: [u8] = embed "../examples/tobago-cays.plan"
 
+const westerly = "speed 6kn\ncurrent 270 3kn\n"
+
 fn page_for(source: Str) -> Text {
   trip = plan_file.read(source)
   _ = doubts.about(trip)  // A crash while looking for slips would lose the cards too.
@@ -45,9 +47,7 @@ const obstacles = """
   """
 
 test "each printed card has its own sketch, and all its words in order" {
-  source = each("", "speed 6kn\n", "speed 6kn\ncurrent 270 1.5kn\n")
-    + sample.utf8_lossy()
-    + each("", obstacles)
+  source = each("", "speed 6kn\n", westerly) + sample.utf8_lossy() + each("", obstacles)
   trip = plan_file.read(source)
   deck = cards.deck(trip)
   expect deck.any(card => card.check.size == 3)
@@ -57,7 +57,7 @@ test "each printed card has its own sketch, and all its words in order" {
   for index, shown in articles[1..] {
     words = wording.of(trip, deck, index)
     var lines: List<Text> = [words.place_in_deck, words.leg]
-    lines += words.warnings
+    lines += words.warnings + words.cautions
     lines.extend(["Steer", words.steer, "for", words.distance, words.course])
     if words.time is some(line) { lines.push(line) }
     if words.current is some(line) { lines.push(line) }
@@ -74,15 +74,17 @@ test "each printed card has its own sketch, and all its words in order" {
     expect shown.contains(drawing) and shown.count("<svg") == 1
     expect texts_in(shown.replace(drawing, "")) == lines.map(line => escaped(line))
     expect shown.count("<p class='warning'>WARNING") == words.warnings.size
+    expect shown.count("<p class='caution'>CAUTION") == words.cautions.size
   }
 
+  expect articles.any(shown => shown.contains("CAUTION")) == (trip.current is not none)
   if source.ends_with(obstacles) {
     expect articles[4].count("WARNING") == 4 and articles[4].count("Nearby") == 3
   }
 }
 
 test "the skipper's words are never taken as markup" {
-  var source = sample.utf8_lossy()
+  var source = westerly + sample.utf8_lossy()
   for keyword in ["title", "waypoint", "island", "landmark", "hazard", "note"] {
     source = source.replace("{keyword} ", "{keyword} <x> ")
   }
@@ -91,7 +93,7 @@ test "the skipper's words are never taken as markup" {
 }
 
 test "a damaged plan is refused or makes cards, and never crashes" (place: u16, byte: u8?) {
-  var damaged = copy sample
+  var damaged = concat([each("", westerly), sample])
   at = Int(place) * 7 % damaged.size
   if byte is some(other) { damaged[at] = other } else { damaged.truncate(at) }
   printed = page_for(damaged.utf8_lossy()) catch _ { return }
@@ -114,8 +116,10 @@ test "a plan of extremes makes both cards" (drawn: [Extreme; 7], is_west: Bool, 
 
   places = drawn.map(place => if is_west { place.west } else { place.east })
   distance = if is_vast { "9".repeat(308) + "m" } else { "0m" }
+  sailing = each("", "speed 1kn\ncurrent 270 0.7kn", "speed 30kn\ncurrent 180 22.5kn")
   printed = page_for("""
     variation 180W
+    {sailing}
     visibility {distance}
     waypoint A
     {places[0]}

@@ -9,6 +9,7 @@ p { margin: 1.5mm 0 }
 svg { width: 100%; box-sizing: border-box; border: 0.5pt solid #777 }
 .steer b { font-size: 24pt; line-height: 1 }
 .warning { border: 2pt solid #a01c10; padding: 1mm 2mm; font-weight: bold }
+.caution { border: 2pt dashed #a85f00; padding: 1mm 2mm; font-weight: bold }
 table { border-collapse: collapse; width: 100% }
 th, td { border-top: 0.5pt solid #aaa; padding: 1mm 2mm 1mm 0; text-align: left; vertical-align: baseline }
 th { font-size: 13pt; color: #14508c; white-space: nowrap }

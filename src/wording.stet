@@ -32,6 +32,7 @@ pub data Words {
   time: Text?,
   current: Text?,
   warnings: List<Text>,
+  cautions: List<Text>,
   nearby: List<Text>,
   arrival: Text,
   marks: List<Mark>,
@@ -72,6 +73,8 @@ pub fn of(plan: Plan, deck: [Card], index: Int) -> Words {
     time: time_line(card),
     current: current_line(plan, card),
     warnings,
+    cautions: card.cautions.islands.map(at => island_caution(plan.islands[at].name))
+      + card.cautions.hazards.map(at => hazard_caution(plan.hazards[at].name)),
     nearby,
     arrival: with_notes("At {card.to.name}, {notation.position(card.to.point)}.", card.to.notes),
     marks: List.filled_by(card.check.size, at => mark(plan, card, at)),
@@ -106,6 +109,11 @@ fn when_passed(card: Card, along: Int) -> Text {
 }
 
 fn land_line(island: Str) -> Text { "WARNING: this leg crosses land at {island}." }
+
+const caution = "CAUTION: in a weaker current, this heading can take you"
+
+fn island_caution(name: Str) -> Text { "{caution} onto {name}." }
+fn hazard_caution(name: Str) -> Text { "{caution} inside the margin of {name}." }
 
 fn hazard_line(plan: Plan, card: Card, notice: Notice, label: Int) -> Text {
   claim if notice.is_warning {
@@ -228,7 +236,7 @@ pub fn plain_text(plan: Plan, deck: [Card]) -> Text {
     text.add("  Steer {words.steer} ({words.course}) for {words.distance}.\n")
     if words.time is some(line) { text.add("  {line}\n") }
     if words.current is some(line) { text.add("  {line}\n") }
-    for line in words.warnings + words.nearby { text.add("  {line}\n") }
+    for line in words.warnings + words.cautions + words.nearby { text.add("  {line}\n") }
     text.add("  {words.arrival}\n")
     for one in words.marks {
       text.add("    {one.label}  {one.bearing}  {one.name}, {one.hint}\n")

@@ -407,3 +407,79 @@ test "the turn goes by the headings, whatever the track does" {
   trip.waypoints[0].leg_current = Current { toward: 270, rate }
   expect of(trip, cards.deck(trip), 0).onward == onward
 }
+
+// Northbound, slack water leads to (750, 1000), and southbound to (750, 0).
+fn set_to_the_west() -> Plan {
+  Plan { ..route([(0, 0), (0, 1000)]), speed: 50, current: Current { toward: 270, rate: 30 } }
+}
+
+test "cautions give islands first, each kind in the plan's order, even if names repeat" {
+  trip = Plan {
+    ..set_to_the_west(),
+    hazards: [
+      Hazard { name: "Late", shape: shape([(500, 950)]), margin: 10.0 },
+      Hazard { name: "Rock", shape: shape([(50, 500)]), margin: 60.0 },
+      Hazard { name: "Rock", shape: shape([(100, 300)]), margin: 10.0 },
+      Hazard { name: "Clear", shape: shape([(500, 1020)]), margin: 19.0 },
+      Hazard { name: "Grazed", shape: shape([(500, 1020)]), margin: 21.0 },
+    ],
+    islands: [
+      Island { name: "Cay", outline: block(-9, 100, 9, 120) },
+      Island { name: "Tip", outline: shape([(750, 1000), (900, 1000), (900, 1100)]) },
+      Island { name: "Lee", outline: block(-90, 400, -1, 500) },
+      Island { name: "Cay", outline: block(200, 800, 220, 820) },
+    ],
+  }
+
+  words = of(trip, cards.deck(trip), 0)
+  expect words.cautions.map(line => copy line.trim_prefix("{caution} ")) == [
+    "onto Tip.",
+    "onto Cay.",
+    "inside the margin of Late.",
+    "inside the margin of Rock.",
+    "inside the margin of Grazed.",
+  ]
+  expect words.warnings.size == 2 and words.nearby.size == 4
+}
+
+test "if slack water leads off the chart, everything without a warning has a caution" {
+  trip = Plan {
+    ..route([(0, 0), (6_000_000, 0)]),
+    speed: 40,
+    current: Current { toward: 270, rate: 30 },
+    islands: [island(block(-900, 100, -800, 200))],
+    hazards: [Hazard { name: "Rock", shape: shape([(500, 0)]), margin: 50.0 }],
+  }
+
+  expect of(trip, cards.deck(trip), 0).cautions == [island_caution("Cay")]
+  expect of(trip, cards.deck(trip), 1).cautions == []
+}
+
+type Near = Int where -1500 <= it <= 1500
+type Spots = List<(Near, Near)> where it.size <= 8
+type Stemmed = Int where 0 <= it <= 45
+
+test "speed and current change no mark, bearing, warning or nearby line" (
+  marks: Spots,
+  rocks: Spots,
+  cay: [(Near, Near); 3],
+  toward: WholeDegrees,
+  rate: Stemmed,
+) {
+  still = Plan {
+    ..route([(0, 0), (0, 1000), (900, -400)]),
+    landmarks: marks.map(((x, y)) => scenery.mark("Mark {x} {y}", x, y)),
+    hazards: rocks.map(((x, y)) => Hazard { name: "Rock", shape: shape([(x, y)]), margin: 300.0 }),
+    islands: [island(shape(cay.map(((x, y)) => (x, y))))],
+  }
+
+  var running = Plan { ..still, speed: 60, current: Current { toward, rate } }
+  running.waypoints[1].leg_current = Current { toward: 359 - toward, rate: 45 - rate }
+  for index in 0..4 {
+    (before, after) = (of(still, cards.deck(still), index), of(running, cards.deck(running), index))
+    expect after.warnings == before.warnings and after.nearby == before.nearby
+    expect after.crossing == before.crossing
+    expect after.marks.map(one => (one.label, one.name, one.bearing))
+      == before.marks.map(one => (one.label, one.name, one.bearing))
+  }
+}
