@@ -73,6 +73,13 @@ pub fn Frame.north(self) -> Spot {
   step / step.length()
 }
 
+// A step of length 1 toward a true direction.
+pub fn Frame.step_toward(self, degrees: F64) -> Spot {
+  north = @north()
+  east = Spot { x: -north.y, y: north.x }
+  north * degrees.to_radians().cos() + east * degrees.to_radians().sin()
+}
+
 // How long a distance is on the sketch.
 pub fn Frame.scaled(self, metres: F64) -> F64 { metres * @zoom / chart.metres(@leg) }
 

@@ -4,7 +4,9 @@ import ./cards { Card }
 import ./chart
 import ./frame { Bounds, Frame, Spot }
 import ./geometry { Shape }
+import ./notation
 import ./plan { Hazard, Island, Plan }
+import ./sailing { Current }
 import ./wording
 
 const badge_radius = 9.0
@@ -51,11 +53,14 @@ pub fn draw(plan: Plan, card: Card) -> Html {
     if island_name(view, island, edit taken) is some(name) { layers.push(name) }
   }
 
+  var strips: List<Html> = [key(view)]
+  if card.current is some(current) { strips.push(current_key(view, current)) }
+  height = if card.current is none { 326 } else { 366 }
   """
-    <svg viewBox="0 0 300 326" font-family="sans-serif" font-size="11" text-anchor="middle" stroke-linejoin="round" stroke-linecap="round">
+    <svg viewBox="0 0 300 {height}" font-family="sans-serif" font-size="11" text-anchor="middle" stroke-linejoin="round" stroke-linecap="round">
     <rect width="300" height="300" fill="#eef7fb"/>
     {layers}
-    {key(view)}
+    {strips}
     </svg>
     """
 }
@@ -232,5 +237,18 @@ fn key(view: Frame) -> Html {
     <path d="{arrowhead(tip, view.north())}" fill="#111"/>
     <text x="{number(length + 14.0)}" y="317" text-anchor="start">{miles}</text>
     <text x="268" y="317" text-anchor="end">True north</text>
+    """
+}
+
+// A second strip, where the current's arrow can't cover a hazard. It's turned with the sketch.
+fn current_key(view: Frame, current: Current) -> Html {
+  step = view.step_toward(F64(current.toward))
+  pivot = Spot { x: 278.0, y: 345.0 }
+  (tail, tip) = (pivot - step * 17.0, pivot + step * 17.0)
+  """
+    <rect y="326" width="300" height="40" fill="#fff"/>
+    <path d="{path([tail, tip - step * 8.0])}" fill="none" stroke="#0a6b5c" stroke-width="2.5"/>
+    <path d="{arrowhead(tip, step)}{arrowhead(tip - step * 8.0, step)}" fill="#0a6b5c"/>
+    <text x="254" y="349" text-anchor="end" font-weight="bold" fill="#0a6b5c">Current {notation.knots(sailing.knots(current.rate))}</text>
     """
 }

@@ -212,3 +212,23 @@ test "a sketch that's full keeps its letters and its first numbers" {
   expect ["A", "1", "100"].all(label => badge_at(drawn, label) is not none)
   expect badge_at(drawn, "300") is none
 }
+
+test "the current's arrow points where the water goes, and the leg stays upright" {
+  (end, toward, tip) = each(
+    ((0, 1000), 270, "261.0 345.0"),
+    ((0, -1000), 270, "295.0 345.0"),
+    ((1000, 0), 270, "278.0 362.0"),
+    ((1000, 0), 120, "286.5 330.3"),
+  )
+  drawn =
+    first_sketch(Plan { ..route([(0, 0), end]), speed: 60, current: Current { toward, rate: 15 } })
+  expect drawn.contains("<path d=\"M{tip}L") and drawn.contains(">Current 1.5 kn<")
+  expect drawn.contains("M150.0 264.0L150.0 36.0") and drawn.contains("0 0 300 366")
+}
+
+test "a leg with no current has no arrow for one" {
+  still = route([(0, 0), (0, 1000)])
+  var trip = Plan { ..still, speed: 60, current: Current { toward: 270, rate: 15 } }
+  trip.waypoints[0].leg_current = Current { toward: 90, rate: 0 }
+  expect first_sketch(trip) == first_sketch(still)
+}
