@@ -12,10 +12,13 @@ import re
 import subprocess
 
 from model import abeam, apart, bearing, clearance, cuts, edges, first_meeting, gap_to_line, is_inside, metres, touches
+from model import gap_to_area, hold, sail, vector
 
 random.seed(1)
 
-Plan = collections.namedtuple("Plan", "route islands marks hazards visibility")
+Plan = collections.namedtuple(
+    "Plan", "route islands marks hazards visibility speed current leg_currents", defaults=[None, None, {}]
+)
 Mark = collections.namedtuple("Mark", "kind place overlooks range", defaults=[None])
 
 
@@ -61,8 +64,12 @@ def write(plan):
         entry("variation 14.8W\ndeviation 000 3W\ndeviation 180 3E")
         if plan.visibility is not None:
             entry(f"visibility {plan.visibility}m")
+        if plan.speed is not None:
+            entry("speed {}kn\ncurrent {} {}kn".format(plan.speed, *plan.current))
         for i, place in enumerate(plan.route):
             entry(f"waypoint W{i}", [place])
+            if i in plan.leg_currents:
+                entry("leg current {} {}kn".format(*plan.leg_currents[i]))
         for i, corners in enumerate(plan.islands):
             entry(f"island I{i}", corners)
         for i, mark in enumerate(plan.marks):
@@ -101,13 +108,17 @@ def is_in_view(plan, eye, mark):
     return True
 
 
-def check_course(card, start, end):
+def bow(steer):
+    """The deviation changes by a thirtieth of a degree for each degree of heading."""
+    return steer + apart(steer, 0) / 30 - 3 - 14.8
+
+
+def check_course(card, start, end, heading):
     assert all(int(degrees) <= 359 for degrees in re.findall(r"([\d.]+)°[CMT]", card)), card
 
-    # The deviation changes by a thirtieth of a degree for each degree of heading.
     steer, magnetic, true = map(int, re.search(r"Steer (\d+)°C \((\d+)°M, (\d+)°T", card).groups())
-    for made_good in [steer + apart(steer, 0) / 30 - 3 - 14.8, magnetic - 14.8, true]:
-        assert apart(made_good, bearing(start, end)) < 0.55, card
+    for made_good in [bow(steer), magnetic - 14.8, true]:
+        assert apart(made_good, heading) < 0.55, card
     miles = float(re.search(r"for ([\d.]+) nm", card)[1])
     assert abs(miles - abs(metres(start, end)) / 1852) < 0.0051, card
 
@@ -207,19 +218,87 @@ def check_warnings(plan, card, start, end, seen):
     assert all(sooner < later + 19 for sooner, later in zip(alongs, alongs[1:])), card
 
 
-def check(plan):
-    """Returns how often each case came up."""
+def check_cautions(plan, card, triangle, seen):
+    """Over these distances, the model's straight lines are within 2 m of the chart's."""
+    def gap(corners):
+        is_near = abs(metres(triangle[0], corners[0])) < 3000 + max(abs(metres(triangle[0], end)) for end in triangle)
+        return gap_to_area(triangle, corners) if is_near else math.inf
+
+    named = re.findall(r"CAUTION: in a weaker current, this heading can take you (?:onto|inside the margin of) (\w+)", card)
+    dangers = {f"I{i}": (shore, 0) for i, shore in enumerate(plan.islands)}
+    dangers |= {f"H{i}": hazard for i, hazard in enumerate(plan.hazards)}
+    assert named == [name for name in dangers if name in named], card
+    for name, (corners, margin) in dangers.items():
+        if re.search(rf"WARNING: (this leg crosses land at )?{name}\b", card):
+            assert name not in named, card
+        elif name in named:
+            assert gap(corners) < margin + 2, (name, card)
+            seen[f"caution {name[0]}"] += 1
+            seen["wholly inside"] += all(clearance(*side, corners) > margin + 2 for side in edges(triangle))
+        else:
+            assert gap(corners) > margin, (name, card)
+
+
+def check_time(card, start, end, hours, hours_in_all):
+    time = r"(?:(\d+) h )?(\d+) min"
+    line = re.search(rf"Time: {time} at ([\d.]+) kn over the ground, {time} in all", card)
+    leg_h, leg_min, knots, all_h, all_min = map(float, line.groups(0))
+    assert abs(leg_h * 60 + leg_min - max(hours * 60, 1)) < 0.52, card
+    assert abs(all_h * 60 + all_min - max(hours_in_all * 60, 1)) < 0.55, card
+    assert abs(knots - abs(metres(start, end)) / 1852 / hours) < 0.052, card
+
+
+def check_currents(plan, still):
+    """Checks a plan that has a speed, given its cards without one."""
+    cards, page = cards_and_page(plan)
+    seen, hours_in_all = collections.Counter(), [0, 0]
+    for card, before in zip(cards, still, strict=True):
+        first, second = leg_of(card)
+        start, end = plan.route[first], plan.route[second]
+        toward, rate = plan.leg_currents.get(min(first, second), plan.current)
+        heading, hours = hold(start, end, plan.speed, vector(toward, rate))
+        hours_in_all[first > second] += hours
+        check_course(card, start, end, heading)
+        check_time(card, start, end, hours, hours_in_all[first > second])
+
+        unchanged = r"(?:WARNING|Nearby|Sight lines).*|\w  \d+°M  .* off"
+        assert re.findall(unchanged, card) == re.findall(unchanged, before), card
+        if rate == 0:
+            assert "Current" not in card and "CAUTION" not in card, card
+            seen["slack"] += 1
+            continue
+
+        line = rf"Current: {rate:.1f} kn toward {toward % 360:03}°T. Your track is (\d+)°T. In slack water, steer (\d+)"
+        track, steer = re.search(line, card).groups()
+        assert re.search(rf"Steer {steer}°C \(\d+°M, {track}°T", before), card
+        slack_end = sail(start, vector(heading, plan.speed * hours * 1852))
+        check_cautions(plan, card, [start, end, slack_end], seen)
+
+    assert page.count("CAUTION") == seen["caution I"] + seen["caution H"]
+    return seen
+
+
+def cards_and_page(plan):
     write(plan)
     with concurrent.futures.ThreadPoolExecutor() as pool:
         text, page = pool.map(run, [["--text"], []])
-    cards = text.split("\n\n")[1:]
-    legs = [tuple(map(int, re.search(r"W(\d+) to W(\d+)", card).groups())) for card in cards]
+    return text.split("\n\n")[1:], page
+
+
+def leg_of(card):
+    return tuple(map(int, re.search(r"W(\d+) to W(\d+)", card).groups()))
+
+
+def check(plan):
+    """Returns how often each case came up."""
+    cards, page = cards_and_page(plan)
+    legs = [leg_of(card) for card in cards]
     assert legs == [(i, i + 1) for i in range(100)] + [(i, i - 1) for i in range(100, 0, -1)]
 
     seen = collections.Counter()
     for card, (first, second) in zip(cards, legs):
         start, end = plan.route[first], plan.route[second]
-        check_course(card, start, end)
+        check_course(card, start, end, bearing(start, end))
         check_marks(plan, card, end, seen)
         check_warnings(plan, card, start, end, seen)
 
@@ -249,3 +328,11 @@ kinds = ["headland", "shore", "overlooking headland", "overlooking shore", "over
 kinds += ["ranged", "on the track", "0 more sides", "1 more sides", "2 more sides"]
 for case in kinds + ["0 marks", "1 marks", "2 marks", "3 marks", "two islands"]:
     assert hazy[case] >= 10, f"too few cards have this case: {case}"
+
+# The same cays, among small rocks, where most legs have a current of their own.
+rocks = [([random.choice(route) + step(0.002, 0.02)], random.randrange(100)) for _ in range(100)]
+still = Plan(route, cays, ashore, hazards + rocks, visibility=2500)
+leg_currents = {i: (random.randrange(361), random.choice([0, 0.4, 1.5, 3, 4.5])) for i in range(100) if i % 4}
+running = check_currents(still._replace(speed=6, current=(270, 1.5), leg_currents=leg_currents), cards_and_page(still)[0])
+for case in ["slack", "caution I", "caution H", "wholly inside"]:
+    assert running[case] >= 10, f"too few cards have this case: {case}"

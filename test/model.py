@@ -81,3 +81,31 @@ def first_meeting(start, end, corners):
     grazed = [abs(metres(start, corner)) for corner in corners if gap_to_line(corner, start, end) < 0.5]
     length = abs(metres(start, end))
     return min([share * length for share in cuts(start, end, corners)] + grazed, default=length)
+
+
+def vector(degrees, size):
+    return cmath.rect(size, math.radians(90 - degrees))
+
+
+def hold(start, end, speed, drift):
+    """The true heading and the hours for a leg, found as when the boat can first reach its end."""
+    leg = metres(start, end) / 1852
+    early, late = 0, 5 * abs(leg) / speed
+    for _ in range(60):
+        hours = (early + late) / 2
+        early, late = (hours, late) if abs(leg - drift * hours) > speed * hours else (early, hours)
+    return 90 - math.degrees(cmath.phase(leg - drift * hours)), hours
+
+
+def sail(start, way):
+    """The place that's this many metres east and north of the start."""
+    place = start
+    for _ in range(12):
+        place += (way - metres(start, place)) / 110_000
+    return place
+
+
+def gap_to_area(area, corners):
+    if any(is_inside(corner, area) for corner in corners):
+        return 0
+    return min(clearance(a, b, corners) for a, b in edges(area))
