@@ -1,8 +1,10 @@
 // Expands a plan into one card for each leg in each direction.
+part cards_proofs
+
 import ./cautions { Cautions }
 import ./chart
 import ./compass { Direction, WholeDegrees }
-import ./geometry { Segment }
+import ./geometry { Mix, Reach, Segment, Shape, Triangle }
 import ./hazards { Notice }
 import ./plan { Plan, Waypoint }
 import ./sailing { Current, Run }
@@ -60,10 +62,22 @@ pub fn deck(plan: Plan) -> List<Card> {
     legs,
     at => card(plan, :homeward, at + 1, stops[legs - at], stops[legs - at - 1]),
   )
-  with_running_time(outbound) + with_running_time(homeward)
+  spec untimed = (outbound, homeward)
+  (out, back) = (with_running_time(outbound), with_running_time(homeward))
+  prove every at in 0..legs { is_sound(plan, out[at]) and is_sound(plan, back[at]) } by {
+    timing_keeps_a_card_sound(plan, untimed.0[at], out[at])
+    timing_keeps_a_card_sound(plan, untimed.1[at], back[at])
+  }
+
+  out + back
 }
 
 fn with_running_time(take cards: List<Card>) -> List<Card> {
+  claim result.size == (old cards).size
+  claim every at, one in result {
+    identical(one, Card { ..(old cards)[at], minutes_in_all: one.minutes_in_all })
+  }
+
   var minutes = 0.0
   for edit one in cards {
     if one.run is some(run) { minutes += run.minutes }
@@ -82,6 +96,8 @@ spec fn is_sound(plan: Plan, made: Card) -> Bool {
   sights.is_sound_check(plan, made.to.point, made.check)
     and warns_of_every_danger(plan, made)
     and steers_along_its_leg(plan, made)
+    and allows_for_its_current(plan, made)
+    and cautions_if_the_current_may_fail(plan, made)
 }
 
 spec fn warns_of_every_danger(plan: Plan, made: Card) -> Bool {
@@ -110,6 +126,31 @@ spec fn steers_along_its_leg(plan: Plan, made: Card) -> Bool {
       plan.compass.off_course(made.steer, made.heading)
         <= plan.compass.off_course(other, made.heading)
     })
+}
+
+// A leg's own current is written under the waypoint that it starts from on the way out.
+spec fn allows_for_its_current(plan: Plan, made: Card) -> Bool {
+  first = if made.way is :outbound { made.from } else { made.to }
+  given = if first.leg_current is none { plan.current } else { first.leg_current }
+  (if given is some(water) and water.rate > 0 {
+    made.current == water
+  } else {
+    made.current is none
+  })
+    and (if plan.speed is some(speed) {
+      (if made.current is some(water) { water.can_be_stemmed_at(speed) })
+        and sailing.run(made.leg(), speed, made.current) returns _
+        and made.run is some(run)
+        and identical(run, sailing.run(made.leg(), speed, made.current))
+    } else {
+      made.run is none
+    })
+}
+
+spec fn cautions_if_the_current_may_fail(plan: Plan, made: Card) -> Bool {
+  cautions.repeats_no_warning(plan, made.leg(), made.cautions)
+    and (made.current is none
+      or cautions.names_all_at_risk(plan, made.leg(), made.run?.slack_end, made.cautions))
 }
 
 // A return leg is worked out afresh. Deviation differs by heading, so it isn't just 180° round.

@@ -1,6 +1,6 @@
 // Plane geometry on a grid of whole numbers. No test of touching rounds, so a line that only grazes
 // a corner always counts as touching it.
-part geometry_proofs, inside_proofs, margin_proofs, abeam_proofs
+part geometry_proofs, inside_proofs, margin_proofs, abeam_proofs, triangle_proofs
 
 pub type Coordinate = Int where -400_000_000 <= it <= 400_000_000
 

@@ -51,6 +51,14 @@ pub fn of(plan: Plan, deck: [Card], index: Int) -> Words {
     }
   }
 
+  claim every at in deck[index].cautions.islands {
+    result.cautions.has(island_caution(plan.islands[at].name))
+  }
+
+  claim every at in deck[index].cautions.hazards {
+    result.cautions.has(hazard_caution(plan.hazards[at].name))
+  }
+
   claim result.marks.size == deck[index].check.size
   claim every at, sight in deck[index].check { describes(plan, result.marks[at], at, sight) }
   claim result.crossing.starts_with("No position check") == (result.marks.size < 2)
