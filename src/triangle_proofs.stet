@@ -94,7 +94,6 @@ proof fn a_place_on_a_side_is_found(
   require mix.is_within(reach, area, shape.edge(corner))
   claim area.comes_within(reach, shape)
 
-  edge = shape.edge(corner)
   (side, on_side) = if mix.of_c == 0 {
     (Segment { from: area.a, to: area.b }, mix.of_b)
   } else if mix.of_a == 0 {
@@ -104,8 +103,6 @@ proof fn a_place_on_a_side_is_found(
   }
 
   places = Places { on_a: on_side, on_b: mix.on_edge, steps: mix.steps() }
-  prove places.east(side, edge) == mix.east(area, edge)
-  prove places.north(side, edge) == mix.north(area, edge)
   no_way_into_a_margin_is_missed(shape, corner, reach, side, places)
 }
 
