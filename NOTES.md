@@ -37,8 +37,8 @@
   are relative to the leg.
 - "Then hold" means that the next leg has the same compass heading. Otherwise the turn is the shorter
   way from one heading to the other, even if the track bends the other way.
-- Headings and deviations are worked to a hundredth of a degree, so two whole degrees that are equally
-  near to within that may go either way.
+- Headings and deviations are worked to a hundredth of a degree, so a heading within about 0.02° of
+  half way between two whole degrees may go to either.
 - Times are to the nearest minute, and at least 1 min. "In all" adds the unrounded times, and starts
   again for the return.
 - The plan's `current` is checked against my speed even if every leg has its own.

@@ -2,10 +2,10 @@
 
 Turns a skipper's waypoints, islands, landmarks and hazards into cockpit cards, one for each leg out
 and one for each leg back. A card has the heading to steer, the distance, warnings and notes on
-hazards, the bearings of two or three visible landmarks at the turn, and a course-up sketch.
+hazards, the bearings of two or three visible landmarks at the turn, and a course-up sketch. Given
+your speed and the current, it also times the leg, and its heading allows for that current.
 
-The cards know only what's in the plan, and allow nothing for current or leeway. Check them against
-a chart.
+The cards know only what's in the plan, and allow nothing for leeway. Check them against a chart.
 
 ## Running it
 
@@ -26,9 +26,12 @@ the cards are still made from the plan as it's written.
     deviation 000 1E
     deviation 180 2W
     visibility 8nm
+    speed 6kn
+    current 270 1.5kn
 
     waypoint Anchorage
       12 36.0N 61 24.0W
+      leg current 300 2kn
     waypoint North turn
       12 37.5N 61 24.0W
       note Expect a swell here.
@@ -57,7 +60,9 @@ the cards are still made from the plan as it's written.
 | `variation` | Required. Degrees east or west, or `0`. |
 | `deviation` | A heading on the steering compass, and its deviation. Give as many as you have. Headings between them are interpolated. |
 | `visibility` | How far off any landmark may be, whatever its `range`. It's 12 nm if you leave it out. |
-| `waypoint` | One position. List at least two, in outbound order. |
+| `speed` | Your speed through the water, from 1 to 30 kn. With it, each leg is timed. |
+| `current` | Where the water goes **toward**, in whole degrees true from 0 to 360, and its rate. It needs a `speed`, and can be three quarters of that at most. A rate of `0kn` means no current. |
+| `waypoint` | One position. List at least two, in outbound order. `leg current 300 2kn` replaces the plan's current from here to the next waypoint, and on that leg's return. |
 | `island` | Three or more positions round its shore. The outline closes by itself. |
 | `landmark` | One position. **If it's inland, it needs `overlooks`**, or its own island hides it. `overlooks 400m` says that it shows above that island's land within 400 m of it. `range 2nm` says that it can't be seen from further off than that. |
 | `hazard` | A `margin`, and one position for a rock, two for a line or more for a reef's outline. |
@@ -65,7 +70,25 @@ the cards are still made from the plan as it's written.
 Waypoints, landmarks and hazards may have `note` lines, which go on the cards. A position may also be
 written as `12°36'30"N 61°24'W`, `12°36'.50N 61°24'.00W` or `12.608, -61.4`. An angle starts with its
 degrees, so half a degree east is `0°30'E` or `0.5E`. A number after a minutes mark needs a seconds
-mark, so `12°36'30N` is refused. Distances are in `m` or `nm`.
+mark, so `12°36'30N` is refused. Distances are in `m` or `nm`. Speeds and rates are in `kn`, with one
+decimal place at most.
+
+## Time and current
+
+    Steer 061°C (063°M, 048°T) for 0.99 nm.
+    Time: 12 min at 5.0 kn over the ground, 12 min in all.
+    Current: 1.5 kn toward 270°T. Your track is 036°T. In slack water, steer 049°C.
+    CAUTION: in a weaker current, this heading can take you onto Long Cay.
+    CAUTION: in a weaker current, this heading can take you inside the margin of Whale Rock.
+
+The Steer line gives the heading that holds you on the leg, and the distance over the ground. A
+landmark is placed from the bow on that heading, and a hazard from the leg. The sketch keeps the leg
+upright, and an arrow below it shows which way the current sets across it.
+
+In slack water, that heading and time would take you to one side of the waypoint, or past it. Any
+weaker current leaves you in the triangle between that place and the leg's ends. Each island or margin
+that the triangle touches gets a caution, unless the card already has a warning for it.
+**A stronger current, or one from another direction, isn't covered.**
 
 ## Limits
 
@@ -77,6 +100,8 @@ mark, so `12°36'30N` is refused. Distances are in `m` or `nm`.
 - Sight lines cross at a useful angle if it's 30° or more.
 - Any gap between a sight line and land counts as clear. Over 12 nm, the true line of sight can be
   2 m from the chart's straight line, or 17 m at 60°N.
+- The cautions' triangle comes from the unrounded heading and time. The card's whole degree can take
+  you about 16 m outside it for each mile sailed, and its whole minute further along.
 - Commenting out only an entry's first line gives its positions to the entry above, where they can
   join an outline without a word. Comment out all of its lines.
 
@@ -101,19 +126,27 @@ Proved, for the cards of any plan once it's plotted on the program's chart, whos
   outline is abeam and within the margin, both ways. One that the leg touches is always on the track.
   That it names no needless side, and calls no other hazard on the track, are only tested.
 - The inside of an outline is what lies across its shore from the open sea.
-- The heading to steer is a whole degree from 0 to 359, and no other is closer to the leg's own course,
-  given the variation and the deviation between the nearest two rows of the plan. A bearing allows for
-  variation, to within half a degree.
-- The words for a card have that heading, every warning, and each mark's letter, name and bearing. They
-  say "No position check" just when there are fewer than two marks. Spelling them out, and putting
-  them on the page or in the text, are only tested.
+- Both cards of a leg are worked out with its `leg current`, or else with the plan's.
+- The heading to steer is a whole degree from 0 to 359, and no other is closer to the card's true
+  heading, given the variation and the deviation between the nearest two rows of the plan. Both angles
+  are taken to a hundredth of a degree. With no `speed`, the true heading is the leg's own course. With
+  one, that it holds you on the leg is only tested. A bearing allows for variation, to within half a
+  degree.
+- On a leg with a current, an island or a hazard has a warning or a caution, both ways, if any place in
+  the triangle is on its shore or within the margin of its outline, even one that's wholly inside.
+  Nothing that the leg itself touches has a caution. Where slack water leads, which is the triangle's
+  third corner, and that no caution is needless, are only tested.
+- The words for a card have that heading, every warning and caution, and each mark's letter, name and
+  bearing. They say "No position check" just when there are fewer than two marks. Spelling them out,
+  and putting them on the page or in the text, are only tested.
 
 The proofs take the chart's trigonometry as given, so plotting a position and measuring a line's
 direction and length are only tested. So are reading the plan, which of the usable marks are best,
-the distances in a warning, the order of warnings, notes on nearby hazards, notes on likely slips, the
-rest of the wording, the sketches, and that no plan crashes the program.
+the distances in a warning, the order of warnings and cautions, notes on nearby hazards, notes on
+likely slips, the times, that speed and current change no mark, bearing, warning or note, the rest of
+the wording, the sketches, and that no plan crashes the program.
 
 One script checks every card of a 100-leg route against a separate model, once among 100 islands and
 600 landmarks, and once in haze among horseshoe reefs, and cays whose marks are all ashore. It checks
 the headings, the warnings with their sides and order, that each mark is in view, and that no better
-one was left out.
+one was left out. A third run adds currents, and checks the headings, the times and the cautions.
