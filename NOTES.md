@@ -1,8 +1,10 @@
 # Notes
 
 ## Open questions
-- Is `current 270 0kn` a current, in a plan with no `speed`? A rate of 0 means no current, but any
-  current with no `speed` is refused. For now it's refused, like any other `current` line there.
+- A preferred landmark can't always be mark A. One that's hidden or beyond its range would break rule 1
+  or 8, and one with no partner would break rule 6 where two others give a check. Those rules win, as
+  do the visibility and the 50 m limit, and the card is what it would be with no `prefer`. Should that
+  get a note on standard error, or be refused? For now nothing is said.
 
 ## Rules that must always hold
 1. I'm never told to look for a landmark that one of my islands hides.
@@ -21,6 +23,8 @@
 10. If the current is weaker than I gave, down to none, each island or margin in the triangle between
     the leg's ends and where slack water takes me has a warning or a caution, whichever way I sail.
 11. Speed and current never change the marks chosen, their bearings, or a WARNING or Nearby line.
+12. A `prefer` changes no other waypoint's marks, and no heading, time, WARNING, CAUTION or Nearby line.
+13. A waypoint that I reach both ways has the same marks, letters and bearings on both cards.
 
 ## Other rules
 - Legs and sight lines are straight lines on a Mercator chart of WGS 84, plotted to about 11 cm.
@@ -29,6 +33,11 @@
 - Of the pairs of marks that cross well, we choose the one whose fix is moved least by an error in a
   bearing. The nearest third mark that crosses both well is added.
 - With no such pair, the card says "No position check", and gives the nearest mark in view, if any.
+- A preferred landmark that's in view is mark A, even where others give a tighter fix. B is its best
+  partner by that same measure, and the first in the plan among equals. If no two marks cross well,
+  it's the card's only mark, even where another is nearer.
+- A `prefer` is refused if it has no name, if no landmark or more than one has that name, if it's a
+  waypoint's second, or if it's under another kind of entry. Capitals and spaces in the name count.
 - A landmark within 50 m of the waypoint isn't used there.
 - A landmark with no `overlooks` overlooks 1 m, so one that's on the shoreline shows from the sea.
 - A landmark is in view up to half a metre beyond its `range`, so that plotting can't hide one that's
@@ -41,7 +50,8 @@
   half way between two whole degrees may go to either.
 - Times are to the nearest minute, and at least 1 min. "In all" adds the unrounded times, and starts
   again for the return.
-- The plan's `current` is checked against my speed even if every leg has its own.
+- The plan's `current` is checked against my speed even if every leg has its own. With no `speed`,
+  even `current 270 0kn` is refused.
 - Cautions come between the warnings and the Nearby lines: islands, then hazards, each in the plan's
   order. They have no number and no notes. Whatever has a warning on a card has no caution there.
 - The triangle is drawn on the chart, from the unrounded heading and time. An island within about
