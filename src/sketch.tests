@@ -222,8 +222,35 @@ test "the current's arrow points where the water goes, and the leg stays upright
   )
   drawn =
     first_sketch(Plan { ..route([(0, 0), end]), speed: 60, current: Current { toward, rate: 15 } })
-  expect drawn.contains("<path d=\"M{tip}L") and drawn.contains(">Current 1.5 kn<")
+
+  // Only the heads count, since the shaft of a backwards arrow would also start at this spot.
+  expect drawn.lines().filter(line => line.ends_with(`fill="#0a6b5c"/>`)) is [heads]
+    and heads.starts_with("<path d=\"M{tip}L")
+  expect drawn.contains(">Current 1.5 kn<")
   expect drawn.contains("M150.0 264.0L150.0 36.0") and drawn.contains("0 0 300 366")
+}
+
+test "the current's arrow has its tail upstream, and both its heads point downstream" {
+  (toward, shaft, heads) = each(
+    (
+      270,
+      "M295.0 345.0L269.0 345.0",
+      "M261.0 345.0L269.0 341.0L269.0 349.0ZM269.0 345.0L277.0 341.0L277.0 349.0Z",
+    ),
+    (
+      0,
+      "M278.0 362.0L278.0 336.0",
+      "M278.0 328.0L282.0 336.0L274.0 336.0ZM278.0 336.0L282.0 344.0L274.0 344.0Z",
+    ),
+  )
+  drawn = first_sketch(Plan {
+    ..route([(0, 0), (0, 1000)]),
+    speed: 60,
+    current: Current { toward, rate: 15 },
+  })
+
+  expect drawn.contains("<path d=\"{shaft}\" fill=\"none\" stroke=\"#0a6b5c\"")
+  expect drawn.contains("<path d=\"{heads}\" fill=\"#0a6b5c\"/>")
 }
 
 test "a leg with no current has no arrow for one" {
