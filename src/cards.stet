@@ -173,7 +173,7 @@ fn card(plan: Plan, way: Way, number: Int, from: Waypoint, to: Waypoint) -> Card
     heading,
     steer: plan.compass.heading_to_steer(heading),
     run,
-    check: sights.position_check(plan, to.point),
+    check: sights.position_check(plan, to.point, to.preferred),
     notices: hazards.notices(plan.hazards, leg),
     islands_crossed: plan.islands
       .filter(island => island.outline.touches(leg))

@@ -13,6 +13,7 @@ pub data Waypoint {
   name: Text,
   point: Point,
   leg_current: Current? = none,  // It replaces the plan's, between here and the next waypoint.
+  preferred: Size? = none,       // This is the index of the landmark that's wanted as mark A here.
   notes: List<Text> = [],
 }
 

@@ -101,8 +101,9 @@ fn sight_of(plan: Plan, eye: Point, index: Size) -> Sight? {
 }
 
 // Returns two or three landmarks whose sight lines cross well. If there are none such, it returns
-// the nearest that's in view, if any is.
-pub fn position_check(plan: Plan, eye: Point) -> List<Sight> {
+// one that's in view, if any is. `preferred` is the index of a landmark to put first, if it's in
+// view.
+pub fn position_check(plan: Plan, eye: Point, preferred: Size? = none) -> List<Sight> {
   claim is_sound_check(plan, eye, result)
 
   var in_view = List<Sight>()
@@ -117,7 +118,7 @@ pub fn position_check(plan: Plan, eye: Point) -> List<Sight> {
     if sight_of(plan, eye, index) is some(sight) { in_view.push(sight) }
   }
 
-  choose(in_view)
+  choose(in_view, in_view.first_where(sight => sight.landmark == preferred))
 }
 
 // Neither nearly the same way, nor nearly opposite ways, in hundredths of a degree.
@@ -140,7 +141,9 @@ fn Sight.crosses(self, other: Sight) -> Bool {
   crossing_angle(@direction, other.direction) >= min_crossing_degrees * compass.degree
 }
 
-fn choose(in_view: [Sight]) -> List<Sight> {
+fn choose(in_view: [Sight], preferred: Sight?) -> List<Sight> {
+  proved require if preferred is some(sight) { in_view.has(sight) }
+
   claim every sight in result { in_view.has(sight) }
   claim all_cross_well(result) and result.size <= 3
   claim result.is_empty() == in_view.is_empty()
@@ -156,9 +159,11 @@ fn choose(in_view: [Sight]) -> List<Sight> {
     }
   }
 
-  (first, second) = best_pair(in_view) else {
-    nearest = in_view.min_by(sight => sight.metres) else return []
-    return [nearest]
+  // By rule 6, a preferred mark that has no partner gives way to two others that cross well.
+  preferred_pair = if preferred is some(sight) { with_best_partner(sight, in_view) } else { none }
+  (first, second) = preferred_pair else best_pair(in_view) else {
+    lone = preferred else in_view.min_by(sight => sight.metres) else return []
+    return [lone]
   }
 
   // Two lines always cross somewhere. A third shows up a mark that was mistaken for another.
@@ -180,13 +185,18 @@ fn best_pair(in_view: [Sight]) -> (Sight, Sight)? {
 
   var best: (Sight, Sight)? = none
   for first in in_view {
-    partners = in_view.filter(other => first.crosses(other))
-    second = partners.min_by(other => uncertainty(first, other)) else continue
+    (_, second) = with_best_partner(first, in_view) else continue
     if best is some((a, b)) and uncertainty(a, b) <= uncertainty(first, second) { continue }
     best = (first, second)
   }
 
   best
+}
+
+// Among equal partners, the first in the plan is taken.
+fn with_best_partner(first: Sight, in_view: [Sight]) -> (Sight, Sight)? {
+  partners = in_view.filter(other => first.crosses(other))
+  (first, try partners.min_by(other => uncertainty(first, other)))
 }
 
 // How far small errors in two bearings move the fix, in metres for each radian of error. It's least

@@ -121,6 +121,51 @@ test "a square crossing beats a fine one at the same distance" {
   expect chosen(marks) == ["east", "north"]
 }
 
+// The names of the marks at the origin in their letters' order, when the last landmark is
+// preferred.
+fn preferring_last(landmarks: [Landmark], islands: [Island] = []) -> List<Text> {
+  check = position_check(Plan { ..route([]), landmarks, islands }, at(0, 0), landmarks.size - 1)
+  check.map(sight => landmarks[sight.landmark].name)
+}
+
+test "a preferred mark is A, its best partner is B, and C is the nearest that crosses both" {
+  marks = [
+    mark("north", 0, 500),
+    mark("far third", -3000, 3000),
+    mark("third", 600, 600),
+    mark("square", 2000, 0),
+    mark("peak", 0, 9000),
+  ]
+  expect not chosen(marks).has("peak")
+  expect preferring_last(marks) == ["peak", "square", "third"]
+}
+
+test "of a preferred mark's equal partners, the first in the plan is B" {
+  (east, west, peak) = (mark("east", 1000, 0), mark("west", -1000, 0), mark("peak", 0, 9000))
+  expect preferring_last([east, west, peak]) == ["peak", "east"]
+  expect preferring_last([west, east, peak]) == ["peak", "west"]
+}
+
+test "a preferred mark that's hidden, out of range or alongside isn't used" {
+  cay = [island(block(-500, -50, -400, 50))]
+  unusable = each(
+    mark("hidden", -1000, 0),
+    Landmark { ..mark("beyond its range", -1000, 1000), range: 1400.0 },
+    mark("beyond the visibility", -20_000, 20_000),
+    mark("alongside", -30, 30),
+  )
+  expect preferring_last([mark("north", 0, 1000), mark("east", 1000, 0), unusable], cay)
+    == ["north", "east"]
+  expect preferring_last([unusable], cay) == []
+}
+
+test "a preferred mark with no partner gives way only to two others that cross well" {
+  (left, right) = (mark("left", -360, 1000), mark("right", 360, 1000))
+  peak = mark("peak", 0, each(9000, -9000))
+  expect preferring_last([left, right, peak]) == ["left", "right"]
+  expect preferring_last([left, peak]) == ["peak"]
+}
+
 type Cell = Int where -6 <= it <= 6
 
 test "a mark is in view just when a walk to it stays off land" (

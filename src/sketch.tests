@@ -61,6 +61,22 @@ test "each mark has the letter that the card gives it, and a sight line from the
   }
 }
 
+test "a preferred landmark is A on the sketch, as it is on the card" {
+  var trip = Plan {
+    ..route([(0, 0), (0, 1000)]),
+    landmarks: [mark("Peak", -500, 0), mark("Hut", 500, 500), mark("Mast", -250, 1000)],
+  }
+
+  trip.waypoints[1].preferred = 0
+  words = wording.of(trip, cards.deck(trip), 0)
+  expect words.marks.map(one => "{one.label} {one.name}") == ["A Peak", "B Mast", "C Hut"]
+
+  drawn = first_sketch(trip)
+  for (label, x, y) in [("A", 36, 264), ("B", 93, 36), ("C", 264, 150)] {
+    expect badge_at(drawn, label) == (F64(x), F64(y))
+  }
+}
+
 test "each hazard has the number that the card gives it" {
   trip = Plan {
     ..route([(0, 0), (0, 1000)]),

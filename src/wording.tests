@@ -483,3 +483,38 @@ test "speed and current change no mark, bearing, warning or nearby line" (
       == before.marks.map(one => (one.label, one.name, one.bearing))
   }
 }
+
+test "a preferred landmark changes only its own waypoint's marks, and those alike both ways" (
+  marks: Spots,
+  rocks: Spots,
+  cay: [(Near, Near); 3],
+  pick: u8,
+) {
+  if marks.is_empty() { return }
+
+  // The second and fourth waypoints are one place.
+  plain = Plan {
+    ..route([(0, 0), (0, 1000), (900, -400), (0, 1000)]),
+    speed: 60,
+    current: Current { toward: 270, rate: 30 },
+    landmarks: marks.map(((x, y)) => scenery.mark("Mark {x} {y}", x, y)),
+    hazards: rocks.map(((x, y)) => Hazard { name: "Rock", shape: shape([(x, y)]), margin: 300.0 }),
+    islands: [island(shape(cay.map(((x, y)) => (x, y))))],
+  }
+
+  var lesson = copy plain
+  lesson.waypoints[1].preferred = Int(pick) % marks.size
+  (plain_deck, lesson_deck) = (cards.deck(plain), cards.deck(lesson))
+  for index, card in lesson_deck {
+    (before, after) = (of(plain, plain_deck, index), of(lesson, lesson_deck, index))
+    if card.to.name == "W2" {
+      expect after == Words { ..before, marks: after.marks, crossing: after.crossing }
+    } else {
+      expect after == before
+    }
+  }
+
+  (out, back) = (of(lesson, lesson_deck, 0), of(lesson, lesson_deck, 4))
+  expect out.marks.map(one => (one.label, one.name, one.bearing))
+    == back.marks.map(one => (one.label, one.name, one.bearing))
+}
