@@ -34,6 +34,7 @@ the cards are still made from the plan as it's written.
       leg current 300 2kn
     waypoint North turn
       12 37.5N 61 24.0W
+      prefer North point
       note Expect a swell here.
 
     island Long Cay
@@ -62,7 +63,7 @@ the cards are still made from the plan as it's written.
 | `visibility` | How far off any landmark may be, whatever its `range`. It's 12 nm if you leave it out. |
 | `speed` | Your speed through the water, from 1 to 30 kn. With it, each leg is timed. |
 | `current` | Where the water goes **toward**, in whole degrees true from 0 to 360, and its rate. It needs a `speed`, and can be three quarters of that at most. A rate of `0kn` means no current. |
-| `waypoint` | One position. List at least two, in outbound order. `leg current 300 2kn` replaces the plan's current from here to the next waypoint, and on that leg's return. |
+| `waypoint` | One position. List at least two, in outbound order. `leg current 300 2kn` replaces the plan's current from here to the next waypoint, and on that leg's return. `prefer North point` makes that landmark mark A here. |
 | `island` | Three or more positions round its shore. The outline closes by itself. |
 | `landmark` | One position. **If it's inland, it needs `overlooks`**, or its own island hides it. `overlooks 400m` says that it shows above that island's land within 400 m of it. `range 2nm` says that it can't be seen from further off than that. |
 | `hazard` | A `margin`, and one position for a rock, two for a line or more for a reef's outline. |
@@ -72,6 +73,21 @@ written as `12°36'30"N 61°24'W`, `12°36'.50N 61°24'.00W` or `12.608, -61.4`.
 degrees, so half a degree east is `0°30'E` or `0.5E`. A number after a minutes mark needs a seconds
 mark, so `12°36'30N` is refused. Distances are in `m` or `nm`. Speeds and rates are in `kn`, with one
 decimal place at most.
+
+## Preferring a landmark
+
+    waypoint Palm Channel
+      12 36.15N 61 23.95W
+      prefer The Pinnacle
+
+That landmark is mark A on each card that arrives at this waypoint, even where others would give a
+tighter fix, and B is its best partner. Write its whole name, exactly as it is after `landmark`. It may
+be anywhere in the plan, but no other landmark may have that name. A waypoint takes one `prefer`.
+
+**A `prefer` gives way, without a word, in two cases,** and the marks are then chosen as usual:
+- The landmark can't be used from there. An island hides it, or it's beyond its `range` or the
+  `visibility`, or it's within 50 m.
+- No other mark in view crosses it at 30° or more, but two others give a position check.
 
 ## Time and current
 

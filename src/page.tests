@@ -83,6 +83,14 @@ test "each printed card has its own sketch, and all its words in order" {
   }
 }
 
+test "The Pinnacle can be mark A on both of the sample's cards for Palm Channel" {
+  source = sample.utf8_lossy().replace("Palm Channel\n", "Palm Channel\nprefer The Pinnacle\n")
+  articles = page_for(source).split_text("<article>").map(one => texts_in(one).join("|"))
+  for index, shown in articles {
+    expect shown.contains("|A|275°M|The Pinnacle|") == (index is 1 | 7)
+  }
+}
+
 test "the skipper's words are never taken as markup" {
   var source = westerly + sample.utf8_lossy()
   for keyword in ["title", "waypoint", "island", "landmark", "hazard", "note"] {

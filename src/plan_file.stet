@@ -10,17 +10,17 @@ import ./sailing { Current, Speed }
 pub data Mistake { line: Int?, message: Text }
 
 // What may begin an entry, and what may come on the lines below it.
-table Kind   | is_place: Bool | details: List<Text>            | may_repeat: Bool {
-  title      | false          | []                             | false
-  variation  | false          | []                             | false
-  deviation  | false          | []                             | true
-  visibility | false          | []                             | false
-  speed      | false          | []                             | false
-  current    | false          | []                             | false
-  waypoint   | true           | ["note", "leg current"]        | true
-  island     | true           | []                             | true
-  landmark   | true           | ["note", "overlooks", "range"] | true
-  hazard     | true           | ["note", "margin"]             | true
+table Kind   | is_place: Bool | details: List<Text>               | may_repeat: Bool {
+  title      | false          | []                                | false
+  variation  | false          | []                                | false
+  deviation  | false          | []                                | true
+  visibility | false          | []                                | false
+  speed      | false          | []                                | false
+  current    | false          | []                                | false
+  waypoint   | true           | ["note", "leg current", "prefer"] | true
+  island     | true           | []                                | true
+  landmark   | true           | ["note", "overlooks", "range"]    | true
+  hazard     | true           | ["note", "margin"]                | true
 }
 
 type Line { number: Int, keyword: Text, value: Text }
@@ -41,6 +41,7 @@ pub fn read(text: Str) -> Plan {
   }
 
   check_currents(all, result.speed)
+  add_preferences(edit result, all)
   if not seen.has(:variation) {
     fail Mistake { line: none, message: "the plan needs a line such as 'variation 15W'" }
   }
@@ -66,9 +67,7 @@ fn entries(text: Str) -> List<Entry> {
     if content.is_empty() or content.starts_with("#") { continue }
 
     if Kind.from_name(line.keyword) is some(kind) {
-      if line.value.is_empty() {
-        fail line.mistake("'{line.keyword}' needs something after it")
-      }
+      if line.value.is_empty() { fail line.unfinished() }
 
       found.push(Entry { kind, head: line })
       continue
@@ -200,6 +199,14 @@ fn check_currents(all: [Entry], given: Speed?) {
   }
 }
 
+// This waits too, since a landmark may come after the waypoint that prefers it.
+fn add_preferences(edit plan: Plan, all: [Entry]) {
+  for at, entry in all.filter(one => one.kind is :waypoint) {
+    line = entry.detail("prefer") else continue
+    plan.waypoints[at].preferred = line.landmark_among(plan.landmarks)
+  }
+}
+
 fn read_deviation(text: Str) -> Deviation? {
   (digits, error) = text.cut(' ')
   heading = try digits.trim_suffix("°").to_int()
@@ -248,8 +255,19 @@ fn Line.current(self) -> Current {
     else fail @mistake("expected where the current goes and its rate, such as 270 1.5kn")
 }
 
+fn Line.landmark_among(self, landmarks: [Landmark]) -> Size {
+  if @value.is_empty() { fail @unfinished() }
+  if landmarks.count(landmark => landmark.name == @value) > 1 {
+    fail @mistake("more than one landmark is named '{@value}'")
+  }
+
+  landmarks.find_where(landmark => landmark.name == @value)
+    else fail @mistake("no landmark is named '{@value}'")
+}
+
 fn Line.mistake(self, message: Str) -> Mistake { Mistake { line: @number, message } }
 fn Line.repeated(self) -> Mistake { @mistake("'{@keyword}' is given twice") }
+fn Line.unfinished(self) -> Mistake { @mistake("'{@keyword}' needs something after it") }
 fn Line.unexpected(self) -> Mistake { @mistake("didn't expect '{@keyword}' here") }
 
 fn Line.unmarked_seconds(self) -> Mistake {

@@ -326,3 +326,45 @@ test "the last waypoint has no leg, even if other entries follow it" {
     message: "there's no leg after the last waypoint",
   }
 }
+
+const church = "landmark Stone church\n12.8 -61.3\n"
+
+test "a preferred landmark may come earlier or later, and be preferred at several waypoints" {
+  line = each("prefer Stone church\n", "\tPREFER \t Stone church \r\n")
+  found =
+    read("landmark Stone church spire\n12 -61\n{route}{line}{church}waypoint C\n{line}12.8 -61.4")
+  expect found.waypoints.map(stop => stop.preferred) == [none, 1, 1]
+}
+
+test "if a place is listed twice, a prefer belongs only to the entry that it's under" {
+  found = read("{route}waypoint A\n12.6 -61.4\nprefer Stone church\n{church}")
+  expect found.waypoints.map(stop => stop.preferred) == [none, none, 0]
+}
+
+test "landmarks that aren't preferred may share a name" {
+  expect read("{route}prefer Mast\n{church}{church}landmark Mast\n12 -61").waypoints[1].preferred
+    == 2
+}
+
+test "a prefer needs a landmark's whole name, exactly as it's written" {
+  name = each("Stone", "church", "Stone church spire", "stone church", "Stone  church", "A")
+  expect read("{route}prefer {name}\n{church}") fails Mistake { line: 6, message }
+    and message == "no landmark is named '{name}'"
+}
+
+test "a mistake in a prefer is refused, with its line" {
+  (text, line, message) = each(
+    ("prefer", 6, "'prefer' needs something after it"),
+    (
+      "prefer Stone church\nlandmark Stone church\n12 -61",
+      6,
+      "more than one landmark is named 'Stone church'",
+    ),
+    ("prefer Stone church\nprefer Stone church", 7, "'prefer' is given twice"),
+    ("title T\nprefer Stone church", 7, "didn't expect 'prefer' here"),
+    ("island Cay\nprefer Stone church", 7, "didn't expect 'prefer' here"),
+    ("landmark Mast\nprefer Stone church", 7, "didn't expect 'prefer' here"),
+    ("hazard Rock\nprefer Stone church", 7, "didn't expect 'prefer' here"),
+  )
+  expect read("{route}{text}\n{church}") fails Mistake { line, message }
+}
