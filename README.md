@@ -165,4 +165,5 @@ the wording, the sketches, and that no plan crashes the program.
 One script checks every card of a 100-leg route against a separate model, once among 100 islands and
 600 landmarks, and once in haze among horseshoe reefs, and cays whose marks are all ashore. It checks
 the headings, the warnings with their sides and order, that each mark is in view, and that no better
-one was left out. A third run adds currents, and checks the headings, the times and the cautions.
+one was left out. A third run adds currents, and checks the headings, the times and the cautions. In
+a fourth, most waypoints prefer a landmark.

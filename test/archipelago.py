@@ -17,7 +17,7 @@ from model import gap_to_area, hold, sail, vector
 random.seed(1)
 
 Plan = collections.namedtuple(
-    "Plan", "route islands marks hazards visibility speed current leg_currents", defaults=[None, None, {}]
+    "Plan", "route islands marks hazards visibility speed current leg_currents preferred", defaults=[None, None, {}, {}]
 )
 Mark = collections.namedtuple("Mark", "kind place overlooks range", defaults=[None])
 
@@ -70,6 +70,8 @@ def write(plan):
             entry(f"waypoint W{i}", [place])
             if i in plan.leg_currents:
                 entry("leg current {} {}kn".format(*plan.leg_currents[i]))
+            if i in plan.preferred:
+                entry(f"prefer L{plan.marks.index(plan.preferred[i])}")
         for i, corners in enumerate(plan.islands):
             entry(f"island I{i}", corners)
         for i, mark in enumerate(plan.marks):
@@ -123,7 +125,7 @@ def check_course(card, start, end, heading):
     assert abs(miles - abs(metres(start, end)) / 1852) < 0.0051, card
 
 
-def check_marks(plan, card, eye, seen):
+def check_marks(plan, card, eye, preferred, seen):
     """The card's marks are in view and cross well, and no others would do better."""
     in_view = functools.cache(lambda mark: is_in_view(plan, eye, mark))
     distance = {mark: abs(metres(eye, mark.place)) for mark in plan.marks}
@@ -150,12 +152,26 @@ def check_marks(plan, card, eye, seen):
     if not chosen and any(clearance(eye, eye, shore) < 0.16 for shore in islands_near(plan, eye, eye).values()):
         return
 
+    # A preferred mark that's in view is A, unless only other marks give a position check.
+    is_led = chosen[:1] == [preferred]
+    if is_led:
+        seen[f"preferred of {len(chosen)}"] += 1
+    elif preferred and in_view(preferred):
+        assert len(chosen) >= 2, card
+        assert not any(angle(preferred, mark) > 30.02 and in_view(mark) for mark in plan.marks), card
+    elif preferred:
+        seen["preferred out of view"] += 1
+
     # The program rounds to a metre and to a hundredth of a degree, so a near tie may go either way.
     to_beat = uncertainty(*chosen[:2]) * 0.999 - 3 if len(chosen) >= 2 else math.inf
     for a, b in itertools.combinations([mark for mark in plan.marks if distance[mark] < to_beat], 2):
+        if is_led and preferred not in (a, b):
+            continue
         assert not (angle(a, b) > 30.02 and uncertainty(a, b) < to_beat and in_view(a) and in_view(b)), card
 
-    # A lone mark is the nearest in view, and a third is the nearest that crosses the pair.
+    # A lone mark is preferred or else the nearest in view, and a third is the nearest that crosses the pair.
+    if chosen == [preferred]:
+        return
     pair = chosen[:2] if len(chosen) >= 2 else []
     to_beat = distance[chosen[-1]] - 1 if len(chosen) in (1, 3) else math.inf
     for mark in plan.marks:
@@ -299,7 +315,7 @@ def check(plan):
     for card, (first, second) in zip(cards, legs):
         start, end = plan.route[first], plan.route[second]
         check_course(card, start, end, bearing(start, end))
-        check_marks(plan, card, end, seen)
+        check_marks(plan, card, end, plan.preferred.get(second), seen)
         check_warnings(plan, card, start, end, seen)
 
     assert page.count("<svg") == 200 and page.count("WARNING: H") == seen["warning"]
@@ -336,3 +352,12 @@ leg_currents = {i: (random.randrange(361), random.choice([0, 0.4, 1.5, 3, 4.5]))
 running = check_currents(still._replace(speed=6, current=(270, 1.5), leg_currents=leg_currents), cards_and_page(still)[0])
 for case in ["slack", "caution I", "caution H", "wholly inside"]:
     assert running[case] >= 10, f"too few cards have this case: {case}"
+
+# The same cays again, where most waypoints prefer one of their nearest marks, in view or not.
+preferred = {
+    i: random.choice(sorted(ashore, key=lambda mark: abs(metres(place, mark.place)))[:6])
+    for i, place in enumerate(route) if i % 7 != 3
+}
+lesson = check(Plan(route, cays, ashore, [], visibility=2500, preferred=preferred))
+for case in ["preferred of 1", "preferred of 2", "preferred of 3", "preferred out of view"]:
+    assert lesson[case] >= 5, f"too few cards have this case: {case}"
