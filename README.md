@@ -135,6 +135,10 @@ Proved, for the cards of any plan once it's plotted on the program's chart, whos
 - If any two of the plan's landmarks are in view and cross that well, the card has two marks. It has a
   third if another crosses both of those, and at least one if any is in view. A landmark within 50 m
   doesn't count. That a clear view is never taken for a hidden one is only tested.
+- A preferred landmark that's in view is mark A, unless no other in view crosses it that well and the
+  card has a position check without it. Finding it by its name, and that B is its best partner, are
+  only tested.
+- A waypoint that's reached both ways has the same marks, letters and bearings on both cards.
 - A leg has a warning, both ways, if any part of it is within a hazard's margin, or if it starts or
   ends inside a reef. A margin is rounded outward to the grid. That the chart's scale is taken where
   it makes the margin widest is only tested. A leg also has a warning for each island that it touches.
@@ -159,8 +163,9 @@ Proved, for the cards of any plan once it's plotted on the program's chart, whos
 The proofs take the chart's trigonometry as given, so plotting a position and measuring a line's
 direction and length are only tested. So are reading the plan, which of the usable marks are best,
 the distances in a warning, the order of warnings and cautions, notes on nearby hazards, notes on
-likely slips, the times, that speed and current change no mark, bearing, warning or note, the rest of
-the wording, the sketches, and that no plan crashes the program.
+likely slips, the times, that speed and current change no mark, bearing, warning or note, that a
+`prefer` changes only its own waypoint's marks, the rest of the wording, the sketches, and that no plan
+crashes the program.
 
 One script checks every card of a 100-leg route against a separate model, once among 100 islands and
 600 landmarks, and once in haze among horseshoe reefs, and cays whose marks are all ashore. It checks

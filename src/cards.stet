@@ -55,6 +55,11 @@ pub fn deck(plan: Plan) -> List<Card> {
 
   claim every made in result { is_sound(plan, made) }
 
+  // Rule 13.
+  claim every stop in 1..plan.waypoints.size - 1 {
+    result[stop - 1].check == result[result.size - 1 - stop].check
+  }
+
   stops = plan.waypoints
   legs = stops.size - 1
   outbound = List.filled_by(legs, at => card(plan, :outbound, at + 1, stops[at], stops[at + 1]))
@@ -94,6 +99,7 @@ spec fn sails(made: Card, way: Way, from: Waypoint, to: Waypoint) -> Bool {
 // What the skipper relies on, whichever card she picks up.
 spec fn is_sound(plan: Plan, made: Card) -> Bool {
   sights.is_sound_check(plan, made.to.point, made.check)
+    and sights.puts_preferred_first(plan, made.to.point, made.to.preferred, made.check)
     and warns_of_every_danger(plan, made)
     and steers_along_its_leg(plan, made)
     and allows_for_its_current(plan, made)
@@ -157,6 +163,7 @@ spec fn cautions_if_the_current_may_fail(plan: Plan, made: Card) -> Bool {
 fn card(plan: Plan, way: Way, number: Int, from: Waypoint, to: Waypoint) -> Card {
   claim sails(result, way, from, to) and result.number == number
   claim is_sound(plan, result)
+  claim result.check == sights.position_check(plan, to.point, to.preferred)
 
   leg = Segment { from: from.point, to: to.point }
   course = chart.direction(leg)

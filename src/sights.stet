@@ -83,6 +83,18 @@ pub spec fn is_sound_check(plan: Plan, eye: Point, check: [Sight]) -> Bool {
     and leaves_none_out(plan, eye, check)
 }
 
+// A preferred landmark that's in view is mark A, unless it has no partner and others give a check.
+pub spec fn puts_preferred_first(plan: Plan, eye: Point, preferred: Size?, check: [Sight]) -> Bool {
+  index = preferred else return true
+  landmark = plan.landmarks.get(index) else return true
+  (way, _) = view_of(plan, eye, landmark) else return true
+  has_no_partner = every other in plan.landmarks {
+    if view_of(plan, eye, other) is some((other_way, _)) { not cross_well(way, other_way) }
+  }
+
+  check.first()?.landmark == index or (has_no_partner and check.size >= 2)
+}
+
 // Returns none if the landmark is hidden, too far off or too close.
 fn sight_of(plan: Plan, eye: Point, index: Size) -> Sight? {
   require index < plan.landmarks.size
@@ -105,6 +117,7 @@ fn sight_of(plan: Plan, eye: Point, index: Size) -> Sight? {
 // view.
 pub fn position_check(plan: Plan, eye: Point, preferred: Size? = none) -> List<Sight> {
   claim is_sound_check(plan, eye, result)
+  claim puts_preferred_first(plan, eye, preferred, result)
 
   var in_view = List<Sight>()
   for index in 0..plan.landmarks.size {
@@ -157,6 +170,10 @@ fn choose(in_view: [Sight], preferred: Sight?) -> List<Sight> {
     every a in in_view {
       every b in in_view { not cross_well(a.direction, b.direction) }
     }
+  }
+
+  claim if preferred is some(sight) and result.first() != sight {
+    result.size >= 2 and every other in in_view { not cross_well(sight.direction, other.direction) }
   }
 
   // By rule 6, a preferred mark that has no partner gives way to two others that cross well.
