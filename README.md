@@ -123,49 +123,59 @@ that the triangle touches gets a caution, unless the card already has a warning 
 
 ## What's proved, and what's tested
 
-Proved, for the cards of any plan once it's plotted on the program's chart, whose grid is about 11 cm:
-- Every leg has one outbound card and one return card, numbered in sailing order.
-- The sight line to a chosen landmark neither crosses nor grazes any island's shore, and doesn't start
-  inside one. The exception is an island that the landmark stands on, where the line is first cut
-  short, at the nearest point of the grid. That the cut is as long as what the landmark `overlooks`,
-  and which islands a landmark stands on, are only tested.
-- A card's marks are within the plan's `visibility` and their own `range`, to half a metre, and each
-  has its own landmark's bearing and distance from the end of the leg. Their sight lines cross at 30°
-  or more, and still do once the bearings are rounded.
-- If any two of the plan's landmarks are in view and cross that well, the card has two marks. It has a
-  third if another crosses both of those, and at least one if any is in view. A landmark within 50 m
-  doesn't count. That a clear view is never taken for a hidden one is only tested.
-- A preferred landmark that's in view is mark A, unless no other in view crosses it that well and the
-  card has a position check without it. Finding it by its name, and that B is its best partner, are
-  only tested.
-- A waypoint that's reached both ways has the same marks, letters and bearings on both cards.
-- A leg has a warning, both ways, if any part of it is within a hazard's margin, or if it starts or
-  ends inside a reef. A margin is rounded outward to the grid. That the chart's scale is taken where
-  it makes the margin widest is only tested. A leg also has a warning for each island that it touches.
-- Unless a warning says that its hazard is on the track, it names each side on which any of the
-  outline is abeam and within the margin, both ways. One that the leg touches is always on the track.
-  That it names no needless side, and calls no other hazard on the track, are only tested.
-- The inside of an outline is what lies across its shore from the open sea.
-- Both cards of a leg are worked out with its `leg current`, or else with the plan's.
-- The heading to steer is a whole degree from 0 to 359, and no other is closer to the card's true
-  heading, given the variation and the deviation between the nearest two rows of the plan. Both angles
-  are taken to a hundredth of a degree. With no `speed`, the true heading is the leg's own course. With
-  one, that it holds you on the leg is only tested. A bearing allows for variation, to within half a
-  degree.
-- On a leg with a current, an island or a hazard has a warning or a caution, both ways, if any place in
-  the triangle is on its shore or within the margin of its outline, even one that's wholly inside.
-  Nothing that the leg itself touches has a caution. Where slack water leads, which is the triangle's
-  third corner, and that no caution is needless, are only tested.
-- The words for a card have that heading, every warning and caution, and each mark's letter, name and
-  bearing. They say "No position check" just when there are fewer than two marks. Spelling them out,
-  and putting them on the page or in the text, are only tested.
+The proofs start from the plan as it's plotted on the program's chart, whose grid is about 11 cm.
+**Reading the plan, plotting it, and measuring directions and distances on the chart are only tested,**
+and every rule below relies on them. These rules are proved for any plan.
 
-The proofs take the chart's trigonometry as given, so plotting a position and measuring a line's
-direction and length are only tested. So are reading the plan, which of the usable marks are best,
-the distances in a warning, the order of warnings and cautions, notes on nearby hazards, notes on
-likely slips, the times, that speed and current change no mark, bearing, warning or note, that a
-`prefer` changes only its own waypoint's marks, the rest of the wording, the sketches, and that no plan
-crashes the program.
+Legs and headings:
+- Every leg has one outbound card and one return card, in sailing order.
+- The Steer line's compass heading is a whole degree from 0 to 359. No other is closer to the card's
+  true heading, given the variation and the deviation between the rows on either side. Angles are taken
+  to a hundredth of a degree.
+- With no `speed`, that true heading is the leg's own course. With one, both cards of a leg are given
+  its `leg current`, or else the plan's. That the heading then holds you on the leg is only tested.
+
+Marks:
+- No island touches the sight line to a mark, except one that the mark stands on, and then only near
+  the mark's end of the line. Which islands it stands on, and that "near" is what it `overlooks`, are
+  only tested.
+- A mark is within the plan's `visibility` and its own `range`, to half a metre. Its bearing is from the
+  end of the leg, and allows for variation, to half a degree.
+- A card's sight lines cross at 30° or more, even once the bearings are rounded.
+- A card has one mark if any landmark is in view, two if any two cross that well, and a third if
+  another crosses both of those. A landmark within 50 m doesn't count. That a clear view is never taken
+  for a hidden one, and that the marks are the best ones, are only tested.
+- A preferred landmark that's in view is mark A, unless nothing in view crosses it that well and two
+  others give a position check. That B is its best partner is only tested.
+- A waypoint that's reached both ways has the same marks, letters and bearings on both cards. A place
+  that's listed twice is two waypoints, each with its own `prefer`.
+
+Warnings and cautions, which are about the exact leg and heading, and not the card's whole degree:
+- A leg has a warning, both ways, for each island that it touches, each margin that it enters, and each
+  reef that it starts or ends in. The inside of an island or a reef is whatever lies across its outline
+  from the open sea. That a margin isn't plotted too narrow is only tested.
+- A warning says "on the track" if the leg touches the hazard. Any warning that doesn't say so names
+  each side on which the hazard is abeam within its margin. Where it says the hazard is closest, how far
+  off and how far along, and that it gives no wrong side or needless "on the track", are only tested.
+- On a leg with a current, each shore or margin that the triangle touches has a warning or a caution,
+  both ways, even one that's wholly inside it. Nothing that the leg itself touches has a caution. Where
+  slack water leads, which is the triangle's third corner, and that no caution is needless, are only
+  tested.
+
+Words:
+- A card's words include the Steer line's compass heading, every warning and caution, and each mark's
+  letter, name and bearing. They say "No position check" just when there are fewer than two marks.
+  Spelling them out, and putting them on the page or in the text, are only tested.
+
+Everything else is only tested, including:
+- The other headings on a card: °M and °T on the Steer line, "In slack water, steer", and "Then turn",
+  with its side.
+- A card's printed number and waypoint names, its distances and times, and where it says to look for
+  a mark.
+- Nearby lines, the order of warnings and cautions, notes on likely slips, and the sketches.
+- That speed and current change no mark, bearing, warning or Nearby line, and that a `prefer` changes
+  only its own waypoint's marks.
+- That no plan crashes the program.
 
 One script checks every card of a 100-leg route against a separate model, once among 100 islands and
 600 landmarks, and once in haze among horseshoe reefs, and cays whose marks are all ashore. It checks
