@@ -764,3 +764,35 @@ test "a prefer that's unknown, ambiguous, repeated or misplaced is refused" with
   )
   expect_refusal("{route}{marks}  prefer Beacon\n", "line 11: didn't expect 'prefer' here")
 }
+
+test "a note that runs on to a line beginning 'Island' is refused" with scenarios {
+  plan = """
+    waypoint South
+      12 35N 61 24W
+    waypoint North
+      12 36N 61 24W
+    hazard Newlands Reef
+      margin 200m
+      12 35.3N 61 24.3W
+      note Keep to the Palm
+      Island side.
+      12 35.5N 61 24.05W
+      12 35.8N 61 24.3W
+      12 35.5N 61 24.4W
+    """
+  expect_refusal(plan, "line 11: 'island' starts a new entry, but is indented under Newlands Reef")
+}
+
+test "a current that's indented under a waypoint isn't taken for the whole plan's" with scenarios {
+  plan = """
+    speed 6kn
+    waypoint South
+      12 35N 61 24W
+    waypoint North
+      12 36N 61 24W
+      current 270 3kn
+    waypoint Bay
+      12 37N 61 23W
+    """
+  expect_refusal(plan, "line 8: 'current' starts a new entry, but is indented under North")
+}
