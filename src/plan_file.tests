@@ -368,3 +368,51 @@ test "a mistake in a prefer is refused, with its line" {
   )
   expect read("{route}{text}\n{church}") fails Mistake { line, message }
 }
+
+type Indent = List<Bool> where it.size <= 4  // Each is a tab if it's true, or else a space.
+
+fn indented(indent: Indent, line: Str) -> Text {
+  indent.map(is_tab => if is_tab { "\t" } else { " " }).join("") + line + "\n"
+}
+
+// A sound entry of each kind.
+fn entry_of(kind: Kind) -> Str {
+  match kind {
+    :title => "Title deeds"
+    :variation => "variation 15W"
+    :deviation => "deviation 090 2E"
+    :visibility => "Visibility 2nm"
+    :speed => "speed 5kn"
+    :current => "current 270 1kn"
+    :waypoint => "Waypoint C\n12.9 -61.4"
+    :island => "Island side.\n12 -61\n13 -61\n13 -62"
+    :landmark => "Landmark ahead.\n12 -61"
+    :hazard => "Hazard to port.\nmargin 5m\n12 -61"
+  }
+}
+
+test "no entry starts indented under a waypoint or a hazard, and other indents change nothing" (
+  head: Indent,
+  body: Indent,
+  next: Indent,
+) {
+  (above, below) = (each(Kind.all), each(Kind.all))
+  if above == below and not above.may_repeat { return }
+
+  // The plan needs these, and may have only one of each.
+  var rest = "waypoint A\n12.6 -61.4\nwaypoint B\n12.7 -61.4\n"
+  for needed in [Kind.variation, :speed] {
+    if above != needed and below != needed { rest.add(entry_of(needed) + "\n") }
+  }
+
+  first = entry_of(above).replace("090", "180").replace("12.9", "12.8").lines().map(one => copy one)
+  text = indented(head, first[0])
+    + (first[1..] + ["", "# island"]).map(line => indented(body, line)).join("")
+    + indented(next, entry_of(below))
+    + rest
+  if above is :waypoint | :hazard and next.size > head.size {
+    expect read(text) fails Mistake { line, .. } and line == first.size + 3
+  } else {
+    expect read(text) == read(text.lines().map(line => line.trim()).join("\n"))
+  }
+}
