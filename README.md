@@ -74,6 +74,11 @@ degrees, so half a degree east is `0°30'E` or `0.5E`. A number after a minutes 
 mark, so `12°36'30N` is refused. Distances are in `m` or `nm`. Speeds and rates are in `kn`, with one
 decimal place at most.
 
+Each line of a note needs its own `note`. Under a waypoint or a hazard, a line that starts a new entry
+is refused if it's indented more than that waypoint's or hazard's first line, where a space or a tab
+counts as one. That catches a note that runs on to `Island side.`, or a `current` that lacks its `leg`.
+**Without the indent, such a slip isn't caught,** and it can cost a reef its corners and its warning.
+
 ## Preferring a landmark
 
     waypoint Palm Channel

@@ -24,7 +24,16 @@ table Kind   | is_place: Bool | details: List<Text>               | may_repeat: 
 }
 
 type Line { number: Int, keyword: Text, value: Text }
-type Entry { kind: Kind, head: Line, points: List<Point> = [], details: List<Line> = [] }
+
+type Entry {
+  kind: Kind,
+  head: Line,
+  indent: Int,  // This is how many spaces and tabs come before its first line.
+  points: List<Point> = [],
+  details: List<Line> = [],
+}
+
+const blanks = ascii_set(" \t")
 
 // The least and greatest longitudes so far. They may run on past 180°.
 type Span { west: F64, east: F64 }
@@ -69,7 +78,15 @@ fn entries(text: Str) -> List<Entry> {
     if Kind.from_name(line.keyword) is some(kind) {
       if line.value.is_empty() { fail line.unfinished() }
 
-      found.push(Entry { kind, head: line })
+      // This may be a note that has run on, or a `leg current` without its first word.
+      indent = raw.bytes.skip(0, blanks)
+      if found.last() is some(above)
+          and above.kind is :waypoint | :hazard
+          and indent > above.indent {
+        fail line.indented_under(above.head)
+      }
+
+      found.push(Entry { kind, head: line, indent })
       continue
     }
 
@@ -269,6 +286,10 @@ fn Line.mistake(self, message: Str) -> Mistake { Mistake { line: @number, messag
 fn Line.repeated(self) -> Mistake { @mistake("'{@keyword}' is given twice") }
 fn Line.unfinished(self) -> Mistake { @mistake("'{@keyword}' needs something after it") }
 fn Line.unexpected(self) -> Mistake { @mistake("didn't expect '{@keyword}' here") }
+
+fn Line.indented_under(self, head: Line) -> Mistake {
+  @mistake("'{@keyword}' starts a new entry, but is indented under {head.value}")
+}
 
 fn Line.unmarked_seconds(self) -> Mistake {
   @mistake(
