@@ -796,3 +796,41 @@ test "a current that's indented under a waypoint isn't taken for the whole plan'
     """
   expect_refusal(plan, "line 8: 'current' starts a new entry, but is indented under North")
 }
+
+fn expect_reefs(plan: Str, printed: Str) {
+  with_tool(() => {
+    write_file("plan", "title Reefs\nvariation 15W\n{plan}")
+    expect run_command("plan --text") == CommandResult {
+      stdout: "Reefs\n{compasses} No allowance for current or leeway.\n\n{printed}\n",
+    }
+  })
+}
+
+test "a wall that's parallel to the leg is given at its near end, both ways" with scenarios {
+  plan = """
+      deviation 000 1E
+      waypoint West
+        12 35N 61 25W
+      waypoint East
+        12 35N 61 24W
+      hazard Wall
+        margin 150m
+        12 35.05N 61 24.1W
+        12 35.05N 61 24.9W
+    """
+  expect_reefs(plan, """
+    Outbound 1 of 1: West to East
+      Steer 104°C (105°M, 090°T) for 0.98 nm.
+      WARNING: Wall (1) is 92 m on the port beam after 181 m. You pass inside its 150 m margin.
+      At East, 12°35.000'N 061°24.000'W.
+      No position check: no landmark is in clear view at a usable distance.
+      The passage ends here.
+
+    Return 1 of 1: East to West
+      Steer 284°C (285°M, 270°T) for 0.98 nm.
+      WARNING: Wall (1) is 92 m on the starboard beam after 181 m. You pass inside its 150 m margin.
+      At West, 12°35.000'N 061°25.000'W.
+      No position check: no landmark is in clear view at a usable distance.
+      The passage ends here.
+    """)
+}
