@@ -106,6 +106,33 @@ test "the closest approach may be to a corner or to the middle of an edge" {
   expect closest_approach(leg, ahead) == Segment { from: leg.to, to: Point { x: 0, y: 130 } }
 }
 
+type Stride = Int where -999 <= it <= 999
+type Strides = Int where -3 <= it <= 12
+
+// On a slanting leg, the place that's level with a corner lies between the grid's points.
+test "of a wall's equally close spots, the closest approach is to the first" (
+  stride: (Stride, Stride),
+  aside: (Stride, Stride),
+  ends: (Strides, Strides),
+) {
+  if stride.0 * aside.1 == stride.1 * aside.0 { return }  // The wall is in line with the leg.
+
+  leg = Segment { from: Point { x: 0, y: 0 }, to: Point { x: 10 * stride.0, y: 10 * stride.1 } }
+  wall = Shape {
+    corners: [ends.0, ends.1].map(n => Point {
+      x: aside.0 + n * stride.0,
+      y: aside.1 + n * stride.1,
+    }),
+  }
+
+  for way in [leg, leg.reversed()] {
+    level = min(way.progress(wall.corners[0]), way.progress(wall.corners[1]))
+    first = F64(level.clamp(0, way.progress(way.to))) / units_long(way)
+    expect (F64(way.progress(closest_approach(way, wall).from)) / units_long(way) - first).abs()
+      < 2.0
+  }
+}
+
 test "a step in a line's direction goes along it" (leg: Segment) {
   (east, north) = (F64(leg.to.x - leg.from.x), F64(leg.to.y - leg.from.y))
   length = east.hypot(north)

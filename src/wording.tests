@@ -325,6 +325,39 @@ test "a reef on the track is given where a walk first finds it" (drawn: Outline,
   }
 }
 
+// How many squares it is from a place on the leg to the nearest edge.
+fn squares_off(corners: [(Int, Int)], ahead: F64) -> F64 {
+  var least = F64.infinity()
+  for at, from in corners {
+    to = corners[(at + 1) % corners.size]
+    (x, y) = (F64(from.0), F64(from.1) - ahead)
+    (run, rise) = (F64(to.0 - from.0), F64(to.1 - from.1))
+    share = if from == to { 0.0 } else { -(x * run + y * rise) / (run * run + rise * rise) }
+    least = min(least, (x + run * share.clamp(0.0, 1.0)).hypot(y + rise * share.clamp(0.0, 1.0)))
+  }
+
+  least
+}
+
+test "a warning or a Nearby line gives the first place on the leg that's closest to its reef" (
+  drawn: (Outline, Outline),
+  heading: Heading,
+  margin: HalfSquares,
+) {
+  corners: List<(Int, Int)> = each(drawn.0.map(((x, y)) => (x, y)), horseshoe(drawn.0, drawn.1))
+  trip = heading.trip(corners, margin)
+  deck = cards.deck(trip)
+  for index in 0..2 {
+    words = of(trip, deck, index)
+    line = (words.warnings + words.nearby).first() else continue
+    if line.contains("on the track") { continue }
+
+    gaps = List.filled_by(9, half => squares_off(corners, F64([half, 8 - half][index]) / 2.0))
+    first = gaps.find_where(gap => gaps.all(other => gap < other + 1e-9)) else panic("one is least")
+    expect line.cut_text(". ").0.ends_with(heading.when(first * steps / 2))
+  }
+}
+
 type Wobble = Int where -2 <= it <= 2
 
 // Plotting leaves each end a few centimetres to one side, so the ledge may cross the leg anywhere.
