@@ -59,9 +59,11 @@
   off the chart, everything without a warning gets a caution.
 - Touching a margin counts as entering it. Margins are rounded outward, by under a metre for one of
   a few hundred metres in the Grenadines.
-- A warning gives the hazard's closest spot. Then, port first, it gives the closest spot that's abeam
-  inside the margin on each side that it hasn't named, and the earliest of equals. Abeam means square
-  to the leg, ends included. "Ahead" and "astern" name no side.
+- A warning or a Nearby line gives the hazard's closest spot. Then a warning gives, port first, the
+  closest spot that's abeam inside the margin on each side that it hasn't named. Abeam means square to
+  the leg, ends included. "Ahead" and "astern" name no side.
+- Of spots that are equally close, the card gives the earliest. That's as they're plotted, so a spot
+  that plotting leaves a few centimetres closer still wins.
 - A hazard gets a note if the leg comes within half a mile of its margin.
 - A hazard within half a metre of a leg is "on the track", and is given no side. The card says where
   the leg first meets it, which is where it touches, or sooner if a corner or the start is that close.

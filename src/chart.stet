@@ -186,22 +186,33 @@ fn point_at(line: Segment, progress: Int) -> Point {
 
 fn nearest_point(line: Segment, point: Point) -> Point { point_at(line, line.progress(point)) }
 
+// The path's ends are snapped to the grid, so its own length would break a tie by chance.
+data Way { path: Segment, squared_gap: Int }
+
 // The shortest ways from a line to each corner of a shape, and from each of its ends to each edge.
-fn ways_to(line: Segment, shape: Shape) -> List<Segment> {
-  var ways = List<Segment>()
+fn ways_to(line: Segment, shape: Shape) -> List<Way> {
+  var ways = List<Way>()
   for at, corner in shape.corners {
-    ways.push(Segment { from: nearest_point(line, corner), to: corner })
+    ways.push(Way {
+      path: Segment { from: nearest_point(line, corner), to: corner },
+      squared_gap: line.squared_gap(corner),
+    })
+
+    edge = shape.edge(at)
     for end in [line.from, line.to] {
-      ways.push(Segment { from: end, to: nearest_point(shape.edge(at), end) })
+      ways.push(Way {
+        path: Segment { from: end, to: nearest_point(edge, end) },
+        squared_gap: edge.squared_gap(end),
+      })
     }
   }
 
   ways
 }
 
-// The shortest way from a line to a shape that it doesn't touch.
+// The shortest way from a line to a shape that it doesn't touch, and the earliest of equals.
 pub fn closest_approach(line: Segment, shape: Shape) -> Segment {
-  ways_to(line, shape).min_by(way => geometry.squared_distance(way.from, way.to))
+  ways_to(line, shape).min_by(way => (way.squared_gap, line.progress(way.path.from)))?.path
     else panic("a shape has a corner")
 }
 
@@ -212,8 +223,8 @@ pub fn first_meeting(line: Segment, shape: Shape) -> Point? {
 
   near = F64(reach_around(shape, 0.5))  // This only saves measuring every way in metres.
   var places = ways_to(line, shape)
-    .filter(way => units_long(way) <= near and whole_metres(way) == 0)
-    .map(way => way.from)
+    .filter(way => units_long(way.path) <= near and whole_metres(way.path) == 0)
+    .map(way => way.path.from)
   if shape.first_touch(line) is some(progress) { places.push(point_at(line, progress)) }
   places.min_by(place => line.progress(place))
 }

@@ -63,6 +63,17 @@ pub fn Segment.passes_within(self, reach: Reach, point: Point) -> Bool {
   side * side <= i128(reach * reach) * i128(squared_length)
 }
 
+// The square of the distance to a point. Only the answer is rounded, so equal distances stay equal.
+pub fn Segment.squared_gap(self, point: Point) -> Int {
+  progress = @progress(point)
+  squared_length = squared_distance(@from, @to)
+  if progress <= 0 { return squared_distance(@from, point) }
+  if progress >= squared_length { return squared_distance(@to, point) }
+
+  side = i128(@side(point))
+  Int(side * side / squared_length)
+}
+
 // The edge from this corner to the next.
 pub fn Shape.edge(self, corner: Int) -> Segment {
   require 0 <= corner < @corners.size
