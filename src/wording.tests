@@ -358,6 +358,83 @@ test "a warning or a Nearby line gives the first place on the leg that's closest
   }
 }
 
+// How many steps the boat takes before it's inside the reef, or within this many steps of it.
+fn steps_clear(corners: [(Int, Int)], is_return: Bool, within: Int) -> Int {
+  if shape(corners).encloses(scenery.at(0, if is_return { 4 } else { 0 })) { return 0 }
+
+  var done = 0
+  while done < leg_steps {
+    ahead = if is_return { leg_steps - done } else { done }
+    spare = squares_off(corners, F64(ahead) / F64(steps)) * F64(steps) - F64(within)
+    if spare <= 0.5 { break }
+
+    done += max(spare.to_int_clamped(0, leg_steps), 1)
+  }
+
+  min(done, leg_steps)
+}
+
+test "a warning says where a walk first enters the margin, if its first sentence is long after" (
+  drawn: (Outline, Outline),
+  heading: Heading,
+  margin: HalfSquares,
+) {
+  corners: List<(Int, Int)> = each(drawn.0.map(((x, y)) => (x, y)), horseshoe(drawn.0, drawn.1))
+  trip = heading.trip(corners, margin)
+  deck = cards.deck(trip)
+  for index, card in deck {
+    words = of(trip, deck, index)
+    expect not words.nearby.any(line => line.contains("Watch"))
+    line = words.warnings.first() else continue
+
+    // A margin is rounded outward by under a step, and the walk may be a step out itself.
+    endings = [(1, -2), (0, 1)].map(((wider, later)) => {
+      clear = steps_clear(corners, index == 1, margin * steps / 2 + wider) + later
+      entry = heading.metres((0, 0), (0, max(clear, 0))) / 50 * 50
+      is_late = F64(card.notices[0].approach.along - entry) > trip.hazards[0].margin + 100.0
+      when = if entry == 0 { "from the start" } else { "after {notation.distance(F64(entry))}" }
+      if is_late { "margin. Watch for it {when}." } else { "margin." }
+    })
+
+    expect endings.any(ending => line.ends_with(ending))
+  }
+}
+
+// It comes inside a 100 m margin about 44 m short of `first`, and is closest at `last`.
+fn spit(name: Str, first: Int, last: Int) -> Hazard {
+  Hazard { name, shape: shape([(90, first), (50, last)]), margin: 100.0 }
+}
+
+test "a warning has to be more than the margin plus 100 m late to say where to watch" {
+  (first, last, ending) = each(
+    (200, 349, "after 350 m. You pass inside its 100 m margin."),
+    (200, 350, "after 351 m. You pass inside its 100 m margin. Watch for it after 150 m."),
+    (92, 900, "margin. Watch for it from the start."),
+    (94, 900, "margin. Watch for it after 50 m."),
+    (1060, 1900, "margin. Watch for it after 0.54 nm."),
+  )
+  trip = Plan { ..route([(0, 0), (0, 2000)]), hazards: [spit("Spit", first, last)] }
+  expect of(trip, cards.deck(trip), 0).warnings[0].ends_with(ending)
+}
+
+test "a warning that says where to watch is numbered by that, and ties keep the plan's order" {
+  trip = Plan {
+    ..route([(0, 0), (0, 2000)]),
+    hazards: [
+      Hazard { name: "After", shape: shape([(50, 151)]), margin: 100.0 },
+      spit("Long", 230, 1900),
+      Hazard { name: "Level", shape: shape([(50, 150)]), margin: 100.0 },
+      spit("Short", 200, 500),
+      Hazard { name: "Before", shape: shape([(50, 149)]), margin: 100.0 },
+    ],
+  }
+
+  expect of(trip, cards.deck(trip), 0).warnings.map(line => copy line.cut_text(" is ").0)
+    == ["Before (1)", "Long (2)", "Level (3)", "Short (4)", "After (5)"].map(
+      name => "WARNING: {name}"
+    )
+}
+
 type Wobble = Int where -2 <= it <= 2
 
 // Plotting leaves each end a few centimetres to one side, so the ledge may cross the leg anywhere.

@@ -12,7 +12,7 @@ import re
 import subprocess
 
 from model import abeam, apart, bearing, clearance, cuts, edges, first_meeting, gap_to_line, is_inside, metres, touches
-from model import gap_to_area, hold, sail, vector
+from model import first_entry, gap_to_area, hold, sail, vector
 
 random.seed(1)
 
@@ -215,11 +215,33 @@ def check_passing(line, start, end, corners, margin, seen):
     assert not more, line
 
 
+def check_watch(line, start, end, corners, margin, seen):
+    """The warning says where the leg enters the margin, if that's long before. Returns its place in the order."""
+    when = re.search(WHEN, line)[0]
+    first, doubt = along(when, start, end), 10 if when.endswith("nm") else 1
+
+    # A margin is rounded outward, and the model's sheet is flat, so each way has a metre's doubt.
+    entries = [first_entry(start, end, corners, max(margin + wider, 0)) for wider in [1, -1]]
+    early, late = (int(first if entry is None else entry) // 50 * 50 for entry in entries)
+    watch = re.search(rf"margin. Watch for it (from the start|{WHEN}).$", line)
+    if not watch:
+        assert line.endswith("margin.") and first - late <= margin + 100 + doubt, line
+        return first
+
+    said = 0 if watch[1] == "from the start" else along(watch[1], start, end)
+    entry = round(said / 50) * 50
+    assert abs(said - entry) < (10 if watch[1].endswith("nm") else 1), line
+    assert early <= entry <= late and first - entry > margin + 100 - doubt, line
+    seen["watch after" if entry else "watch from the start"] += 1
+    return entry
+
+
 def check_warnings(plan, card, start, end, seen):
     aground = [i for i, shore in islands_near(plan, start, end).items() if touches(start, end, shore)]
     assert list(map(int, re.findall(r"WARNING: this leg crosses land at I(\d+)", card))) == aground, card
     seen["two islands"] += len(aground) >= 2
 
+    places = {}
     for i, (corners, margin) in enumerate(plan.hazards):
         gap = clearance(start, end, corners)
         is_warned, is_noted = f"WARNING: H{i} " in card, f"Nearby: H{i} " in card
@@ -227,10 +249,12 @@ def check_warnings(plan, card, start, end, seen):
         assert gap < margin + 927 if is_warned or is_noted else gap > margin + 926, card
         seen["warning"] += is_warned
         if is_warned:
-            check_passing(re.search(rf"WARNING: H{i} .*", card)[0], start, end, corners, margin, seen)
+            line = re.search(rf"WARNING: H{i} .*", card)[0]
+            check_passing(line, start, end, corners, margin, seen)
+            places[i] = check_watch(line, start, end, corners, margin, seen)
 
     # Miles are printed to 19 m, so a later warning may seem that much sooner.
-    alongs = [along(when, start, end) for when in re.findall(rf"WARNING: H.*? ({WHEN})", card)]
+    alongs = [places[int(i)] for i in re.findall(r"WARNING: H(\d+)", card)]
     assert all(sooner < later + 19 for sooner, later in zip(alongs, alongs[1:])), card
 
 
@@ -341,7 +365,7 @@ ashore[::4] = [mark._replace(range=random.randrange(500, 4000)) for mark in asho
 lagoons = [(horseshoe(*leg), random.randrange(100, 400)) for leg in zip(route[::3], route[1::3])]
 hazy = check(Plan(route, cays, ashore, hazards + lagoons, visibility=2500))
 kinds = ["headland", "shore", "overlooking headland", "overlooking shore", "overlooking inland"]
-kinds += ["ranged", "on the track", "0 more sides", "1 more sides", "2 more sides"]
+kinds += ["ranged", "on the track", "0 more sides", "1 more sides", "2 more sides", "watch after", "watch from the start"]
 for case in kinds + ["0 marks", "1 marks", "2 marks", "3 marks", "two islands"]:
     assert hazy[case] >= 10, f"too few cards have this case: {case}"
 

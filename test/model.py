@@ -83,6 +83,22 @@ def first_meeting(start, end, corners):
     return min([share * length for share in cuts(start, end, corners)] + grazed, default=length)
 
 
+def first_entry(start, end, corners, margin):
+    """How many metres along the line it's first within the margin, or None if it never is."""
+    leg = metres(start, end)
+    turned = [metres(start, corner) * abs(leg) / leg for corner in corners]
+    if clearance(start, start, corners) <= margin:
+        return 0
+
+    # The margin is bounded by a circle round each corner, and by a line on each side of each edge.
+    entries = [place.real - math.sqrt(margin**2 - place.imag**2) for place in turned if abs(place.imag) <= margin]
+    for (a, b), sign in itertools.product(edges(turned), [1j, -1j]):
+        if a != b:
+            aside = sign * margin * (b - a) / abs(b - a)
+            entries += [share * abs(leg) for share in cuts(0, abs(leg), [a + aside, b + aside])]
+    return min((along for along in entries if 0 <= along <= abs(leg)), default=None)
+
+
 def vector(degrees, size):
     return cmath.rect(size, math.radians(90 - degrees))
 
