@@ -25,6 +25,8 @@
 11. Speed and current never change the marks chosen, their bearings, or a WARNING or Nearby line.
 12. A `prefer` changes no other waypoint's marks, and no heading, time, WARNING, CAUTION or Nearby line.
 13. A waypoint that I reach both ways has the same marks, letters and bearings on both cards.
+14. If I'm inside a margin long before the place that its warning gives first, the warning tells me,
+    whichever way I sail.
 
 ## Other rules
 - Legs and sight lines are straight lines on a Mercator chart of WGS 84, plotted to about 11 cm.
@@ -67,8 +69,11 @@
 - A hazard gets a note if the leg comes within half a mile of its margin.
 - A hazard within half a metre of a leg is "on the track", and is given no side. The card says where
   the leg first meets it, which is where it touches, or sooner if a corner or the start is that close.
-- Warnings are in order of the distance in their first sentence, to the metre, and so are the notes
-  that follow them. Ties keep the plan's order. A warning of land comes before them all.
+- Warnings are in order of the distance in their "Watch for it", or else in their first sentence, to
+  the metre. The Nearby lines follow, in order of theirs. Ties keep the plan's order. A warning of land
+  comes before them all.
+- Whether a warning needs "Watch for it" goes by its first sentence's distance to the metre, even if
+  that's printed in miles or as "at the end". A hazard that's on the track can get it too.
 - On a sketch, a letter or number that would cover another moves aside, with a line to what it labels.
   If dozens of hazards fill the sketch, the last numbers are left off it. The card still lists them.
 - A leg that crosses an island gets a warning, and still gets its cards.

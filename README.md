@@ -79,6 +79,14 @@ is refused if it's indented more than that waypoint's or hazard's first line, wh
 counts as one. That catches a note that runs on to `Island side.`, or a `current` that lacks its `leg`.
 **Without the indent, such a slip isn't caught,** and it can cost a reef its corners and its warning.
 
+## Warnings
+
+    WARNING: Newlands Reef (1) is 142 m on the port beam after 926 m. You pass inside its 200 m margin. Watch for it after 400 m.
+
+A warning starts with where the hazard is closest. "Watch for it" gives where the leg first enters the
+margin, rounded down to a multiple of 50 m. It's added if the closest spot comes later than that by
+more than the margin plus 100 m, and the warning is then listed and numbered by it.
+
 ## Preferring a landmark
 
     waypoint Palm Channel

@@ -229,6 +229,25 @@ pub fn first_meeting(line: Segment, shape: Shape) -> Point? {
   places.min_by(place => line.progress(place))
 }
 
+// A line as far as the place that `progress` measures.
+fn first_stretch(line: Segment, progress: Int) -> Segment {
+  Segment { from: line.from, to: point_at(line, progress) }
+}
+
+// A line as far as where it first comes within reach of a shape, less a unit or so. If it starts
+// within reach, only its start is left.
+pub fn clear_stretch(line: Segment, shape: Shape, reach: Reach) -> Segment {
+  var clear = 0, entered = geometry.squared_distance(line.from, line.to)
+  unit = max(entered.isqrt(), 1)  // This is the progress that one unit of the grid makes.
+  while entered - clear > unit {
+    middle = (clear + entered) / 2
+    is_entered = shape.is_within(reach, first_stretch(line, middle))
+    if is_entered { entered = middle } else { clear = middle }
+  }
+
+  first_stretch(line, clear)
+}
+
 // The way from a line, square to it, to a place that's abeam.
 pub fn way_abeam(line: Segment, side: Side, spot: Offset) -> Segment {
   squared_length = F64(geometry.squared_distance(line.from, line.to))

@@ -7,6 +7,12 @@ import ./plan { Hazard }
 // A hazard gets a note if the leg comes this close to its margin.
 const nearby_metres = 0.5 * chart.metres_per_mile
 
+// A warning says where its margin begins if it would otherwise be later than the margin plus this.
+const late_metres = 100.0
+
+// Where a margin begins is rounded down to a multiple of this.
+const watch_step = 50
+
 // Where a leg is closest to a hazard, in metres, and how the hazard lies from the bow there. One
 // that's on the track is 0 m off and dead ahead, where the leg first meets it.
 pub data Approach { along: Int, off: Int, from_bow: Angle }
@@ -19,6 +25,7 @@ pub data Notice {
   is_warning: Bool,
   approach: Approach,
   beams: List<Beam> = [],  // These are the sides on which it's abeam inside its margin, port first.
+  watch_after: Int? = none,  // This is where its margin begins, if that's long before the approach.
 }
 
 pub fn comes_within(leg: Segment, hazard: Hazard, metres: F64) -> Bool {
@@ -110,16 +117,18 @@ pub fn notices(hazards: [Hazard], leg: Segment) -> List<Notice> {
 
     is_warning = comes_within(leg, hazard, hazard.margin)
     if is_warning or comes_within(leg, hazard, hazard.margin + nearby_metres) {
+      closest = approach(leg, hazard)
       found.push(Notice {
         hazard: index,
         is_warning,
-        approach: approach(leg, hazard),
+        approach: closest,
         beams: if is_warning { beams(leg, hazard) } else { [] },
+        watch_after: if is_warning { watch_after(leg, hazard, closest.along) } else { none },
       })
     }
   }
 
-  found.sorted_by(notice => (not notice.is_warning, notice.approach.along))
+  found.sorted_by(notice => (not notice.is_warning, notice.watch_after else notice.approach.along))
 }
 
 pub spec fn warns_of(found: [Notice], hazard: Int) -> Bool {
@@ -163,6 +172,13 @@ fn beams(leg: Segment, hazard: Hazard) -> List<Beam> {
   }
 
   found
+}
+
+fn watch_after(leg: Segment, hazard: Hazard, closest_after: Int) -> Int? {
+  clear = chart.clear_stretch(leg, hazard.shape, chart.reach_around(hazard.shape, hazard.margin))
+  metres = chart.metres(clear).floor().to_int() else panic("a distance on the chart is finite")
+  entry = metres / watch_step * watch_step
+  if F64(closest_after - entry) > hazard.margin + late_metres { entry } else { none }
 }
 
 fn metres_to(leg: Segment, place: Point) -> Int {

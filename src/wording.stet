@@ -133,10 +133,14 @@ fn hazard_line(plan: Plan, card: Card, notice: Notice, label: Int) -> Text {
   hazard = plan.hazards[notice.hazard]
   (heading, side) = if notice.is_warning { ("WARNING", "inside") } else { ("Nearby", "outside") }
   margin = notation.distance(hazard.margin)
-  with_notes(
-    "{heading}: {hazard.name} ({label}) {passing(card, notice)} You pass {side} its {margin} margin.",
-    hazard.notes,
-  )
+  var line = "{heading}: {hazard.name} ({label}) {passing(card, notice)} You pass {side} its {margin} margin."
+  if notice.watch_after is some(metres) { line.add(watch(metres)) }
+  with_notes(line, hazard.notes)
+}
+
+fn watch(metres: Int) -> Text {
+  when = if metres == 0 { "from the start" } else { "after {notation.distance(F64(metres))}" }
+  " Watch for it {when}."
 }
 
 // Where the hazard is closest, and then each other side that it's abeam on.
