@@ -1,3 +1,5 @@
+import ./painting { Element, top_at }
+import ./plan_file
 import ./scenery { block, mark, route, shape }
 
 fn first_sketch(trip: Plan) -> Text { draw(trip, cards.deck(trip)[0]).into_text() }
@@ -274,4 +276,58 @@ test "a leg with no current has no arrow for one" {
   var trip = Plan { ..still, speed: 60, current: Current { toward: 270, rate: 15 } }
   trip.waypoints[0].leg_current = Current { toward: 90, rate: 0 }
   expect first_sketch(trip) == first_sketch(still)
+}
+
+const land_fill = "#eadcae"
+const reef_fill = "#dd8377"
+const danger_ink = "#a01c10"
+
+fn painted(trip: Plan, card: Card) -> List<Element> {
+  painting.elements(draw(trip, card).into_text())
+}
+
+// The frame that takes in a card's marks, and the nearest spot of each of the plan's hazards.
+fn frame_of(trip: Plan, card: Card) -> Frame {
+  marks = card.check.map(sight => trip.landmarks[sight.landmark].point)
+  Frame(
+    card.leg(),
+    marks + trip.hazards.map(one => chart.closest_approach(card.leg(), one.shape).to),
+  )
+}
+
+// Other things are drawn in a cross's colour, so this goes by the shape of what's on top.
+fn shows_cross(shown: [Element], rock: Spot) -> Bool {
+  [(0.0, 0.0), (-4.0, 0.0), (4.0, 0.0), (0.0, -4.0), (0.0, 4.0)].all(((x, y)) => {
+    (top, colour) = top_at(shown, rock + Spot { x, y })
+    colour == danger_ink
+      and top.lines().map(((from, to)) => (to - from).length().round()) == [8.0, 8.0]
+  })
+}
+
+test "a cay and a wreck both show inside their reef" {
+  trip = plan_file.read("""
+    variation 15W
+    waypoint South
+      12 35N 61 24W
+    waypoint North
+      12 36N 61 24W
+    island Sandy Cay
+      12 35.4N 61 23.7W
+      12 35.6N 61 23.7W
+      12 35.5N 61 23.5W
+    hazard Wreck
+      margin 370m
+      12 35.7N 61 23.85W
+    hazard Fringing reef
+      margin 50m
+      12 35.2N 61 23.9W
+      12 35.9N 61 23.88W
+      12 35.5N 61 23.3W
+    """)
+  for card in cards.deck(trip) {
+    (shown, view) = (painted(trip, card), frame_of(trip, card))
+    expect top_at(shown, view.place(chart.plot(12.5905, -61.3945))).1 == land_fill
+    expect top_at(shown, view.place(chart.plot(12.5885, -61.3965))).1 == reef_fill
+    expect shows_cross(shown, view.place(trip.hazards[0].shape.corners[0]))
+  }
 }
