@@ -331,3 +331,54 @@ test "a cay and a wreck both show inside their reef" {
     expect shows_cross(shown, view.place(trip.hazards[0].shape.corners[0]))
   }
 }
+
+// Below, shapes lie on a grid of 125 m squares, to starboard of the leg.
+type Column = Int where 1 <= it <= 5
+type Row = Int where 0 <= it <= 4
+type Patch = ((Column, Row), (Column, Row))
+type Patches = List<Patch> where it.size <= 4
+
+fn patch_shape(patch: Patch) -> Shape {
+  ((west, south), (east, north)) = patch
+  if patch.0 == patch.1 { return shape([(125 * west, 125 * south)]) }
+  block(125 * west, 125 * south, 125 * east, 125 * north)
+}
+
+test "land shows through reefs, and outlines and crosses show over both, in any order" (
+  cays: Patches,
+  dangers: Patches,
+  rocks: List<(Column, Row)>,
+) {
+  shapes = (rocks.first_items(3).map(rock => (rock, rock)) + dangers).map(patch_shape)
+  trip = Plan {
+    ..route([(0, 0), (0, 1000)]),
+    islands: cays.map(patch => Island { name: "", outline: patch_shape(patch) }),
+    hazards: each(shapes, shapes.reversed())
+      .map(one => Hazard { name: "", shape: one, margin: 90.0 }),
+  }
+
+  // With no notices there are no numbers, and the frame is the leg's own.
+  card = Card { ..cards.deck(trip)[0], notices: [] }
+  (shown, view) = (painted(trip, card), Frame(card.leg(), []))
+  for column in 1..5 {
+    for row in 0..4 {
+      middle = scenery.at(125 * column + 62, 125 * row + 62)
+      colour = top_at(shown, view.place(middle)).1
+      is_land = trip.islands.any(island => island.outline.encloses(middle))
+      expect (colour == land_fill) == is_land
+      expect (colour == reef_fill) == (not is_land and shapes.any(one => one.encloses(middle)))
+    }
+  }
+
+  for one in shapes {
+    spots = one.corners.map(corner => view.place(corner))
+    if spots is [rock] { expect shows_cross(shown, rock) }
+    for at, spot in spots {
+      next = spots[(at + 1) % spots.size]
+      if spot == next { continue }
+
+      // This is half a square along the edge, and so clear of any cross.
+      expect top_at(shown, spot + (next - spot) / (next - spot).length() * 14.0).1 == danger_ink
+    }
+  }
+}
