@@ -27,6 +27,7 @@
 13. A waypoint that I reach both ways has the same marks, letters and bearings on both cards.
 14. If I'm inside a margin long before the place that its warning gives first, the warning tells me,
     whichever way I sail.
+15. No reef hides land on a sketch.
 
 ## Other rules
 - Legs and sight lines are straight lines on a Mercator chart of WGS 84, plotted to about 11 cm.
@@ -74,6 +75,7 @@
   comes before them all.
 - Whether a warning needs "Watch for it" goes by its first sentence's distance to the metre, even if
   that's printed in miles or as "at the end". A hazard that's on the track can get it too.
+- On a sketch, land shows through a reef, and a reef's outline shows over both.
 - On a sketch, a letter or number that would cover another moves aside, with a line to what it labels.
   If dozens of hazards fill the sketch, the last numbers are left off it. The card still lists them.
 - A leg that crosses an island gets a warning, and still gets its cards.

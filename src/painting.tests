@@ -1,5 +1,5 @@
-// Reads a sketch back, so that a test can ask what shows at a spot. Dashes count as solid lines, and
-// text as a solid box.
+// Reads a sketch back, so that a test can ask what shows at a spot. Dashes count as solid lines,
+// and text as a solid box.
 import ./frame { Spot }
 
 pub data Element { tag: Text, attributes: Map<Text, Text>, text: Text }
@@ -12,7 +12,10 @@ pub fn elements(svg: Str) -> List<Element> {
     (tag, some(rest)) = inside.cut(' ') else continue
     pairs = rest.split('"').list()
     var attributes = Map<Text, Text>()
-    for at in 1..pairs.size by 2 { attributes[pairs[at - 1].trim().trim_suffix("=")] = pairs[at] }
+    for at in 1..pairs.size by 2 {
+      attributes[pairs[at - 1].trim().trim_suffix("=")] = pairs[at]
+    }
+
     found.push(Element { tag, attributes, text: (text else "").trim() })
   }
 
@@ -80,7 +83,8 @@ fn Element.measure(self, spot: Spot) -> (F64, Bool) {
       least = pieces.map(((from, to)) => gap(spot, from, to)).min_by(one => one) else F64.infinity()
       (least, pieces.sum(((from, to)) => turn(from - spot, to - spot)).abs() > 4.0)
     }
-    "rect" => (F64.infinity(), 0.0 <= spot.y - (@number("y") else 0.0) <= (@number("height") else 0.0))
+    "rect" =>
+      (F64.infinity(), 0.0 <= spot.y - (@number("y") else 0.0) <= (@number("height") else 0.0))
     "text" => (F64.infinity(), way.x.abs() < 3.2 * F64(@text.char_count()) and way.y.abs() < 6.0)
     else => (F64.infinity(), false)
   }
@@ -88,7 +92,8 @@ fn Element.measure(self, spot: Spot) -> (F64, Bool) {
 
 pub fn Element.colour_at(self, spot: Spot) -> Text? {
   (to_edge, is_inside) = @measure(spot)
-  if @attributes.get("stroke") is some(ink) and 2.0 * to_edge <= (@number("stroke-width") else 1.0) {
+  if @attributes.get("stroke") is some(ink)
+      and 2.0 * to_edge <= (@number("stroke-width") else 1.0) {
     return ink
   }
 

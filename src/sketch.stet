@@ -28,9 +28,15 @@ pub fn draw(plan: Plan, card: Card) -> Html {
   view = Frame(card.leg(), marks + dangers)
   (start, end) = (view.place(card.from.point), view.place(card.to.point))
 
+  reefs = plan.hazards.filter_map(hazard => reef_edge(view, hazard))
+  rocks = plan.hazards.filter_map(hazard => rock_spot(view, hazard))
+
+  // Each kind is painted over all of the kind before, so that the plan's order hides nothing.
   var layers = plan.hazards.filter_map(hazard => margin(view, hazard))
+  layers.append(reefs.map(edge => reef(edge)))
   layers.append(plan.islands.filter_map(island => land(view, island)))
-  layers.append(plan.hazards.filter_map(hazard => danger(view, hazard)))
+  layers.append(reefs.map(edge => reef_outline(edge)))
+  layers.append(rocks.map(cross))
   layers.append(marks.map(mark => sight_line(end, view.place(mark))))
   layers.push(track(start, end))
 
@@ -103,14 +109,25 @@ fn margin(view: Frame, hazard: Hazard) -> Html? {
   "<path d='{edge}' fill='#f3c4bd' stroke='#f3c4bd' stroke-width='{number(2.0 * width)}'/>"
 }
 
-fn danger(view: Frame, hazard: Hazard) -> Html? {
-  edge = try outline(view, hazard.shape, 0.0)
-  if hazard.shape.corners is [rock] {
-    cross = path([view.place(rock)]) + "m-4 0l8 0m-4 -4l0 8"
-    return "<path d='{cross}' fill='none' stroke='#a01c10' stroke-width='1.5'/>"
-  }
+fn reef_edge(view: Frame, hazard: Hazard) -> Text? {
+  if hazard.shape.corners.size == 1 { none } else { outline(view, hazard.shape, 0.0) }
+}
 
-  "<path d='{edge}' fill='#dd8377' stroke='#a01c10' stroke-width='1.5' stroke-dasharray='1 3'/>"
+fn reef(edge: Str) -> Html { "<path d='{edge}' fill='#dd8377'/>" }
+
+fn reef_outline(edge: Str) -> Html {
+  "<path d='{edge}' fill='none' stroke='#a01c10' stroke-width='1.5' stroke-dasharray='1 3'/>"
+}
+
+// It's none for a reef, or for a rock that's beyond the sketch.
+fn rock_spot(view: Frame, hazard: Hazard) -> Spot? {
+  [rock] = hazard.shape.corners else return none
+  spot = view.place(rock)
+  if spot.is_inside(0.0) { spot } else { none }
+}
+
+fn cross(rock: Spot) -> Html {
+  "<path d='{path([rock])}m-4 0l8 0m-4 -4l0 8' fill='none' stroke='#a01c10' stroke-width='1.5'/>"
 }
 
 fn sight_line(eye: Spot, mark: Spot) -> Html {
