@@ -295,10 +295,16 @@ fn frame_of(trip: Plan, card: Card) -> Frame {
   )
 }
 
+fn cross_spots(rock: Spot) -> List<Spot> {
+  [(0.0, 0.0), (-4.0, 0.0), (4.0, 0.0), (0.0, -4.0), (0.0, 4.0)].map(
+    ((x, y)) => rock + Spot { x, y }
+  )
+}
+
 // Other things are drawn in a cross's colour, so this goes by the shape of what's on top.
 fn shows_cross(shown: [Element], rock: Spot) -> Bool {
-  [(0.0, 0.0), (-4.0, 0.0), (4.0, 0.0), (0.0, -4.0), (0.0, 4.0)].all(((x, y)) => {
-    (top, colour) = top_at(shown, rock + Spot { x, y })
+  cross_spots(rock).all(spot => {
+    (top, colour) = top_at(shown, spot)
     colour == danger_ink
       and top.lines().map(((from, to)) => (to - from).length().round()) == [8.0, 8.0]
   })
@@ -379,6 +385,66 @@ test "land shows through reefs, and outlines and crosses show over both, in any 
 
       // This is half a square along the edge, and so clear of any cross.
       expect top_at(shown, spot + (next - spot) / (next - spot).length() * 14.0).1 == danger_ink
+    }
+  }
+}
+
+fn is_joined(shown: [Element], subject: Spot, label: Spot) -> Bool {
+  shown.any(
+    one => one.lines() is [(from, to)]
+      and not one.attributes.has("stroke-dasharray")
+      and (from - subject).length() < 0.1
+      and (to - label).length() < 0.1
+  )
+}
+
+fn centre_of(shown: [Element], label: Str) -> Spot? {
+  shown.first_where(one => one.text == label)?.centre()
+}
+
+// The letter or number whose disc is on any part of this cross.
+fn label_on(shown: [Element], rock: Spot) -> Text? {
+  for at, one in shown {
+    if one.number("r") == 9.0
+        and one.attributes.has("stroke")
+        and cross_spots(rock).any(spot => one.colour_at(spot) is not none) {
+      return shown[at + 1].text
+    }
+  }
+
+  none
+}
+
+test "a number leaves the next rock's cross clear, and so does a beacon's letter" {
+  trip = plan_file.read("""
+    variation 15W
+    waypoint South
+      12 35N 61 24W
+    waypoint North
+      12 38N 61 24W
+    hazard Inner rock
+      margin 100m
+      12 36.5N 61 23.8W
+    hazard Outer rock
+      margin 100m
+      12 36.52N 61 23.6W
+    hazard Beacon rock
+      margin 100m
+      12 37.3N 61 23.97W
+    landmark Beacon
+      12 37.3N 61 23.97W
+    """)
+  for card in cards.deck(trip) {
+    (shown, view) = (painted(trip, card), frame_of(trip, card))
+    rocks = trip.hazards.map(hazard => view.place(hazard.shape.corners[0]))
+    expect rocks.filter_map(rock => label_on(shown, rock)) == []
+    expect rocks.all(rock => shows_cross(shown, rock))
+
+    inner = if card.way is :outbound { "2" } else { "3" }
+    for (label, rock) in [("A", rocks[2]), (inner, rocks[0])] {
+      expect centre_of(shown, label) is some(spot)
+        and is_joined(shown, rock, spot)
+        and (spot - rock).length() > 18.0  // Some of the line shows between them.
     }
   }
 }
