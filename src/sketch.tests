@@ -1,3 +1,4 @@
+import ./geometry
 import ./painting { Element, top_at }
 import ./plan_file
 import ./scenery { block, mark, route, shape }
@@ -286,13 +287,14 @@ fn painted(trip: Plan, card: Card) -> List<Element> {
   painting.elements(draw(trip, card).into_text())
 }
 
-// The frame that takes in a card's marks, and the nearest spot of each of the plan's hazards.
+fn nearest_spots(trip: Plan, card: Card) -> List<geometry.Point> {
+  card.notices.map(one => chart.closest_approach(card.leg(), trip.hazards[one.hazard].shape).to)
+}
+
+// The frame of a card that has no cautions.
 fn frame_of(trip: Plan, card: Card) -> Frame {
   marks = card.check.map(sight => trip.landmarks[sight.landmark].point)
-  Frame(
-    card.leg(),
-    marks + trip.hazards.map(one => chart.closest_approach(card.leg(), one.shape).to),
-  )
+  Frame(card.leg(), marks + nearest_spots(trip, card))
 }
 
 fn cross_spots(rock: Spot) -> List<Spot> {
@@ -447,4 +449,80 @@ test "a number leaves the next rock's cross clear, and so does a beacon's letter
         and (spot - rock).length() > 18.0  // Some of the line shows between them.
     }
   }
+}
+
+// These are in steps of 50 m from the turn, so that things often share a place.
+type Pace = Int where -24 <= it <= 24
+type Scatter = List<(Pace, Pace)> where it.size <= 12
+
+test "every cross shows, clear of the labels, and a label that's moved is joined to its subject" (
+  drawn: Scatter,
+  marks: Scatter,
+) {
+  turn = each(400, 2000, 30_000)
+
+  // There's always a rock under the ring at the turn, and one under the boat.
+  places = drawn.map(((east, north)) => (50 * east, turn + 50 * north)) + [(0, turn), (0, 0)]
+  trip = Plan {
+    ..route([(0, 0), (0, turn)]),
+    hazards: places.map(place => Hazard { name: "Rock", shape: shape([place]), margin: 20.0 }),
+    landmarks: marks.map(((east, north)) => mark("Mark", 50 * east, turn + 50 * north))
+      + places.first_items(2).map(((east, north)) => mark("Beacon", east, north)),
+    islands: places.last_items(4).map(((east, north)) => Island {
+      name: "Little Cay",
+      outline: block(east + 10, north + 10, east + 20, north + 20),
+    }),
+  }
+
+  card = cards.deck(trip)[0]
+  (shown, view) = (painted(trip, card), frame_of(trip, card))
+  for hazard in trip.hazards {
+    rock = view.place(hazard.shape.corners[0])
+    if rock.is_inside(0.0) {
+      expect shows_cross(shown, rock) and label_on(shown, rock) is none
+    }
+  }
+
+  var labels = List<(Text, geometry.Point, F64)>()
+  for at, sight in card.check {
+    labels.push((wording.mark_labels[at], trip.landmarks[sight.landmark].point, 0.1))
+  }
+
+  for at, point in nearest_spots(trip, card) { labels.push(("{at + 1}", point, 19.1)) }
+  for (label, point, usual_gap) in labels {
+    (subject, some(spot)) = (view.place(point), centre_of(shown, label)) else panic("it's drawn")
+    if subject.is_inside(35.9) {
+      expect (spot - subject).length() < usual_gap or is_joined(shown, subject, spot)
+    }
+  }
+}
+
+test "with no room between the rocks, labels keep their places, under the crosses" {
+  rocks = List.filled_by(15 * 15, at => (90 * (at % 15) - 630, 90 * (at / 15) - 130))
+  trip = Plan {
+    ..route([(0, 0), (0, 1000)]),
+    landmarks: [mark("Beacon", 90, 500)],
+    hazards: rocks.map(place => Hazard { name: "Rock", shape: shape([place]), margin: 1.0 }),
+    islands: [Island { name: "Little Cay", outline: block(-400, 490, -380, 510) }],
+  }
+
+  card = Card { ..cards.deck(trip)[0], notices: [] }
+  (shown, view) = (painted(trip, card), frame_of(trip, card))
+  beacon = view.place(trip.landmarks[0].point)
+  expect label_on(shown, beacon) == "A" and centre_of(shown, "Little Cay") is not none
+  expect trip.hazards.all(hazard => shows_cross(shown, view.place(hazard.shape.corners[0])))
+
+  // A pale edge keeps the cross apart from the dark disc, even in black and white.
+  expect top_at(shown, beacon + Spot { x: 1.4, y: 4.0 }).1 == "#f3c4bd"
+}
+
+test "an island's name steps aside for a cross" {
+  trip = Plan {
+    ..route([(0, 0), (0, 1000)]),
+    hazards: [Hazard { name: "Rock", shape: shape([(-250, 500)]), margin: 10.0 }],
+    islands: [Island { name: "Little Cay", outline: block(-400, 400, -100, 600) }],
+  }
+
+  card = Card { ..cards.deck(trip)[0], notices: [] }
+  expect centre_of(painted(trip, card), "Little Cay") == Spot { x: 93.0, y: 170.0 }
 }
