@@ -27,7 +27,7 @@
 13. A waypoint that I reach both ways has the same marks, letters and bearings on both cards.
 14. If I'm inside a margin long before the place that its warning gives first, the warning tells me,
     whichever way I sail.
-15. No reef hides land on a sketch.
+15. No reef hides land on a sketch, and nothing hides a rock's cross.
 
 ## Other rules
 - Legs and sight lines are straight lines on a Mercator chart of WGS 84, plotted to about 11 cm.
@@ -76,8 +76,10 @@
 - Whether a warning needs "Watch for it" goes by its first sentence's distance to the metre, even if
   that's printed in miles or as "at the end". A hazard that's on the track can get it too.
 - On a sketch, land shows through a reef, and a reef's outline shows over both.
-- On a sketch, a letter or number that would cover another moves aside, with a line to what it labels.
-  If dozens of hazards fill the sketch, the last numbers are left off it. The card still lists them.
+- On a sketch, a letter or number that would cover another, or a rock's cross, moves aside, with a line
+  to what it labels. If there's no room between the crosses, the cross is drawn over it. If dozens of
+  hazards fill the sketch, the last numbers are left off it. The card still lists them.
+- An island's name moves up or down a little for a cross. A cross is drawn over the track and the boat.
 - A leg that crosses an island gets a warning, and still gets its cards.
 - A landmark that its own island always hides, or a position over 300 nm from every waypoint, gets a
   note on standard error. The cards are still made.

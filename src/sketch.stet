@@ -11,6 +11,12 @@ import ./wording
 
 const badge_radius = 9.0
 
+// A cross reaches this far from its rock, with its pale edge.
+const cross_radius = 5.5
+
+// A badge that has moved keeps this much further from any cross, so that its line shows.
+const leader_gap = 5.0
+
 // A badge for something that's beyond the sketch sits this far inside its edge.
 const badge_inset = 20.0
 
@@ -36,12 +42,11 @@ pub fn draw(plan: Plan, card: Card) -> Html {
   layers.append(reefs.map(edge => reef(edge)))
   layers.append(plan.islands.filter_map(island => land(view, island)))
   layers.append(reefs.map(edge => reef_outline(edge)))
-  layers.append(rocks.map(cross))
   layers.append(marks.map(mark => sight_line(end, view.place(mark))))
   layers.push(track(start, end))
 
   middle = (start + end) / 2.0
-  var labels = Labels { track: box(middle, 6.0, (start.y - end.y) / 2.0 + 10.0) }
+  var labels = Labels(box(middle, 6.0, (start.y - end.y) / 2.0 + 10.0), rocks)
   for at, mark in marks {
     spot = view.place(mark)
     labels.add(wording.mark_labels[at], :mark, from: end, subject: spot, target: spot)
@@ -56,7 +61,7 @@ pub fn draw(plan: Plan, card: Card) -> Html {
   layers += labels.pointers + labels.badges
   var taken = labels.taken()
   for island in plan.islands {
-    if island_name(view, island, edit taken) is some(name) { layers.push(name) }
+    if island_name(view, island, labels.crosses, edit taken) is some(name) { layers.push(name) }
   }
 
   var strips: List<Html> = [key(view)]
@@ -67,6 +72,7 @@ pub fn draw(plan: Plan, card: Card) -> Html {
     <rect width="300" height="300" fill="#eef7fb"/>
     {layers}
     {strips}
+    {crosses(rocks)}
     </svg>
     """
 }
@@ -126,8 +132,13 @@ fn rock_spot(view: Frame, hazard: Hazard) -> Spot? {
   if spot.is_inside(0.0) { spot } else { none }
 }
 
-fn cross(rock: Spot) -> Html {
-  "<path d='{path([rock])}m-4 0l8 0m-4 -4l0 8' fill='none' stroke='#a01c10' stroke-width='1.5'/>"
+// These are painted last, so that nothing can hide one. A pale edge sets each off from whatever
+// dark thing is beneath it.
+fn crosses(rocks: [Spot]) -> List<Html> {
+  arms = rocks.map(rock => path([rock]) + "m-4 0l8 0m-4 -4l0 8")
+  edges: List<Html> =
+    arms.map(one => "<path d='{one}' fill='none' stroke='#f3c4bd' stroke-width='3'/>")
+  edges + arms.map(one => "<path d='{one}' fill='none' stroke='#a01c10' stroke-width='1.5'/>")
 }
 
 fn sight_line(eye: Spot, mark: Spot) -> Html {
@@ -162,34 +173,51 @@ table Badge | edge: Str | fill: Str | ink: Str {
 
 fn badge_room(spot: Spot) -> Bounds { box(spot, badge_radius, badge_radius) }
 
+fn cross_room(spot: Spot) -> Bounds { box(spot, cross_radius, cross_radius) }
+
 // Pointers are kept apart from badges, so that they can be drawn beneath them all.
 type Labels {
   track: Bounds,
+  crosses: List<Bounds>,
+  clear_spots: List<Spot>,  // These are the spare spots that are well clear of every cross.
   rooms: List<Bounds> = [],
   pointers: List<Html> = [],
   badges: List<Html> = [],
 }
 
+fn Labels.new(track: Bounds, rocks: [Spot]) -> Labels {
+  rooms = rocks.map(cross_room)
+  wide = badge_radius + leader_gap
+  clear_spots = spare_spots.filter(spot => is_free(box(spot, wide, wide), rooms))
+  Labels { track, crosses: rooms, clear_spots }
+}
+
 fn Labels.taken(self) -> List<Bounds> { @rooms + [@track] }
 
-// The usual spot, unless another badge is in the way. It's none only if the sketch is full.
+// The usual spot, unless a cross or another badge is in the way. With no room between the crosses,
+// it goes beneath one. It's none only if the sketch is full of badges.
 fn Labels.spot_near(self, usual: Spot) -> Spot? {
-  if is_free(badge_room(usual), @rooms) { return usual }
+  is_vacant = is_free(badge_room(usual), @rooms)
+  if is_vacant and is_free(badge_room(usual), @crosses) { return usual }
+  if @nearest_free(@clear_spots, usual) is some(spot) { return spot }
+  if is_vacant { usual } else { @nearest_free(spare_spots, usual) }
+}
 
+fn Labels.nearest_free(self, spots: [Spot], usual: Spot) -> Spot? {
   taken = @taken()
-  free = spare_spots.filter(spot => is_free(badge_room(spot), taken))
-  free.min_by(spot => (spot - usual).length())
+  spots.filter(spot => is_free(badge_room(spot), taken)).min_by(spot => (spot - usual).length())
 }
 
 // A badge goes at its target. If that's beyond the sketch, it stops at the edge, and points on
-// toward it. If it has to make way for another, a line joins it to its subject.
+// toward it. If it has to make way, a line joins it to its subject.
 fn Labels.add(edit self, label: Str, kind: Badge, from: Spot, subject: Spot, target: Spot) {
   usual = frame.toward(from, target, badge_inset)
   spot = @spot_near(usual) else return
   @rooms.push(badge_room(spot))
   @badges.push(badge(label, kind, spot))
   if spot != usual {
-    leader = path([frame.toward(from, subject, badge_inset), spot])
+    tip = if subject.is_inside(0.0) { subject } else { frame.toward(from, subject, badge_inset) }
+    leader = path([tip, spot])
     @pointers.push("<path d='{leader}' fill='none' stroke='{kind.edge}'/>")
   }
 
@@ -212,24 +240,22 @@ fn arrowhead(tip: Spot, step: Spot) -> Text {
   path([tip, base + across, base - across]) + "Z"
 }
 
-// Tries a few heights near the middle of what shows of the island. It's left out if none is free.
-fn island_name(view: Frame, island: Island, edit taken: List<Bounds>) -> Html? {
+// Tries a few heights near the middle of what shows of the island, and is left out if none is free.
+// It goes beneath a cross only if no height is clear of them.
+fn island_name(view: Frame, island: Island, rocks: [Bounds], edit taken: List<Bounds>) -> Html? {
   showing =
     island.outline.corners.map(corner => view.place(corner)).filter(spot => spot.is_inside(0.0))
   half_width = 3.2 * F64(island.name.char_count())
   if showing.is_empty() or 2.0 * half_width > frame.side { return none }
 
   middle = Bounds.around(showing).centre()
-  for drop in [0.0, 10.0, -10.0, 20.0, -20.0] {
-    spot = Spot { x: middle.x.clamp(half_width, frame.side - half_width), y: middle.y + drop }
-    room = box(spot, half_width, 6.0)
-    if not spot.is_inside(6.0) or not is_free(room, taken) { continue }
-
-    taken.push(room)
-    return "<text x='{number(spot.x)}' y='{number(spot.y + 4.0)}' font-style='italic' fill='#4d4220'>{island.name}</text>"
-  }
-
-  none
+  x = middle.x.clamp(half_width, frame.side - half_width)
+  free = [0.0, 10.0, -10.0, 20.0, -20.0]
+    .map(drop => Spot { x, y: middle.y + drop })
+    .filter(spot => spot.is_inside(6.0) and is_free(box(spot, half_width, 6.0), taken))
+  spot = try (free.first_where(one => is_free(box(one, half_width, 6.0), rocks)) else free.first())
+  taken.push(box(spot, half_width, 6.0))
+  "<text x='{number(spot.x)}' y='{number(spot.y + 4.0)}' font-style='italic' fill='#4d4220'>{island.name}</text>"
 }
 
 // The longest of 1, 2 or 5 times a power of ten that takes no more than a third of the sketch.

@@ -498,7 +498,7 @@ test "every cross shows, clear of the labels, and a label that's moved is joined
 }
 
 test "with no room between the rocks, labels keep their places, under the crosses" {
-  rocks = List.filled_by(15 * 15, at => (90 * (at % 15) - 630, 90 * (at / 15) - 130))
+  rocks = List.filled_by(14 * 15, at => (90 * (at % 14) - 540, 90 * (at / 14) - 130))
   trip = Plan {
     ..route([(0, 0), (0, 1000)]),
     landmarks: [mark("Beacon", 90, 500)],
