@@ -526,3 +526,26 @@ test "an island's name steps aside for a cross" {
   card = Card { ..cards.deck(trip)[0], notices: [] }
   expect centre_of(painted(trip, card), "Little Cay") == Spot { x: 93.0, y: 170.0 }
 }
+
+test "a rock that has only a caution is on the sketch, with its name" {
+  trip = plan_file.read("""
+    variation 15W
+    speed 4kn
+    current 270 2.5kn
+    waypoint South
+      12 35N 61 24W
+    waypoint North
+      12 36N 61 24W
+    hazard Whale Rock
+      margin 50m
+      12 35.95N 61 23.3W
+    """)
+  deck = cards.deck(trip)
+  (out, back) = (painted(trip, deck[0]), painted(trip, deck[1]))
+  expect shows_cross(out, Spot { x: 228.4, y: 47.4 })
+  expect centre_of(out, "Whale Rock") is some(spot)
+    and (spot - Spot { x: 228.4, y: 47.4 }).length() < 20.0
+
+  // The return has no caution.
+  expect centre_of(back, "Whale Rock") is none
+}
