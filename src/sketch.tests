@@ -549,3 +549,107 @@ test "a rock that has only a caution is on the sketch, with its name" {
   // The return has no caution.
   expect centre_of(back, "Whale Rock") is none
 }
+
+// In metres, with the leg running 1,000 m north from the origin. A size of 0 makes a rock.
+type Corner = Int where -30 <= it <= 30
+type Extent = Int where 0 <= it <= 3
+type Obstacles = List<(Corner, Corner, Extent, Bool)> where it.size <= 8
+
+test "a sketch takes in all that its cautions name, and names each hazard that has no number" (
+  drawn: Obstacles,
+) {
+  var trip = Plan {
+    ..route([(0, 0), (0, 1000)]),
+    speed: 40,
+    current: Current { toward: each(100, 150, 180, 220, 270), rate: 30 },
+  }
+
+  // Each one's nearest spot, which is the earliest if a whole side is as near.
+  var nearest = Map<Text, (Int, Int)>()
+  for at, (column, row, extent, is_land) in drawn {
+    (west, south, size) = (50 * column, 1500 + 70 * row, 400 * extent)
+    (name, edge) = ("No.{at}", block(west, south, west + size, south + size))
+    nearest[name] = (0.clamp(west, west + size), 0.clamp(south, south + size))
+    if is_land and size > 0 {
+      trip.islands.push(Island { name, outline: edge })
+    } else {
+      trip.hazards.push(Hazard {
+        name,
+        shape: if size > 0 { edge } else { shape([(west, south)]) },
+        margin: 300.0,
+      })
+    }
+  }
+
+  card = cards.deck(trip)[0]
+  shown = painted(trip, card)
+  (start, end) = shown.first_where(one => one.number("stroke-width") == 2.5)?.lines().first()
+    else panic("there's a track")
+  var spots = Map<Text, Spot>()
+  for name, (east, north) in nearest {
+    if F64(east).hypot(F64(north - 500)) <= 2500.0 {
+      spots[name] = start + Spot { x: F64(east), y: F64(-north) } * (start.y - end.y) / 1000.0
+    }
+  }
+
+  for at in card.cautions.islands {
+    if spots.get(trip.islands[at].name) is some(spot) { expect spot.is_inside(35.0) }
+  }
+
+  for at, hazard in trip.hazards {
+    written = shown.first_where(one => one.text == hazard.name)
+    if card.cautions.hazards.has(at) and spots.get(hazard.name) is some(spot) {
+      expect spot.is_inside(35.0)
+    }
+
+    if not card.cautions.hazards.has(at) or card.notices.any(one => one.hazard == at) {
+      expect written is none
+    } else if spots.get(hazard.name) is some(spot) {
+      if written is some(name) {
+        expect (name.centre() - spot).length() < 27.0 and name.colour_at(spot) is none
+      } else {
+        expect spots.count((_, other) => (other - spot).length() < 60.0) >= 3  // It has no room.
+      }
+    }
+  }
+}
+
+// In slack water, this heading and time lead four times as far as the leg.
+fn stemming(name: Str, north: Int) -> Plan {
+  Plan {
+    ..route([(0, 0), (0, 1000)]),
+    speed: 40,
+    current: Current { toward: 180, rate: 30 },
+    hazards: [Hazard { name, shape: shape([(0, north)]), margin: 10.0 }],
+  }
+}
+
+test "a cautioned hazard that's too far off, or a name with no room, is left off" {
+  (name, north, is_drawn, is_named) = each(
+    ("Rock", 2999, true, true),
+    ("Rock", 3001, false, false),
+    ("Rock".repeat(11), 2999, true, true),
+    ("Rock".repeat(12), 2999, true, false),
+  )
+  trip = stemming(name, north)
+  card = cards.deck(trip)[0]
+  shown = painted(trip, card)
+  expect card.cautions.hazards == [0]
+  expect shows_cross(shown, Spot { x: 150.0, y: 36.0 }) == is_drawn
+  expect (centre_of(shown, name) is not none) == is_named
+}
+
+test "cautioned rocks that crowd each other keep their names apart, and off their crosses" {
+  var trip = stemming("North", 2900)
+  trip.hazards.push(Hazard { name: "Middle", shape: shape([(0, 2850)]), margin: 10.0 })
+  trip.hazards.push(Hazard { name: "South", shape: shape([(0, 2800)]), margin: 10.0 })
+  shown = painted(trip, cards.deck(trip)[0])
+  rooms = trip.hazards.map(hazard => {
+    middle = centre_of(shown, hazard.name) else panic("there's room")
+    box(middle, 3.2 * F64(hazard.name.size), 6.0)
+  })
+
+  for at, room in rooms {
+    expect is_free(room, rooms[..at] + [box(Spot { x: 150.0, y: 40.0 }, 4.0, 8.0)])
+  }
+}
