@@ -79,7 +79,8 @@
 - On a sketch, a letter or number that would cover another, or a rock's cross, moves aside, with a line
   to what it labels. If there's no room between the crosses, the cross is drawn over it. If dozens of
   hazards fill the sketch, the last numbers are left off it. The card still lists them.
-- An island's name moves up or down a little for a cross. A cross is drawn over the track and the boat.
+- A cross is also drawn over the track and the boat. Letters and numbers are placed first, then the names
+  of cautioned hazards, and then those of islands. An island is named only if one of its corners shows.
 - A leg that crosses an island gets a warning, and still gets its cards.
 - A landmark that its own island always hides, or a position over 300 nm from every waypoint, gets a
   note on standard error. The cards are still made.

@@ -119,6 +119,11 @@ weaker current leaves you in the triangle between that place and the leg's ends.
 that the triangle touches gets a caution, unless the card already has a warning for it.
 **A stronger current, or one from another direction, isn't covered.**
 
+The sketch takes in the nearest spot of each island or hazard that a caution names. If that hazard has
+no number, its name is written beside it. **What's too far off is left off the sketch, and so is a name
+with no room.** Too far is over two and a half times the leg's length from its middle, as it is for a
+Nearby line's hazard.
+
 ## Limits
 
 - An outline has no heights, so an island hides its own landmark, except by `overlooks`. A landmark

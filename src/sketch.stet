@@ -3,7 +3,7 @@ import markup
 import ./cards { Card }
 import ./chart
 import ./frame { Bounds, Frame, Spot }
-import ./geometry { Shape }
+import ./geometry { Point, Shape }
 import ./notation
 import ./plan { Hazard, Island, Plan }
 import ./sailing { Current }
@@ -28,10 +28,14 @@ const spare_spots: List<Spot> = List.filled_by(27 * 27, at => Spot {
 
 pub fn draw(plan: Plan, card: Card) -> Html {
   marks = card.check.map(sight => plan.landmarks[sight.landmark].point)
-  dangers = card.notices.map(
-    notice => chart.closest_approach(card.leg(), plan.hazards[notice.hazard].shape).to
-  )
-  view = Frame(card.leg(), marks + dangers)
+  dangers = card.notices.map(notice => nearest_spot(card, plan.hazards[notice.hazard].shape))
+  shores = card.cautions.islands.map(at => nearest_spot(card, plan.islands[at].outline))
+
+  // These have a caution and no Nearby line, so they go by their names.
+  unnumbered = card.cautions.hazards
+    .filter(at => not card.notices.any(notice => notice.hazard == at))
+    .map(at => (at, nearest_spot(card, plan.hazards[at].shape)))
+  view = Frame(card.leg(), marks + dangers + shores + unnumbered.map(((_, point)) => point))
   (start, end) = (view.place(card.from.point), view.place(card.to.point))
 
   reefs = plan.hazards.filter_map(hazard => reef_edge(view, hazard))
@@ -60,6 +64,11 @@ pub fn draw(plan: Plan, card: Card) -> Html {
 
   layers += labels.pointers + labels.badges
   var taken = labels.taken()
+  for (at, point) in unnumbered {
+    name = hazard_name(plan.hazards[at].name, view.place(point), end.x, labels.crosses, edit taken)
+    if name is some(text) { layers.push(text) }
+  }
+
   for island in plan.islands {
     if island_name(view, island, labels.crosses, edit taken) is some(name) { layers.push(name) }
   }
@@ -76,6 +85,8 @@ pub fn draw(plan: Plan, card: Card) -> Html {
     </svg>
     """
 }
+
+fn nearest_spot(card: Card, shape: Shape) -> Point { chart.closest_approach(card.leg(), shape).to }
 
 fn number(value: F64) -> Text { value.to_fixed(1) }
 
@@ -155,12 +166,16 @@ fn track(start: Spot, end: Spot) -> Html {
     """
 }
 
-// Where a hazard's number goes, so that the hazard itself still shows. The side away from the track
-// is best, and is also used when every side is taken.
+// The spots beside, below and above a hazard. The side away from the track is best, so it's first.
+fn sides_of(hazard: Spot, track_x: F64, across: F64, down: F64) -> List<Spot> {
+  away = if hazard.x < track_x { -across } else { across }
+  [(away, 0.0), (0.0, down), (0.0, -down), (-away, 0.0)].map(((x, y)) => hazard + Spot { x, y })
+}
+
+// Where a hazard's number goes, so that the hazard itself still shows. The best side is also used
+// when every side is taken.
 fn beside(hazard: Spot, track_x: F64, taken: [Bounds]) -> Spot {
-  away = if hazard.x < track_x { -15.0 } else { 15.0 }
-  spots =
-    [(away, 0.0), (0.0, 19.0), (0.0, -19.0), (-away, 0.0)].map(((x, y)) => hazard + Spot { x, y })
+  spots = sides_of(hazard, track_x, 15.0, 19.0)
   spots.first_where(spot => is_free(badge_room(spot), taken)) else spots[0]
 }
 
@@ -240,22 +255,54 @@ fn arrowhead(tip: Spot, step: Spot) -> Text {
   path([tip, base + across, base - across]) + "Z"
 }
 
+fn half_width_of(name: Str) -> F64 { 3.2 * F64(name.char_count()) }
+
+// The room that a name would take at each spot where it's free, moved across to fit on the sketch.
+fn name_rooms(name: Str, spots: [Spot], taken: [Bounds]) -> List<Bounds> {
+  half_width = half_width_of(name)
+  if 2.0 * half_width > frame.side { return [] }
+
+  spots
+    .map(spot => Spot { x: spot.x.clamp(half_width, frame.side - half_width), y: spot.y })
+    .filter(spot => spot.is_inside(6.0))
+    .map(spot => box(spot, half_width, 6.0))
+    .filter(room => is_free(room, taken))
+}
+
+fn write_name(name: Str, ink: Str, room: Bounds, edit taken: List<Bounds>) -> Html {
+  taken.push(room)
+  spot = room.centre()
+  "<text x='{number(spot.x)}' y='{number(spot.y + 4.0)}' font-style='italic' fill='{ink}'>{name}</text>"
+}
+
+// Tries the side away from the track first, as a number does. It's left out if no side is free.
+fn hazard_name(
+  name: Str,
+  hazard: Spot,
+  track_x: F64,
+  rocks: [Bounds],
+  edit taken: List<Bounds>,
+) -> Html? {
+  if not hazard.is_inside(0.0) { return none }
+
+  spots = sides_of(hazard, track_x, half_width_of(name) + 8.0, 13.0)
+  room = try name_rooms(name, spots, taken)
+    .first_where(one => is_free(one, rocks) and not one.overlaps(cross_room(hazard)))
+  write_name(name, "#a01c10", room, edit taken)
+}
+
 // Tries a few heights near the middle of what shows of the island, and is left out if none is free.
 // It goes beneath a cross only if no height is clear of them.
 fn island_name(view: Frame, island: Island, rocks: [Bounds], edit taken: List<Bounds>) -> Html? {
   showing =
     island.outline.corners.map(corner => view.place(corner)).filter(spot => spot.is_inside(0.0))
-  half_width = 3.2 * F64(island.name.char_count())
-  if showing.is_empty() or 2.0 * half_width > frame.side { return none }
+  if showing.is_empty() { return none }
 
   middle = Bounds.around(showing).centre()
-  x = middle.x.clamp(half_width, frame.side - half_width)
-  free = [0.0, 10.0, -10.0, 20.0, -20.0]
-    .map(drop => Spot { x, y: middle.y + drop })
-    .filter(spot => spot.is_inside(6.0) and is_free(box(spot, half_width, 6.0), taken))
-  spot = try (free.first_where(one => is_free(box(one, half_width, 6.0), rocks)) else free.first())
-  taken.push(box(spot, half_width, 6.0))
-  "<text x='{number(spot.x)}' y='{number(spot.y + 4.0)}' font-style='italic' fill='#4d4220'>{island.name}</text>"
+  spots = [0.0, 10.0, -10.0, 20.0, -20.0].map(drop => Spot { x: middle.x, y: middle.y + drop })
+  free = name_rooms(island.name, spots, taken)
+  room = try (free.first_where(one => is_free(one, rocks)) else free.first())
+  write_name(island.name, "#4d4220", room, edit taken)
 }
 
 // The longest of 1, 2 or 5 times a power of ten that takes no more than a third of the sketch.

@@ -1,4 +1,3 @@
-import ./geometry
 import ./painting { Element, top_at }
 import ./plan_file
 import ./scenery { block, mark, route, shape }
@@ -287,8 +286,8 @@ fn painted(trip: Plan, card: Card) -> List<Element> {
   painting.elements(draw(trip, card).into_text())
 }
 
-fn nearest_spots(trip: Plan, card: Card) -> List<geometry.Point> {
-  card.notices.map(one => chart.closest_approach(card.leg(), trip.hazards[one.hazard].shape).to)
+fn nearest_spots(trip: Plan, card: Card) -> List<Point> {
+  card.notices.map(one => nearest_spot(card, trip.hazards[one.hazard].shape))
 }
 
 // The frame of a card that has no cautions.
@@ -483,7 +482,7 @@ test "every cross shows, clear of the labels, and a label that's moved is joined
     }
   }
 
-  var labels = List<(Text, geometry.Point, F64)>()
+  var labels = List<(Text, Point, F64)>()
   for at, sight in card.check {
     labels.push((wording.mark_labels[at], trip.landmarks[sight.landmark].point, 0.1))
   }
@@ -543,14 +542,14 @@ test "a rock that has only a caution is on the sketch, with its name" {
   deck = cards.deck(trip)
   (out, back) = (painted(trip, deck[0]), painted(trip, deck[1]))
   expect shows_cross(out, Spot { x: 228.4, y: 47.4 })
-  expect centre_of(out, "Whale Rock") is some(spot)
-    and (spot - Spot { x: 228.4, y: 47.4 }).length() < 20.0
+  expect centre_of(out, "Whale Rock") == Spot { x: 268.0, y: 47.4 }  // It starts 8 from the rock.
 
   // The return has no caution.
   expect centre_of(back, "Whale Rock") is none
 }
 
-// In metres, with the leg running 1,000 m north from the origin. A size of 0 makes a rock.
+// Each obstacle is a square, with its south-west corner, its size and whether it's land. A size of
+// 0 makes a rock.
 type Corner = Int where -30 <= it <= 30
 type Extent = Int where 0 <= it <= 3
 type Obstacles = List<(Corner, Corner, Extent, Bool)> where it.size <= 8
