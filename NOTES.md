@@ -1,10 +1,7 @@
 # Notes
 
 ## Open questions
-- A preferred landmark can't always be mark A. One that's hidden or beyond its range would break rule 1
-  or 8, and one with no partner would break rule 6 where two others give a check. Those rules win, as
-  do the visibility and the 50 m limit, and the card is what it would be with no `prefer`. Should that
-  get a note on standard error, or be refused? For now nothing is said.
+None.
 
 ## Rules that must always hold
 1. I'm never told to look for a landmark that one of my islands hides.
@@ -37,8 +34,10 @@
   bearing. The nearest third mark that crosses both well is added.
 - With no such pair, the card says "No position check", and gives the nearest mark in view, if any.
 - A preferred landmark that's in view is mark A, even where others give a tighter fix. B is its best
-  partner by that same measure, and the first in the plan among equals. If no two marks cross well,
-  it's the card's only mark, even where another is nearer.
+  partner by that same measure, and the first in the plan among equals, though of two mirror images
+  either may be B. If no two marks cross well, it's the card's only mark, even where another is nearer.
+- A `prefer` gives way to rules 1, 6 and 8, to the visibility and to the 50 m limit. It then stays
+  silent, and is never refused.
 - A `prefer` is refused if it has no name, if no landmark or more than one has that name, if it's a
   waypoint's second, or if it's under another kind of entry. Capitals and spaces in the name count.
 - A landmark within 50 m of the waypoint isn't used there.
@@ -60,6 +59,7 @@
 - The triangle is drawn on the chart, from the unrounded heading and time. An island within about
   22 cm of it counts as touched. If slack water would take me over a pole, half way round the world or
   off the chart, everything without a warning gets a caution.
+- Warnings, like cautions, are about the exact leg, so my margins must allow for the card's whole degree.
 - Touching a margin counts as entering it. Margins are rounded outward, by under a metre for one of
   a few hundred metres in the Grenadines.
 - A warning or a Nearby line gives the hazard's closest spot. Then a warning gives, port first, the
@@ -81,11 +81,13 @@
   hazards fill the sketch, the last numbers are left off it. The card still lists them.
 - A cross is also drawn over the track and the boat. Letters and numbers are placed first, then the names
   of cautioned hazards, and then those of islands. An island is named only if one of its corners shows.
+- An island's name may fall on a neighbour.
 - A leg that crosses an island gets a warning, and still gets its cards.
 - A landmark that its own island always hides, or a position over 300 nm from every waypoint, gets a
   note on standard error. The cards are still made.
 - So does a margin over 0 and under 10 m, a visibility or range under 100 m, a deviation over 15°
-  either way, or a leg over 300 nm.
+  either way, or a leg over 300 nm. A huge variation, or a position with no decimals, gets no note for
+  that.
 - An angle is refused if a mark is out of its place, as in `30'E` or `13°30"N`, or if its minutes or
   seconds look like stray decimals, as in `12 37 .2N` or `12°37'050N`.
 - Lines end with LF or CR LF. A character that can't be printed is refused, even in a comment.

@@ -134,8 +134,13 @@ Nearby line's hazard.
 - Sight lines cross at a useful angle if it's 30° or more.
 - Any gap between a sight line and land counts as clear. Over 12 nm, the true line of sight can be
   2 m from the chart's straight line, or 17 m at 60°N.
-- The cautions' triangle comes from the unrounded heading and time. The card's whole degree can take
-  you about 16 m outside it for each mile sailed, and its whole minute further along.
+- Warnings are about the exact leg, and the cautions' triangle comes from the unrounded heading and
+  time. The card's whole degree can take you about 16 m to one side for each mile sailed, and its whole
+  minute further along. **Your margins must allow for that.**
+- A `prefer` that gives way stays silent, and is never refused.
+- Of two mirror-image partners for a preferred mark, either may be B.
+- A huge variation, such as `150W` for `15W`, or a position with no decimals, gets no note for that.
+- On a sketch, an island's name may fall on a neighbour.
 - Commenting out only an entry's first line gives its positions to the entry above, where they can
   join an outline without a word. Comment out all of its lines.
 
