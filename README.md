@@ -180,28 +180,34 @@ Warnings and cautions, which are about the exact leg and heading, and not the ca
 - A warning says "on the track" if the leg touches the hazard. Any warning that doesn't say so names
   each side on which the hazard is abeam within its margin. Where it says the hazard is closest, how far
   off and how far along, and that it gives no wrong side or needless "on the track", are only tested.
+- The leg stays outside a margin for as far as its warning's "Watch for it" says. If the warning has no
+  such sentence, the leg stays outside until the margin plus 100 m before its first sentence's distance.
+  Cutting the leg short at that point, that the sentence is never needless or too early, and the order
+  that it gives, are only tested.
 - On a leg with a current, each shore or margin that the triangle touches has a warning or a caution,
   both ways, even one that's wholly inside it. Nothing that the leg itself touches has a caution. Where
   slack water leads, which is the triangle's third corner, and that no caution is needless, are only
   tested.
 
 Words:
-- A card's words include the Steer line's compass heading, every warning and caution, and each mark's
-  letter, name and bearing. They say "No position check" just when there are fewer than two marks.
-  Spelling them out, and putting them on the page or in the text, are only tested.
+- A card's words include the Steer line's compass heading, every warning with any "Watch for it", every
+  caution, and each mark's letter, name and bearing. They say "No position check" just when there are
+  fewer than two marks. Spelling them out, and putting them on the page or in the text, are only tested.
 
 Everything else is only tested, including:
 - The other headings on a card: °M and °T on the Steer line, "In slack water, steer", and "Then turn",
   with its side.
 - A card's printed number and waypoint names, its distances and times, and where it says to look for
   a mark.
-- Nearby lines, the order of warnings and cautions, notes on likely slips, and the sketches.
+- Nearby lines, the order of warnings and cautions, and notes on likely slips.
+- The sketches, including that no reef hides land, that nothing hides a rock's cross, and that they show
+  what a caution names. The tests read each sketch back, and ask what's painted on top.
 - That speed and current change no mark, bearing, warning or Nearby line, and that a `prefer` changes
   only its own waypoint's marks.
 - That no plan crashes the program.
 
 One script checks every card of a 100-leg route against a separate model, once among 100 islands and
 600 landmarks, and once in haze among horseshoe reefs, and cays whose marks are all ashore. It checks
-the headings, the warnings with their sides and order, that each mark is in view, and that no better
-one was left out. A third run adds currents, and checks the headings, the times and the cautions. In
-a fourth, most waypoints prefer a landmark.
+the headings, the warnings with their sides, their order and where to watch, that each mark is in view,
+and that no better one was left out. A third run adds currents, and checks the headings, the times and
+the cautions. In a fourth, most waypoints prefer a landmark.

@@ -94,6 +94,10 @@ pub fn whole_metres(line: Segment) -> Int {
   metres(line).round().to_int() else panic("a distance on the chart is finite")
 }
 
+pub fn metres_rounded_down(line: Segment) -> Int {
+  metres(line).floor().to_int() else panic("a distance on the chart is finite")
+}
+
 // It's none off the grid, and half way round the world, where the plan could come round again.
 fn step_from(start: Point, heading: F64, units: Int) -> Point? {
   (east, north) = (F64(units) * heading.to_radians().sin(), F64(units) * heading.to_radians().cos())
@@ -237,9 +241,14 @@ fn first_stretch(line: Segment, progress: Int) -> Segment {
 // A line as far as where it first comes within reach of a shape, less a unit or so. If it starts
 // within reach, only its start is left.
 pub fn clear_stretch(line: Segment, shape: Shape, reach: Reach) -> Segment {
+  claim result.from == line.from
+  claim result.to == line.from or not shape.is_within(reach, result)
+
   var clear = 0, entered = geometry.squared_distance(line.from, line.to)
   unit = max(entered.isqrt(), 1)  // This is the progress that one unit of the grid makes.
   while entered - clear > unit {
+    invariant clear == 0 or not shape.is_within(reach, first_stretch(line, clear))
+
     middle = (clear + entered) / 2
     is_entered = shape.is_within(reach, first_stretch(line, middle))
     if is_entered { entered = middle } else { clear = middle }

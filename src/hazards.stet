@@ -102,6 +102,29 @@ spec fn has_beam_if_abeam(leg: Segment, hazard: Hazard, side: Side, found: [Beam
       or any beam in found { beam.side == side })
 }
 
+// Rule 14. The leg is outside the margin for as long as a warning says that I needn't watch. If it
+// doesn't say, that lasts until the margin plus 100 m before its first sentence's distance.
+spec fn is_in_time(leg: Segment, hazard: Hazard, first_sentence: Int, watch: Int?) -> Bool {
+  if not (hazard.margin >= 0.0 and chart.reach_around(hazard.shape, hazard.margin) returns _) {
+    return false
+  }
+
+  reach = chart.reach_around(hazard.shape, hazard.margin)
+  if not (chart.clear_stretch(leg, hazard.shape, reach) returns _) { return false }
+
+  clear = chart.clear_stretch(leg, hazard.shape, reach)
+  if not (chart.metres_rounded_down(clear) returns _) { return false }
+
+  entry = chart.metres_rounded_down(clear).floor_div(50) * 50
+  clear.from == leg.from
+    and (clear.to == leg.from or not comes_within(clear, hazard, hazard.margin))
+    and if watch is some(after) {
+      after == entry
+    } else {
+      F64(first_sentence - entry) <= hazard.margin + 100.0
+    }
+}
+
 // Lists the warnings and then the notes. Each are in the order that the leg comes to them, and ties
 // keep the plan's order.
 pub fn notices(hazards: [Hazard], leg: Segment) -> List<Notice> {
@@ -110,6 +133,7 @@ pub fn notices(hazards: [Hazard], leg: Segment) -> List<Notice> {
   }
 
   claim every notice in result { gives_every_side(hazards, leg, notice) }
+  claim every notice in result { comes_in_time(hazards, leg, notice) }
 
   var found = List<Notice>()
   for index, hazard in hazards {
@@ -138,6 +162,12 @@ pub spec fn warns_of(found: [Notice], hazard: Int) -> Bool {
 pub spec fn gives_every_side(hazards: [Hazard], leg: Segment, notice: Notice) -> Bool {
   hazards.get(notice.hazard) is some(hazard)
     and (not notice.is_warning or has_every_beam(leg, hazard, notice))
+}
+
+pub spec fn comes_in_time(hazards: [Hazard], leg: Segment, notice: Notice) -> Bool {
+  hazards.get(notice.hazard) is some(hazard)
+    and (not notice.is_warning
+      or is_in_time(leg, hazard, notice.approach.along, notice.watch_after))
 }
 
 fn approach(leg: Segment, hazard: Hazard) -> Approach {
@@ -175,9 +205,10 @@ fn beams(leg: Segment, hazard: Hazard) -> List<Beam> {
 }
 
 fn watch_after(leg: Segment, hazard: Hazard, closest_after: Int) -> Int? {
+  claim is_in_time(leg, hazard, closest_after, result)
+
   clear = chart.clear_stretch(leg, hazard.shape, chart.reach_around(hazard.shape, hazard.margin))
-  metres = chart.metres(clear).floor().to_int() else panic("a distance on the chart is finite")
-  entry = metres / watch_step * watch_step
+  entry = chart.metres_rounded_down(clear).floor_div(watch_step) * watch_step
   if F64(closest_after - entry) > hazard.margin + late_metres { entry } else { none }
 }
 

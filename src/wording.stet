@@ -129,6 +129,7 @@ fn hazard_line(plan: Plan, card: Card, notice: Notice, label: Int) -> Text {
   }
 
   claim result.contains(passing(card, notice))
+  claim if notice.watch_after is some(metres) { result.contains(watch(metres)) }
 
   hazard = plan.hazards[notice.hazard]
   (heading, side) = if notice.is_warning { ("WARNING", "inside") } else { ("Nearby", "outside") }
