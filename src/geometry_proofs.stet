@@ -87,8 +87,8 @@ proof fn start_is_closest(line: Segment, point: Point, step: Int, steps: Int) {
       + square(step * (line.to.y - line.from.y))
       - 2 * step * steps * line.progress(point)
 
-  square_is_not_negative(step * (line.to.x - line.from.x))
-  square_is_not_negative(step * (line.to.y - line.from.y))  // Neither square takes from the gap,
+  square_is_not_negative(step * (line.to.x - line.from.x))  // Neither this square
+  square_is_not_negative(step * (line.to.y - line.from.y))  // nor this one takes from the gap,
   mul_nonnegative(step * steps, -line.progress(point))      // and nor does the last term.
 }
 

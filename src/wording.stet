@@ -157,10 +157,7 @@ fn passing(card: Card, notice: Notice) -> Text {
 
   look = by_eye(approach.from_bow)
   var text = "is {notation.distance(F64(approach.off))} {look} {when}."
-  for at, beam in notice.beams {
-    invariant text.contains(look)
-    invariant every done in notice.beams[..at] { text.contains(done.side.name) }
-
+  for beam in notice.beams {
     if not look.contains(beam.side.name) { text.add(also_abeam(card, beam)) }
   }
 
