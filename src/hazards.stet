@@ -102,7 +102,7 @@ spec fn has_beam_if_abeam(leg: Segment, hazard: Hazard, side: Side, found: [Beam
       or any beam in found { beam.side == side })
 }
 
-// Rule 14. The leg is outside the margin for as long as a warning says that I needn't watch. If it
+// Rule 8. The leg is outside the margin for as long as a warning says that I needn't watch. If it
 // doesn't say, that lasts until the margin plus 100 m before its first sentence's distance.
 spec fn is_in_time(leg: Segment, hazard: Hazard, first_sentence: Int, watch: Int?) -> Bool {
   if not (hazard.margin >= 0.0 and chart.reach_around(hazard.shape, hazard.margin) returns _) {

@@ -32,7 +32,7 @@ spec fn has_clear_view(plan: Plan, eye: Point, landmark: Landmark) -> Bool {
   }
 }
 
-// Rule 8. The half metre is so that plotting can't hide a landmark that's exactly at its range.
+// Rule 1. The half metre is so that plotting can't hide a landmark that's exactly at its range.
 spec fn is_within_own_range(line: Segment, landmark: Landmark) -> Bool {
   range = landmark.range else return true
   chart.metres(line) returns _ and chart.metres(line) < range + 0.5
@@ -75,7 +75,7 @@ spec fn leaves_none_out(plan: Plan, eye: Point, check: [Sight]) -> Bool {
   }
 }
 
-// Rules 1, 6 and 8, in terms of the plan's own landmarks.
+// Rules 1 and 6, in terms of the plan's own landmarks.
 pub spec fn is_sound_check(plan: Plan, eye: Point, check: [Sight]) -> Bool {
   (every sight in check { is_true_sight(plan, eye, sight) })
     and check.size <= 3
