@@ -7,6 +7,20 @@ fn with_tool(scene: fn()) {
   scenarios.run(main, autostart: false, files: [("hop", hop), ("cards", "old cards")], scene)
 }
 
+const compasses = "°C steering compass, °M hand-bearing compass, °T true."
+
+// The line below the title, for a plan with no speed and for one with a speed.
+const untimed_legend = "{compasses} No allowance for current or leeway."
+const timed_legend = "{compasses} Current only where stated. No allowance for leeway."
+
+// `printed` is all of the text but its last line ending, and `notes` is all of standard error.
+fn expect_cards(plan: Str, printed: Str, notes: Str = "") {
+  with_tool(() => {
+    write_file("plan", plan)
+    expect run_command("plan --text") == CommandResult { stdout: "{printed}\n", stderr: notes }
+  })
+}
+
 test "the cards are printed, or saved with --out" with scenarios {
   with_tool(() => {
     printed = run_command("hop --text")
@@ -59,18 +73,6 @@ test "whatever fails, the file holds the old cards or all the new ones" with sce
 const lagoon =
   "title Lagoon\nvariation 15W\nwaypoint Outside\n12 36N 61 24W\nwaypoint Lagoon\n12 37N 61 24W\n"
 
-const compasses = "°C steering compass, °M hand-bearing compass, °T true."
-
-fn expect_cards(plan: Str, printed: Str, notes: Str = "") {
-  with_tool(() => {
-    write_file("plan", plan)
-    expect run_command("plan --text") == CommandResult {
-      stdout: "Lagoon\n{compasses} No allowance for current or leeway.\n\n{printed}\n",
-      stderr: notes,
-    }
-  })
-}
-
 test "a reef on both sides is warned of on both" with scenarios {
   plan = lagoon + """
     hazard Horseshoe Reef
@@ -85,6 +87,9 @@ test "a reef on both sides is warned of on both" with scenarios {
       12 36.45N 61 24.3W
     """
   expect_cards(plan, """
+    Lagoon
+    {untimed_legend}
+
     Outbound 1 of 1: Outside to Lagoon
       Steer 015°C (015°M, 000°T) for 1.00 nm.
       WARNING: Horseshoe Reef (1) is 109 m on the port beam after 830 m. It is also 127 m on the starboard beam after 0.70 nm. You pass inside its 150 m margin.
@@ -115,6 +120,9 @@ test "a reef that's closest ahead is also warned of on each beam" with scenarios
       12 36.7N 61 24.3W
     """
   expect_cards(plan, """
+    Lagoon
+    {untimed_legend}
+
     Outbound 1 of 1: Outside to Lagoon
       Steer 015°C (015°M, 000°T) for 1.00 nm.
       WARNING: Pocket Reef (1) is 55 m ahead at the end. It is also 127 m on the port beam after 0.70 nm. It is also 118 m on the starboard beam after 553 m. You pass inside its 150 m margin. Watch for it after 450 m.
@@ -150,6 +158,9 @@ test "a reef across the leg has its distance, and its place among the warnings" 
       12 37.1N 61 24.1W
     """
   expect_cards(plan, """
+    Lagoon
+    {untimed_legend}
+
     Outbound 1 of 1: Outside to Lagoon
       Steer 015°C (015°M, 000°T) for 1.00 nm.
       WARNING: Rock (1) is 54 m on the starboard beam after 369 m. You pass inside its 100 m margin.
@@ -193,6 +204,9 @@ test "a landmark is chosen only within its range, and within the visibility" wit
       range 30nm
     """
   expect_cards(plan, """
+    Lagoon
+    {untimed_legend}
+
     Outbound 1 of 1: Outside to Lagoon
       Steer 015°C (015°M, 000°T) for 1.00 nm.
       At Lagoon, 12°37.000'N 061°24.000'W.
@@ -213,6 +227,9 @@ test "a landmark is chosen only within its range, and within the visibility" wit
 
 test "a tiny margin gets a note, and is used as written" with scenarios {
   printed = """
+    Lagoon
+    {untimed_legend}
+
     Outbound 1 of 1: Outside to Lagoon
       Steer 015°C (015°M, 000°T) for 1.00 nm.
       Nearby: Rock (1) is 54 m on the starboard beam after 830 m. You pass outside its 0 m margin.
@@ -236,6 +253,9 @@ test "a tiny margin gets a note, and is used as written" with scenarios {
 
 test "a large deviation gets a note, and is used as written" with scenarios {
   printed = """
+    Lagoon
+    {untimed_legend}
+
     Outbound 1 of 1: Outside to Lagoon
       Steer 062°C (015°M, 000°T) for 1.00 nm.
       At Lagoon, 12°37.000'N 061°24.000'W.
@@ -257,6 +277,9 @@ test "a large deviation gets a note, and is used as written" with scenarios {
 
 test "a waypoint with E for W gets one note, and is used as written" with scenarios {
   printed = """
+    Lagoon
+    {untimed_legend}
+
     Outbound 1 of 1: Outside to Lagoon
       Steer 105°C (105°M, 090°T) for 7204.61 nm.
       At Lagoon, 12°36.000'N 061°24.000'E.
@@ -304,17 +327,10 @@ test "notes leave the text and the page just as the plan makes them" with scenar
 
 const channel = "title Channel\nvariation 15W\n"
 
-fn expect_timed_cards(plan: Str, printed: Str) {
-  legend = "{compasses} Current only where stated. No allowance for leeway."
-  with_tool(() => {
-    write_file("plan", channel + plan)
-    expect run_command("plan --text")
-      == CommandResult { stdout: "Channel\n{legend}\n\n{printed}\n" }
-  })
-}
-
 test "with a speed, each leg is timed, and the total starts again for the return" with scenarios {
   plan = """
+    title Channel
+    variation 15W
     speed 4.5kn
     waypoint A
       12 30N 61 24W
@@ -325,7 +341,10 @@ test "with a speed, each leg is timed, and the total starts again for the return
     waypoint D
       12 32.36N 61 21.55W
     """
-  expect_timed_cards(plan, """
+  expect_cards(plan, """
+    Channel
+    {timed_legend}
+
     Outbound 1 of 3: A to B
       Steer 015°C (015°M, 000°T) for 0.02 nm.
       Time: 1 min at 4.5 kn over the ground, 1 min in all.
@@ -372,6 +391,8 @@ test "with a speed, each leg is timed, and the total starts again for the return
 
 test "the heading allows for the current, afresh each way" with scenarios {
   plan = """
+    title Channel
+    variation 15W
     deviation 000 1E
     deviation 090 3E
     deviation 180 1W
@@ -390,7 +411,10 @@ test "the heading allows for the current, afresh each way" with scenarios {
       margin 200m
       12 35.81N 61 24.32W
     """
-  expect_timed_cards(plan, """
+  expect_cards(plan, """
+    Channel
+    {timed_legend}
+
     Outbound 1 of 1: Clifton to Palm
       Steer 061°C (063°M, 048°T) for 0.99 nm.
       Time: 12 min at 5.0 kn over the ground, 12 min in all.
@@ -433,6 +457,8 @@ test "a current that's too strong is refused at its line, though the speed comes
 
 test "a leg's own current replaces the plan's, out and back" with scenarios {
   plan = """
+    title Channel
+    variation 15W
     speed 5kn
     current 360 2kn
     waypoint A
@@ -446,7 +472,10 @@ test "a leg's own current replaces the plan's, out and back" with scenarios {
     waypoint D
       12 32N 61 22.5W
     """
-  expect_timed_cards(plan, """
+  expect_cards(plan, """
+    Channel
+    {timed_legend}
+
     Outbound 1 of 3: A to B
       Steer 039°C (039°M, 024°T) for 1.00 nm.
       Time: 13 min at 4.6 kn over the ground, 13 min in all.
@@ -509,6 +538,8 @@ test "a leg current is refused with no speed, or under the last waypoint" with s
 test "what a weaker current puts in the way gets a caution, unless it has a warning"
     with scenarios {
   plan = """
+    title Channel
+    variation 15W
     speed 5kn
     current 270 2kn
     waypoint South
@@ -532,7 +563,10 @@ test "what a weaker current puts in the way gets a caution, unless it has a warn
       margin 300m
       12 31.52N 61 23.27W
     """
-  expect_timed_cards(plan, """
+  expect_cards(plan, """
+    Channel
+    {timed_legend}
+
     Outbound 1 of 1: South to North
       Steer 039°C (039°M, 024°T) for 3.98 nm.
       Time: 52 min at 4.6 kn over the ground, 52 min in all.
@@ -561,6 +595,8 @@ test "what a weaker current puts in the way gets a caution, unless it has a warn
 
 test "a weaker current against the boat takes it past the waypoint" with scenarios {
   plan = """
+    title Channel
+    variation 15W
     speed 4.4kn
     current 180 3.3kn
     waypoint South
@@ -575,7 +611,10 @@ test "a weaker current against the boat takes it past the waypoint" with scenari
       margin 100m
       12 32.3N 61 24W
     """
-  expect_timed_cards(plan, """
+  expect_cards(plan, """
+    Channel
+    {timed_legend}
+
     Outbound 1 of 1: South to North
       Steer 015°C (015°M, 000°T) for 0.50 nm.
       Time: 27 min at 1.1 kn over the ground, 27 min in all.
@@ -595,17 +634,10 @@ test "a weaker current against the boat takes it past the waypoint" with scenari
     """)
 }
 
-const lesson = "title Lesson\nvariation 15W\n"
-
-fn expect_lesson(plan: Str, printed: Str) {
-  with_tool(() => {
-    write_file("plan", lesson + plan)
-    expect run_command("plan --text") == CommandResult { stdout: "Lesson\n{compasses} {printed}\n" }
-  })
-}
-
 test "a preferred landmark is mark A, though others give a tighter fix" with scenarios {
   plan = """
+    title Lesson
+    variation 15W
     waypoint Anchorage
       12.581700, -61.406500
     waypoint Turn
@@ -618,8 +650,9 @@ test "a preferred landmark is mark A, though others give a tighter fix" with sce
     landmark Stone church
       12.630900, -61.387800
     """
-  expect_lesson(plan, """
-    No allowance for current or leeway.
+  expect_cards(plan, """
+    Lesson
+    {untimed_legend}
 
     Outbound 1 of 1: Anchorage to Turn
       Steer 034°C (034°M, 019°T) for 1.16 nm.
@@ -640,6 +673,8 @@ test "a preferred landmark is mark A, though others give a tighter fix" with sce
 
 test "a preferred landmark gives its waypoint the same marks both ways" with scenarios {
   plan = """
+    title Lesson
+    variation 15W
     waypoint Anchorage
       12.576800, -61.404100
     waypoint Turn
@@ -656,8 +691,9 @@ test "a preferred landmark gives its waypoint the same marks both ways" with sce
     landmark Stone church
       12.626100, -61.406200
     """
-  expect_lesson(plan, """
-    No allowance for current or leeway.
+  expect_cards(plan, """
+    Lesson
+    {untimed_legend}
 
     Outbound 1 of 2: Anchorage to Turn
       Steer 025°C (025°M, 010°T) for 1.41 nm.
@@ -697,6 +733,8 @@ test "a preferred landmark gives its waypoint the same marks both ways" with sce
 
 test "each end of a leg in a current may prefer its own landmark" with scenarios {
   plan = """
+    title Lesson
+    variation 15W
     speed 6kn
     waypoint Anchorage
       12.582500, -61.400200
@@ -723,8 +761,9 @@ test "each end of a leg in a current may prefer its own landmark" with scenarios
       margin 150m
       12.593700, -61.400800
     """
-  expect_lesson(plan, """
-    Current only where stated. No allowance for leeway.
+  expect_cards(plan, """
+    Lesson
+    {timed_legend}
 
     Outbound 1 of 1: Anchorage to Turn
       Steer 030°C (030°M, 015°T) for 1.05 nm.
@@ -797,17 +836,10 @@ test "a current that's indented under a waypoint isn't taken for the whole plan'
   expect_refusal(plan, "line 8: 'current' starts a new entry, but is indented under North")
 }
 
-fn expect_reefs(plan: Str, printed: Str) {
-  with_tool(() => {
-    write_file("plan", "title Reefs\nvariation 15W\n{plan}")
-    expect run_command("plan --text") == CommandResult {
-      stdout: "Reefs\n{compasses} No allowance for current or leeway.\n\n{printed}\n",
-    }
-  })
-}
-
 test "a wall that's parallel to the leg is given at its near end, both ways" with scenarios {
   plan = """
+    title Reefs
+    variation 15W
       deviation 000 1E
       waypoint West
         12 35N 61 25W
@@ -818,7 +850,10 @@ test "a wall that's parallel to the leg is given at its near end, both ways" wit
         12 35.05N 61 24.1W
         12 35.05N 61 24.9W
     """
-  expect_reefs(plan, """
+  expect_cards(plan, """
+    Reefs
+    {untimed_legend}
+
     Outbound 1 of 1: West to East
       Steer 104°C (105°M, 090°T) for 0.98 nm.
       WARNING: Wall (1) is 92 m on the port beam after 181 m. You pass inside its 150 m margin.
@@ -838,6 +873,8 @@ test "a wall that's parallel to the leg is given at its near end, both ways" wit
 test "a reef that's closest long after its margin begins is watched for, and comes first"
     with scenarios {
   plan = """
+    title Reefs
+    variation 15W
     waypoint West
       12 35N 61 25W
     waypoint East
@@ -850,7 +887,10 @@ test "a reef that's closest long after its margin begins is watched for, and com
       margin 100m
       12 34.97N 61 24.52W
     """
-  expect_reefs(plan, """
+  expect_cards(plan, """
+    Reefs
+    {untimed_legend}
+
     Outbound 1 of 1: West to East
       Steer 105°C (105°M, 090°T) for 0.98 nm.
       WARNING: Long Reef (1) is 74 m on the port beam after 0.88 nm. You pass inside its 150 m margin. Watch for it from the start.
@@ -872,6 +912,8 @@ test "a reef that's closest long after its margin begins is watched for, and com
 test "where to watch for a reef comes before its notes, and only on the way that needs it"
     with scenarios {
   plan = """
+    title Reefs
+    variation 15W
     waypoint Clifton
       12 35.35N 61 24.55W
     waypoint Palm
@@ -884,7 +926,10 @@ test "where to watch for a reef comes before its notes, and only on the way that
       12 36.05N 61 24.35W
       12 35.80N 61 24.48W
     """
-  expect_reefs(plan, """
+  expect_cards(plan, """
+    Reefs
+    {untimed_legend}
+
     Outbound 1 of 1: Clifton to Palm
       Steer 051°C (051°M, 036°T) for 0.99 nm.
       WARNING: Newlands Reef (1) is 142 m on the port beam after 926 m. You pass inside its 200 m margin. Watch for it after 400 m. Breaks in any swell.
