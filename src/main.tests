@@ -3,6 +3,10 @@ import server/scenarios { CommandResult, check_all_or_nothing, read_file, run_co
 
 const hop = "variation 15W\nwaypoint A\n12 36N 61 24W\nwaypoint B\n12 38N 61 24W\n"
 
+// A leg of one mile, due north.
+pub const lagoon =
+  "title Lagoon\nvariation 15W\nwaypoint Outside\n12 36N 61 24W\nwaypoint Lagoon\n12 37N 61 24W\n"
+
 fn with_tool(scene: fn()) {
   scenarios.run(main, autostart: false, files: [("hop", hop), ("cards", "old cards")], scene)
 }
@@ -10,14 +14,22 @@ fn with_tool(scene: fn()) {
 const compasses = "°C steering compass, °M hand-bearing compass, °T true."
 
 // The line below the title, for a plan with no speed and for one with a speed.
-const untimed_legend = "{compasses} No allowance for current or leeway."
+pub const untimed_legend = "{compasses} No allowance for current or leeway."
 const timed_legend = "{compasses} Current only where stated. No allowance for leeway."
 
 // `printed` is all of the text but its last line ending, and `notes` is all of standard error.
-fn expect_cards(plan: Str, printed: Str, notes: Str = "") {
+pub fn expect_cards(plan: Str, printed: Str, notes: Str = "") {
   with_tool(() => {
     write_file("plan", plan)
     expect run_command("plan --text") == CommandResult { stdout: "{printed}\n", stderr: notes }
+  })
+}
+
+fn expect_refusal(plan: Str, message: Str) {
+  with_tool(() => {
+    write_file("plan", plan)
+    expect run_command("plan --text")
+      == CommandResult { exit_code: 1, stderr: "pilotage: {message}\n" }
   })
 }
 
@@ -70,125 +82,22 @@ test "whatever fails, the file holds the old cards or all the new ones" with sce
   with_tool(() => check_all_or_nothing("hop --out cards"))
 }
 
-const lagoon =
-  "title Lagoon\nvariation 15W\nwaypoint Outside\n12 36N 61 24W\nwaypoint Lagoon\n12 37N 61 24W\n"
-
-test "a reef on both sides is warned of on both" with scenarios {
-  plan = lagoon + """
-    hazard Horseshoe Reef
-      margin 150m
-      12 36.45N 61 24.06W
-      12 37.3N 61 24.2W
-      12 37.3N 61 23.8W
-      12 36.7N 61 23.93W
-      12 36.7N 61 23.7W
-      12 37.5N 61 23.7W
-      12 37.5N 61 24.3W
-      12 36.45N 61 24.3W
-    """
-  expect_cards(plan, """
-    Lagoon
-    {untimed_legend}
-
-    Outbound 1 of 1: Outside to Lagoon
-      Steer 015°C (015°M, 000°T) for 1.00 nm.
-      WARNING: Horseshoe Reef (1) is 109 m on the port beam after 830 m. It is also 127 m on the starboard beam after 0.70 nm. You pass inside its 150 m margin.
-      At Lagoon, 12°37.000'N 061°24.000'W.
-      No position check: no landmark is in clear view at a usable distance.
-      The passage ends here.
-
-    Return 1 of 1: Lagoon to Outside
-      Steer 195°C (195°M, 180°T) for 1.00 nm.
-      WARNING: Horseshoe Reef (1) is 109 m on the starboard beam after 0.55 nm. It is also 127 m on the port beam after 553 m. You pass inside its 150 m margin. Watch for it after 400 m.
-      At Outside, 12°36.000'N 061°24.000'W.
-      No position check: no landmark is in clear view at a usable distance.
-      The passage ends here.
-    """)
-}
-
-test "a reef that's closest ahead is also warned of on each beam" with scenarios {
-  plan = lagoon + """
-    hazard Pocket Reef
-      margin 150m
-      12 36.7N 61 24.07W
-      12 37.03N 61 24.1W
-      12 37.03N 61 23.8W
-      12 36.3N 61 23.935W
-      12 36.3N 61 23.7W
-      12 37.5N 61 23.7W
-      12 37.5N 61 24.3W
-      12 36.7N 61 24.3W
-    """
-  expect_cards(plan, """
-    Lagoon
-    {untimed_legend}
-
-    Outbound 1 of 1: Outside to Lagoon
-      Steer 015°C (015°M, 000°T) for 1.00 nm.
-      WARNING: Pocket Reef (1) is 55 m ahead at the end. It is also 127 m on the port beam after 0.70 nm. It is also 118 m on the starboard beam after 553 m. You pass inside its 150 m margin. Watch for it after 450 m.
-      At Lagoon, 12°37.000'N 061°24.000'W.
-      No position check: no landmark is in clear view at a usable distance.
-      The passage ends here.
-
-    Return 1 of 1: Lagoon to Outside
-      Steer 195°C (195°M, 180°T) for 1.00 nm.
-      WARNING: Pocket Reef (1) is 55 m astern at the start. It is also 118 m on the port beam after 0.70 nm. It is also 127 m on the starboard beam after 553 m. You pass inside its 150 m margin.
-      At Outside, 12°36.000'N 061°24.000'W.
-      No position check: no landmark is in clear view at a usable distance.
-      The passage ends here.
-    """)
-}
-
-test "a reef across the leg has its distance, and its place among the warnings" with scenarios {
-  plan = lagoon + """
-    hazard Bar
-      margin 100m
-      12 36.7N 61 24.1W
-      12 36.7N 61 23.9W
-      12 36.8N 61 23.9W
-      12 36.8N 61 24.1W
-    hazard Rock
-      margin 100m
-      12 36.2N 61 23.97W
-    hazard Flats
-      margin 50m
-      12 36.9N 61 24.1W
-      12 36.9N 61 23.9W
-      12 37.1N 61 23.9W
-      12 37.1N 61 24.1W
-    """
-  expect_cards(plan, """
-    Lagoon
-    {untimed_legend}
-
-    Outbound 1 of 1: Outside to Lagoon
-      Steer 015°C (015°M, 000°T) for 1.00 nm.
-      WARNING: Rock (1) is 54 m on the starboard beam after 369 m. You pass inside its 100 m margin.
-      WARNING: Bar (2) is on the track after 0.70 nm. You pass inside its 100 m margin.
-      WARNING: Flats (3) is on the track after 0.90 nm. You pass inside its 50 m margin.
-      At Lagoon, 12°37.000'N 061°24.000'W.
-      No position check: no landmark is in clear view at a usable distance.
-      The passage ends here.
-
-    Return 1 of 1: Lagoon to Outside
-      Steer 195°C (195°M, 180°T) for 1.00 nm.
-      WARNING: Flats (1) is on the track at the start. You pass inside its 50 m margin.
-      WARNING: Bar (2) is on the track after 369 m. You pass inside its 100 m margin.
-      WARNING: Rock (3) is 54 m on the port beam after 0.80 nm. You pass inside its 100 m margin.
-      At Outside, 12°36.000'N 061°24.000'W.
-      No position check: no landmark is in clear view at a usable distance.
-      The passage ends here.
-    """)
-}
-
 test "a number after a minutes mark isn't taken as seconds" with scenarios {
-  with_tool(() => {
-    write_file("plan", lagoon + "hazard Rock\nmargin 100m\n12°36'50N 61°24'03W\n")
-    expect run_command("plan --text") == CommandResult {
-      exit_code: 1,
-      stderr: "pilotage: line 9: a number follows the minutes mark: mark it as seconds, as in 36'50\", or use a decimal point, as in 36.50'\n",
-    }
-  })
+  plan = """
+    title Lagoon
+    variation 15W
+    waypoint Outside
+    12 36N 61 24W
+    waypoint Lagoon
+    12 37N 61 24W
+    hazard Rock
+    margin 100m
+    12°36'50N 61°24'03W
+    """
+  expect_refusal(
+    plan,
+    "line 9: a number follows the minutes mark: mark it as seconds, as in 36'50\", or use a decimal point, as in 36.50'",
+  )
 }
 
 test "a landmark is chosen only within its range, and within the visibility" with scenarios {
@@ -325,8 +234,6 @@ test "notes leave the text and the page just as the plan makes them" with scenar
   })
 }
 
-const channel = "title Channel\nvariation 15W\n"
-
 test "with a speed, each leg is timed, and the total starts again for the return" with scenarios {
   plan = """
     title Channel
@@ -439,20 +346,19 @@ test "the heading allows for the current, afresh each way" with scenarios {
     """)
 }
 
-fn expect_refusal(plan: Str, message: Str) {
-  with_tool(() => {
-    write_file("plan", channel + plan)
-    expect run_command("plan --text")
-      == CommandResult { exit_code: 1, stderr: "pilotage: {message}\n" }
-  })
-}
-
 test "a current that's too strong is refused at its line, though the speed comes later"
     with scenarios {
-  expect_refusal(
-    "current 270 4.6kn\nspeed 6kn\nwaypoint A\n12 30N 61 24W\nwaypoint B\n12 31N 61 24W\n",
-    "line 3: a current can't be over three quarters of your speed",
-  )
+  plan = """
+    title Channel
+    variation 15W
+    current 270 4.6kn
+    speed 6kn
+    waypoint A
+    12 30N 61 24W
+    waypoint B
+    12 31N 61 24W
+    """
+  expect_refusal(plan, "line 3: a current can't be over three quarters of your speed")
 }
 
 test "a leg's own current replaces the plan's, out and back" with scenarios {
@@ -525,14 +431,28 @@ test "a leg's own current replaces the plan's, out and back" with scenarios {
 }
 
 test "a leg current is refused with no speed, or under the last waypoint" with scenarios {
-  expect_refusal(
-    "waypoint A\n12 30N 61 24W\n  leg current 270 1kn\nwaypoint B\n12 31N 61 24W\n",
-    "line 5: a current needs a line such as 'speed 6kn' in the plan",
-  )
-  expect_refusal(
-    "speed 6kn\nwaypoint A\n12 30N 61 24W\nwaypoint B\n12 31N 61 24W\n  leg current 270 1kn\n",
-    "line 8: there's no leg after the last waypoint",
-  )
+  no_speed = """
+    title Channel
+    variation 15W
+    waypoint A
+    12 30N 61 24W
+      leg current 270 1kn
+    waypoint B
+    12 31N 61 24W
+    """
+  expect_refusal(no_speed, "line 5: a current needs a line such as 'speed 6kn' in the plan")
+
+  no_leg = """
+    title Channel
+    variation 15W
+    speed 6kn
+    waypoint A
+    12 30N 61 24W
+    waypoint B
+    12 31N 61 24W
+      leg current 270 1kn
+    """
+  expect_refusal(no_leg, "line 8: there's no leg after the last waypoint")
 }
 
 test "what a weaker current puts in the way gets a caution, unless it has a warning"
@@ -790,7 +710,15 @@ test "each end of a leg in a current may prefer its own landmark" with scenarios
 }
 
 test "a prefer that's unknown, ambiguous, repeated or misplaced is refused" with scenarios {
-  route = "waypoint A\n  12 30N 61 24W\nwaypoint B\n  12 31N 61 24W\n"
+  route = """
+    title Channel
+    variation 15W
+    waypoint A
+      12 30N 61 24W
+    waypoint B
+      12 31N 61 24W
+
+    """
   marks = "landmark Beacon\n  12 31N 61 23W\nlandmark Stone church\n  12 32N 61 24W\n"
   expect_refusal("{route}  prefer Stone\n{marks}", "line 7: no landmark is named 'Stone'")
   expect_refusal(
@@ -806,6 +734,8 @@ test "a prefer that's unknown, ambiguous, repeated or misplaced is refused" with
 
 test "a note that runs on to a line beginning 'Island' is refused" with scenarios {
   plan = """
+    title Channel
+    variation 15W
     waypoint South
       12 35N 61 24W
     waypoint North
@@ -824,6 +754,8 @@ test "a note that runs on to a line beginning 'Island' is refused" with scenario
 
 test "a current that's indented under a waypoint isn't taken for the whole plan's" with scenarios {
   plan = """
+    title Channel
+    variation 15W
     speed 6kn
     waypoint South
       12 35N 61 24W
@@ -834,114 +766,4 @@ test "a current that's indented under a waypoint isn't taken for the whole plan'
       12 37N 61 23W
     """
   expect_refusal(plan, "line 8: 'current' starts a new entry, but is indented under North")
-}
-
-test "a wall that's parallel to the leg is given at its near end, both ways" with scenarios {
-  plan = """
-    title Reefs
-    variation 15W
-      deviation 000 1E
-      waypoint West
-        12 35N 61 25W
-      waypoint East
-        12 35N 61 24W
-      hazard Wall
-        margin 150m
-        12 35.05N 61 24.1W
-        12 35.05N 61 24.9W
-    """
-  expect_cards(plan, """
-    Reefs
-    {untimed_legend}
-
-    Outbound 1 of 1: West to East
-      Steer 104°C (105°M, 090°T) for 0.98 nm.
-      WARNING: Wall (1) is 92 m on the port beam after 181 m. You pass inside its 150 m margin.
-      At East, 12°35.000'N 061°24.000'W.
-      No position check: no landmark is in clear view at a usable distance.
-      The passage ends here.
-
-    Return 1 of 1: East to West
-      Steer 284°C (285°M, 270°T) for 0.98 nm.
-      WARNING: Wall (1) is 92 m on the starboard beam after 181 m. You pass inside its 150 m margin.
-      At West, 12°35.000'N 061°25.000'W.
-      No position check: no landmark is in clear view at a usable distance.
-      The passage ends here.
-    """)
-}
-
-test "a reef that's closest long after its margin begins is watched for, and comes first"
-    with scenarios {
-  plan = """
-    title Reefs
-    variation 15W
-    waypoint West
-      12 35N 61 25W
-    waypoint East
-      12 35N 61 24W
-    hazard Long Reef
-      margin 150m
-      12 35.055N 61 24.98W
-      12 35.04N 61 24.1W
-    hazard Rock
-      margin 100m
-      12 34.97N 61 24.52W
-    """
-  expect_cards(plan, """
-    Reefs
-    {untimed_legend}
-
-    Outbound 1 of 1: West to East
-      Steer 105°C (105°M, 090°T) for 0.98 nm.
-      WARNING: Long Reef (1) is 74 m on the port beam after 0.88 nm. You pass inside its 150 m margin. Watch for it from the start.
-      WARNING: Rock (2) is 55 m on the starboard beam after 869 m. You pass inside its 100 m margin.
-      At East, 12°35.000'N 061°24.000'W.
-      No position check: no landmark is in clear view at a usable distance.
-      The passage ends here.
-
-    Return 1 of 1: East to West
-      Steer 285°C (285°M, 270°T) for 0.98 nm.
-      WARNING: Long Reef (1) is 74 m on the starboard beam after 181 m. You pass inside its 150 m margin.
-      WARNING: Rock (2) is 55 m on the port beam after 942 m. You pass inside its 100 m margin.
-      At West, 12°35.000'N 061°25.000'W.
-      No position check: no landmark is in clear view at a usable distance.
-      The passage ends here.
-    """)
-}
-
-test "where to watch for a reef comes before its notes, and only on the way that needs it"
-    with scenarios {
-  plan = """
-    title Reefs
-    variation 15W
-    waypoint Clifton
-      12 35.35N 61 24.55W
-    waypoint Palm
-      12 36.15N 61 23.95W
-    hazard Newlands Reef
-      margin 200m
-      note Breaks in any swell.
-      12 35.60N 61 24.50W
-      12 35.80N 61 24.31W
-      12 36.05N 61 24.35W
-      12 35.80N 61 24.48W
-    """
-  expect_cards(plan, """
-    Reefs
-    {untimed_legend}
-
-    Outbound 1 of 1: Clifton to Palm
-      Steer 051°C (051°M, 036°T) for 0.99 nm.
-      WARNING: Newlands Reef (1) is 142 m on the port beam after 926 m. You pass inside its 200 m margin. Watch for it after 400 m. Breaks in any swell.
-      At Palm, 12°36.150'N 061°23.950'W.
-      No position check: no landmark is in clear view at a usable distance.
-      The passage ends here.
-
-    Return 1 of 1: Palm to Clifton
-      Steer 231°C (231°M, 216°T) for 0.99 nm.
-      WARNING: Newlands Reef (1) is 142 m on the starboard beam after 906 m. You pass inside its 200 m margin. Breaks in any swell.
-      At Clifton, 12°35.350'N 061°24.550'W.
-      No position check: no landmark is in clear view at a usable distance.
-      The passage ends here.
-    """)
 }
