@@ -61,6 +61,23 @@ test "a run that's refused says why, and changes no file" with scenarios {
   })
 }
 
+test "the text is never saved over its own plan" with scenarios {
+  plan = """
+    title Cays
+    variation 15W
+    waypoint South
+      12 35N 61 24W
+    waypoint North
+      12 36N 61 24W
+    """
+  with_tool(() => {
+    write_file("a.plan", plan)
+    expect run_command("a.plan --text --out a.plan")
+      == CommandResult { exit_code: 2, stderr: "pilotage: --out would overwrite the plan\n" }
+    expect read_file("a.plan") == plan
+  })
+}
+
 test "whatever fails, the file holds the old cards or all the new ones" with scenarios {
   with_tool(() => check_all_or_nothing("hop --out cards"))
 }

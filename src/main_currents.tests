@@ -241,6 +241,46 @@ test "what a weaker current puts in the way gets a caution, unless it has a warn
     """)
 }
 
+test "a rock can have both a caution and a Nearby line" with scenarios {
+  plan = """
+    title Cays
+    variation 15W
+    speed 5kn
+    current 270 2kn
+    waypoint South
+      12 35N 61 24W
+    waypoint North
+      12 37N 61 24W
+    hazard Whale Rock
+      margin 50m
+      note Awash.
+      12 36.70N 61 23.7W
+    """
+  expect_cards(plan, """
+    Cays
+    {timed_legend}
+
+    Outbound 1 of 1: South to North
+      Steer 039°C (039°M, 024°T) for 1.99 nm.
+      Time: 26 min at 4.6 kn over the ground, 26 min in all.
+      Current: 2.0 kn toward 270°T. Your track is 000°T. In slack water, steer 015°C.
+      CAUTION: in a weaker current, this heading can take you inside the margin of Whale Rock.
+      Nearby: Whale Rock (1) is 543 m on the starboard beam after 1.69 nm. You pass outside its 50 m margin. Awash.
+      At North, 12°37.000'N 061°24.000'W.
+      No position check: no landmark is in clear view at a usable distance.
+      The passage ends here.
+
+    Return 1 of 1: North to South
+      Steer 171°C (171°M, 156°T) for 1.99 nm.
+      Time: 26 min at 4.6 kn over the ground, 26 min in all.
+      Current: 2.0 kn toward 270°T. Your track is 180°T. In slack water, steer 195°C.
+      Nearby: Whale Rock (1) is 543 m on the port beam after 553 m. You pass outside its 50 m margin. Awash.
+      At South, 12°35.000'N 061°24.000'W.
+      No position check: no landmark is in clear view at a usable distance.
+      The passage ends here.
+    """)
+}
+
 test "a weaker current against the boat takes it past the waypoint" with scenarios {
   plan = """
     title Channel

@@ -36,6 +36,49 @@ test "a landmark is chosen only within its range, and within the visibility" wit
     """)
 }
 
+test "marks and a rock across 180° are placed alike, however their positions are written"
+    with scenarios {
+  plan = """
+    title Cays
+    variation 12°15'E
+    deviation 000 2W
+    deviation 180 1E
+    waypoint West
+      16°48'S 179°58'30"E
+    waypoint East
+      16°47'.40S 179°58'.80W
+    landmark Light
+      16 46.2S 179 59.1W
+    landmark Peak
+      -16.810, -179.95
+    hazard Rock
+      margin 200m
+      -16.7955, -179.9977
+    """
+  expect_cards(plan, """
+    Cays
+    {untimed_legend}
+
+    Outbound 1 of 1: West to East
+      Steer 066°C (065°M, 077°T) for 2.66 nm.
+      WARNING: Rock (1) is 169 m on the starboard beam after 1.59 nm. You pass inside its 200 m margin.
+      At East, 16°47.400'S 179°58.800'W.
+        A  334°M  Light, 1.23 nm off, on the port beam.
+        B  112°M  Peak, 2.10 nm off, on the starboard bow.
+      Sight lines cross: A and B at 42°.
+      The passage ends here.
+
+    Return 1 of 1: East to West
+      Steer 245°C (245°M, 257°T) for 2.66 nm.
+      WARNING: Rock (1) is 169 m on the port beam after 1.07 nm. You pass inside its 200 m margin.
+      At West, 16°48.000'S 179°58.500'E.
+        A  040°M  Light, 2.92 nm off, on the starboard quarter.
+        B  086°M  Peak, 4.36 nm off, on the port quarter.
+      Sight lines cross: A and B at 46°.
+      The passage ends here.
+    """)
+}
+
 test "a preferred landmark is mark A, though others give a tighter fix" with scenarios {
   plan = """
     title Lesson
@@ -187,6 +230,52 @@ test "each end of a leg in a current may prefer its own landmark" with scenarios
         A  340°M  Hill, 2.13 nm off, on the starboard quarter.
         B  041°M  Beacon, 1.09 nm off, on the port quarter.
       Sight lines cross: A and B at 61°.
+      The passage ends here.
+    """)
+}
+
+test "a preferred landmark gives way, without a word, only where it's hidden" with scenarios {
+  plan = """
+    title Cays
+    variation 15W
+    waypoint South
+      12 35N 61 24W
+      prefer Mast
+    waypoint North
+      12 37N 61 24W
+      note Expect a swell.
+      note Ferries cross here.
+      prefer Mast
+    island Long Cay
+      12 36.7N 61 23.6W
+      12 37.3N 61 23.6W
+      12 37N 61 23.4W
+    landmark Mast
+      12 37.01N 61 22.8W
+      note Red and white.
+    landmark Beacon
+      12 37.64N 61 24.44W
+    landmark Jetty
+      12 36.41N 61 24.93W
+    """
+  expect_cards(plan, """
+    Cays
+    {untimed_legend}
+
+    Outbound 1 of 1: South to North
+      Steer 015°C (015°M, 000°T) for 1.99 nm.
+      At North, 12°37.000'N 061°24.000'W. Expect a swell. Ferries cross here.
+        A  341°M  Beacon, 0.77 nm off, on the port bow.
+        B  252°M  Jetty, 1.08 nm off, on the port quarter.
+      Sight lines cross: A and B at 89°.
+      The passage ends here.
+
+    Return 1 of 1: North to South
+      Steer 195°C (195°M, 180°T) for 1.99 nm.
+      At South, 12°35.000'N 061°24.000'W.
+        A  045°M  Mast, 2.32 nm off, on the port quarter. Red and white.
+        B  342°M  Jetty, 1.67 nm off, on the starboard quarter.
+      Sight lines cross: A and B at 63°.
       The passage ends here.
     """)
 }

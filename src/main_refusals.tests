@@ -28,6 +28,20 @@ test "a number after a minutes mark isn't taken as seconds" with scenarios {
   )
 }
 
+test "two waypoints in a row at one place are refused, however it's written" with scenarios {
+  plan = """
+    title Cays
+    variation 15W
+    waypoint South
+      12 35N 61 24W
+    waypoint North
+      12 36N 61 24W
+    waypoint Again
+      12.6, -61.4
+    """
+  expect_refusal(plan, "line 7: Again is in the same place as the waypoint before it")
+}
+
 test "a note that runs on to a line beginning 'Island' is refused" with scenarios {
   plan = """
     title Channel

@@ -16,6 +16,50 @@ test "a likely slip gets a note, and the cards are still made" with scenarios {
   })
 }
 
+test "a landmark that its own island always hides gets a note, and isn't used" with scenarios {
+  plan = """
+    title Cays
+    variation 15W
+    waypoint South
+      12 35N 61 24W
+    waypoint North
+      12 36N 61 24W
+    island High Cay
+      12 35.5N 61 23.2W
+      12 36.3N 61 23.2W
+      12 36.3N 61 22.4W
+      12 35.5N 61 22.4W
+    landmark Hut
+      12 35.9N 61 23.1W
+    landmark Peak
+      12 35.80N 61 22.8W
+      overlooks 0.6nm
+    """
+  printed = """
+    Cays
+    {untimed_legend}
+
+    Outbound 1 of 1: South to North
+      Steer 015°C (015°M, 000°T) for 1.00 nm.
+      At North, 12°36.000'N 061°24.000'W.
+        A  115°M  Peak, 1.19 nm off, on the starboard beam.
+      No position check: no two marks in view cross at 30° or more.
+      The passage ends here.
+
+    Return 1 of 1: North to South
+      Steer 195°C (195°M, 180°T) for 1.00 nm.
+      At South, 12°35.000'N 061°24.000'W.
+        A  071°M  Peak, 1.42 nm off, on the port quarter.
+      No position check: no two marks in view cross at 30° or more.
+      The passage ends here.
+    """
+  expect_cards(
+    plan,
+    printed,
+    "pilotage: note: Hut is 181 m inland, so High Cay always hides it. If it shows from the sea, say how much land it 'overlooks'.\n",
+  )
+}
+
 test "a tiny margin gets a note, and is used as written" with scenarios {
   printed = """
     Lagoon
@@ -63,6 +107,41 @@ test "a large deviation gets a note, and is used as written" with scenarios {
     lagoon + "deviation 045 047 2W\n",
     printed,
     "pilotage: note: The deviation on heading 045° is over 15°.\n",
+  )
+}
+
+test "a rock with E for W gets a note, and is on no card" with scenarios {
+  plan = """
+    title Cays
+    variation 15W
+    waypoint South
+      12 35N 61 24W
+    waypoint North
+      12 36N 61 24W
+    hazard Rock
+      margin 100m
+      12 35.5N 61 24E
+    """
+  printed = """
+    Cays
+    {untimed_legend}
+
+    Outbound 1 of 1: South to North
+      Steer 015°C (015°M, 000°T) for 1.00 nm.
+      At North, 12°36.000'N 061°24.000'W.
+      No position check: no landmark is in clear view at a usable distance.
+      The passage ends here.
+
+    Return 1 of 1: North to South
+      Steer 195°C (195°M, 180°T) for 1.00 nm.
+      At South, 12°35.000'N 061°24.000'W.
+      No position check: no landmark is in clear view at a usable distance.
+      The passage ends here.
+    """
+  expect_cards(
+    plan,
+    printed,
+    "pilotage: note: Rock has a position that's far from the route: 12°35.500'N 061°24.000'E.\n",
   )
 }
 

@@ -110,6 +110,51 @@ test "a reef across the leg has its distance, and its place among the warnings" 
     """)
 }
 
+test "warnings of land come first, in the plan's order both ways" with scenarios {
+  plan = """
+    title Cays
+    variation 15W
+    waypoint South
+      12 35N 61 24W
+    waypoint North
+      12 37N 61 24W
+    hazard Spit
+      margin 100m
+      12 35.21N 61 23.97W
+      12 35.80N 61 24.01W
+    island North Cay
+      12 36.6N 61 24.1W
+      12 36.6N 61 23.9W
+      12 36.7N 61 24W
+    island South Cay
+      12 36.2N 61 24.1W
+      12 36.2N 61 23.9W
+      12 36.3N 61 24W
+    """
+  expect_cards(plan, """
+    Cays
+    {untimed_legend}
+
+    Outbound 1 of 1: South to North
+      Steer 015°C (015°M, 000°T) for 1.99 nm.
+      WARNING: this leg crosses land at North Cay.
+      WARNING: this leg crosses land at South Cay.
+      WARNING: Spit (1) is on the track after 0.65 nm. You pass inside its 100 m margin. Watch for it after 300 m.
+      At North, 12°37.000'N 061°24.000'W.
+      No position check: no landmark is in clear view at a usable distance.
+      The passage ends here.
+
+    Return 1 of 1: North to South
+      Steer 195°C (195°M, 180°T) for 1.99 nm.
+      WARNING: this leg crosses land at North Cay.
+      WARNING: this leg crosses land at South Cay.
+      WARNING: Spit (1) is on the track after 1.34 nm. You pass inside its 100 m margin. Watch for it after 1.13 nm.
+      At South, 12°35.000'N 061°24.000'W.
+      No position check: no landmark is in clear view at a usable distance.
+      The passage ends here.
+    """)
+}
+
 test "a wall that's parallel to the leg is given at its near end, both ways" with scenarios {
   plan = """
     title Reefs
