@@ -1,9 +1,8 @@
 import ./geometry { Shape }
-import ./scenery { at, block, shape }
+import ./scenery { at, block, hazard, rock, shape }
 
 fn northward() -> Segment { Segment { from: at(0, 0), to: at(0, 2000) } }
-fn hazard(outline: Shape) -> Hazard { Hazard { name: "Reef", shape: outline, margin: 100.0 } }
-fn rock(east: Int, north: Int) -> Hazard { hazard(shape([(east, north)])) }
+fn rock_at(east: Int, north: Int) -> Hazard { rock("Rock", east, north, 100.0) }
 
 fn verdict(danger: Hazard, leg: Segment) -> Str {
   [notice] = notices([danger], leg) else return "nothing"
@@ -12,12 +11,12 @@ fn verdict(danger: Hazard, leg: Segment) -> Str {
 
 test "a leg is warned inside the margin, and noted up to half a mile outside it" {
   leg = each(northward(), northward().reversed())
-  expect verdict(rock(99, 1000), leg) == "warning"
-  expect verdict(rock(101, 1000), leg) == "note"
-  expect verdict(rock(0, 2099), leg) == "warning"
-  expect verdict(rock(80, 2080), leg) == "note"
-  expect verdict(rock(-1020, 1000), leg) == "note"
-  expect verdict(rock(-1030, 1000), leg) == "nothing"
+  expect verdict(rock_at(99, 1000), leg) == "warning"
+  expect verdict(rock_at(101, 1000), leg) == "note"
+  expect verdict(rock_at(0, 2099), leg) == "warning"
+  expect verdict(rock_at(80, 2080), leg) == "note"
+  expect verdict(rock_at(-1020, 1000), leg) == "note"
+  expect verdict(rock_at(-1030, 1000), leg) == "nothing"
 }
 
 test "a reef is warned of though none of its corners is near" {
@@ -26,20 +25,21 @@ test "a reef is warned of though none of its corners is near" {
     block(-9000, -9000, 9000, 9000),
     shape([(-9000, 2090), (9000, 2090)]),
   )
-  expect verdict(hazard(reef), each(northward(), northward().reversed())) == "warning"
+  expect verdict(hazard("Reef", reef, 100.0), each(northward(), northward().reversed()))
+    == "warning"
 }
 
 test "a rock on the track is warned of even with no margin" {
-  expect verdict(Hazard { ..rock(0, 700), margin: 0.0 }, northward()) == "warning"
+  expect verdict(rock("Rock", 0, 700, 0.0), northward()) == "warning"
 }
 
 test "a margin may be larger than the world" {
   far = Shape { corners: [chart.plot(-85.0, 179.0)] }
-  expect verdict(Hazard { ..hazard(far), margin: 1e300 }, northward()) == "warning"
+  expect verdict(hazard("Reef", far, 1e300), northward()) == "warning"
 }
 
 test "warnings come first, and hazards change sides on the way back" {
-  dangers = [rock(200, 1500), rock(-50, 500), rock(0, 1000)]
+  dangers = [rock_at(200, 1500), rock_at(-50, 500), rock_at(0, 1000)]
   expect notices(dangers, northward()) == [
     Notice {
       hazard: 1,
@@ -60,7 +60,7 @@ test "warnings come first, and hazards change sides on the way back" {
 }
 
 test "notes come in sailing order" {
-  dangers = [rock(200, 1500), rock(300, 500)]
+  dangers = [rock_at(200, 1500), rock_at(300, 500)]
   expect notices(dangers, northward()).map(notice => notice.hazard) == [1, 0]
   expect notices(dangers, northward().reversed()).map(notice => notice.hazard) == [0, 1]
 }

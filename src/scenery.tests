@@ -2,7 +2,7 @@
 // where a metre is very nearly nine of the chart's units.
 import ./compass { Compass }
 import ./geometry { Point, Shape }
-import ./plan { Island, Landmark, Plan, Waypoint }
+import ./plan { Hazard, Island, Landmark, Plan, Waypoint }
 
 pub fn at(east: Int, north: Int) -> Point { Point { x: east * 9, y: north * 9 } }
 
@@ -14,7 +14,15 @@ pub fn block(west: Int, south: Int, east: Int, north: Int) -> Shape {
   shape([(west, south), (east, south), (east, north), (west, north)])
 }
 
-pub fn island(outline: Shape) -> Island { Island { name: "Cay", outline } }
+pub fn island(outline: Shape, name: Str = "Cay") -> Island { Island { name, outline } }
+
+pub fn hazard(name: Str, outline: Shape, margin: F64) -> Hazard {
+  Hazard { name, shape: outline, margin }
+}
+
+pub fn rock(name: Str, east: Int, north: Int, margin: F64) -> Hazard {
+  hazard(name, shape([(east, north)]), margin)
+}
 
 pub fn mark(name: Str, east: Int, north: Int) -> Landmark {
   Landmark { name, point: at(east, north) }

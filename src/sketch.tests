@@ -1,6 +1,6 @@
 import ./painting { Element, top_at }
 import ./plan_file
-import ./scenery { block, mark, route, shape }
+import ./scenery { block, hazard, island, mark, rock, route, shape }
 
 fn first_sketch(trip: Plan) -> Text { draw(trip, cards.deck(trip)[0]).into_text() }
 
@@ -8,8 +8,8 @@ test "an island is drawn and named only if it's in the frame" {
   drawn = first_sketch(Plan {
     ..route([(0, 0), (0, 1000)]),
     islands: [
-      Island { name: "Near & dear", outline: block(250, 250, 500, 500) },
-      Island { name: "Far", outline: block(9000, 0, 9500, 500) },
+      island(block(250, 250, 500, 500), "Near & dear"),
+      island(block(9000, 0, 9500, 500), "Far"),
     ],
   })
 
@@ -26,8 +26,8 @@ test "a far mark is lettered at the edge, on its bearing" {
 }
 
 test "a margin is drawn to scale, even if its rock is outside the frame" {
-  rock = Hazard { name: "Rock", shape: shape([(4000, 500)]), margin: 4008.0 }
-  drawn = first_sketch(Plan { ..route([(0, 0), (0, 1000)]), hazards: [rock] })
+  beyond = rock("Rock", 4000, 500, 4008.0)
+  drawn = first_sketch(Plan { ..route([(0, 0), (0, 1000)]), hazards: [beyond] })
   expect drawn.contains("r='912.1'") and drawn.contains(">1<")
 }
 
@@ -83,9 +83,9 @@ test "each hazard has the number that the card gives it" {
   trip = Plan {
     ..route([(0, 0), (0, 1000)]),
     hazards: [
-      Hazard { name: "Shoal", shape: shape([(500, 250)]), margin: 10.0 },
-      Hazard { name: "Rock", shape: shape([(250, 500)]), margin: 300.0 },
-      Hazard { name: "Wreck", shape: shape([(-500, 750)]), margin: 600.0 },
+      rock("Shoal", 500, 250, 10.0),
+      rock("Rock", 250, 500, 300.0),
+      rock("Wreck", -500, 750, 600.0),
     ],
   }
 
@@ -105,10 +105,7 @@ test "each hazard has the number that the card gives it" {
 test "a hazard on the track takes its number from where the leg meets it" {
   drawn = first_sketch(Plan {
     ..route([(0, 0), (0, 1000)]),
-    hazards: [
-      Hazard { name: "Bar", shape: shape([(-250, 750), (500, 750)]), margin: 10.0 },
-      Hazard { name: "Rock", shape: shape([(250, 250)]), margin: 300.0 },
-    ],
+    hazards: [hazard("Bar", shape([(-250, 750), (500, 750)]), 10.0), rock("Rock", 250, 250, 300.0)],
   })
 
   expect badge_at(drawn, "1") == (222.0, 207.0) and badge_at(drawn, "2") == (78.0, 93.0)
@@ -121,10 +118,7 @@ test "a reef's margin is drawn as wide as a rock's, on every side" {
   )
   drawn = first_sketch(Plan {
     ..route([(0, 0), (0, 1000)]),
-    hazards: [
-      Hazard { name: "Rock", shape: shape([(-250, 500)]), margin: 100.1 },
-      Hazard { name: "Reef", shape: reef, margin: 100.1 },
-    ],
+    hazards: [rock("Rock", -250, 500, 100.1), hazard("Reef", reef, 100.1)],
   })
 
   // Only half of a stroke lies outside its path. The reef comes later, so that it's drawn on top.
@@ -146,7 +140,7 @@ test "the frame makes room for a mark, or for the nearest part of a reef" {
     Plan { ..route([(0, 0), (0, 1000)]), landmarks: [mark("Hut", 1000, 500)] },
     Plan {
       ..route([(0, 0), (0, 1000)]),
-      hazards: [Hazard { name: "Reef", shape: shape([(2000, 0), (1000, 500)]), margin: 100.0 }],
+      hazards: [hazard("Reef", shape([(2000, 0), (1000, 500)]), 100.0)],
     },
   )
   expect first_sketch(trip).contains("M36.0 264.0L36.0 36.0")
@@ -190,11 +184,7 @@ test "every letter and number on a card is on its sketch, clear of the others" (
   trip = Plan {
     ..route([(0, 0), (0, turn)]),
     landmarks: marks.map(((east, north)) => mark("Mark", east, turn + north)),
-    hazards: rocks.map(((east, north)) => Hazard {
-      name: "Rock",
-      shape: shape([(east, turn + north)]),
-      margin: 400.0,
-    }),
+    hazards: rocks.map(((east, north)) => rock("Rock", east, turn + north, 400.0)),
   }
 
   labels = wording.of(trip, cards.deck(trip), 0).marks.map(one => one.label)
@@ -220,11 +210,10 @@ test "a letter that makes way for another is joined to its mark, by a line benea
 }
 
 test "a sketch that's full keeps its letters and its first numbers" {
-  rock = Hazard { name: "Rock", shape: shape([(100, 900)]), margin: 10.0 }
   drawn = first_sketch(Plan {
     ..route([(0, 0), (0, 1000)]),
     landmarks: [mark("Mast", 100, 900)],
-    hazards: List.filled(300, rock),
+    hazards: List.filled(300, rock("Rock", 100, 900, 10.0)),
   })
 
   expect ["A", "1", "100"].all(label => badge_at(drawn, label) is not none)
@@ -359,9 +348,8 @@ test "land shows through reefs, and outlines and crosses show over both, in any 
   shapes = (rocks.first_items(3).map(rock => (rock, rock)) + dangers).map(patch_shape)
   trip = Plan {
     ..route([(0, 0), (0, 1000)]),
-    islands: cays.map(patch => Island { name: "", outline: patch_shape(patch) }),
-    hazards: each(shapes, shapes.reversed())
-      .map(one => Hazard { name: "", shape: one, margin: 90.0 }),
+    islands: cays.map(patch => island(patch_shape(patch), "")),
+    hazards: each(shapes, shapes.reversed()).map(one => hazard("", one, 90.0)),
   }
 
   // With no notices there are no numbers, and the frame is the leg's own.
@@ -464,13 +452,12 @@ test "every cross shows, clear of the labels, and a label that's moved is joined
   places = drawn.map(((east, north)) => (50 * east, turn + 50 * north)) + [(0, turn), (0, 0)]
   trip = Plan {
     ..route([(0, 0), (0, turn)]),
-    hazards: places.map(place => Hazard { name: "Rock", shape: shape([place]), margin: 20.0 }),
+    hazards: places.map(((east, north)) => rock("Rock", east, north, 20.0)),
     landmarks: marks.map(((east, north)) => mark("Mark", 50 * east, turn + 50 * north))
       + places.first_items(2).map(((east, north)) => mark("Beacon", east, north)),
-    islands: places.last_items(4).map(((east, north)) => Island {
-      name: "Little Cay",
-      outline: block(east + 10, north + 10, east + 20, north + 20),
-    }),
+    islands: places.last_items(4).map(
+      ((east, north)) => island(block(east + 10, north + 10, east + 20, north + 20), "Little Cay")
+    ),
   }
 
   card = cards.deck(trip)[0]
@@ -501,8 +488,8 @@ test "with no room between the rocks, labels keep their places, under the crosse
   trip = Plan {
     ..route([(0, 0), (0, 1000)]),
     landmarks: [mark("Beacon", 90, 500)],
-    hazards: rocks.map(place => Hazard { name: "Rock", shape: shape([place]), margin: 1.0 }),
-    islands: [Island { name: "Little Cay", outline: block(-400, 490, -380, 510) }],
+    hazards: rocks.map(((east, north)) => rock("Rock", east, north, 1.0)),
+    islands: [island(block(-400, 490, -380, 510), "Little Cay")],
   }
 
   card = Card { ..cards.deck(trip)[0], notices: [] }
@@ -518,8 +505,8 @@ test "with no room between the rocks, labels keep their places, under the crosse
 test "an island's name steps aside for a cross" {
   trip = Plan {
     ..route([(0, 0), (0, 1000)]),
-    hazards: [Hazard { name: "Rock", shape: shape([(-250, 500)]), margin: 10.0 }],
-    islands: [Island { name: "Little Cay", outline: block(-400, 400, -100, 600) }],
+    hazards: [rock("Rock", -250, 500, 10.0)],
+    islands: [island(block(-400, 400, -100, 600), "Little Cay")],
   }
 
   card = Card { ..cards.deck(trip)[0], notices: [] }
@@ -570,13 +557,9 @@ test "a sketch takes in all that its cautions name, and names each hazard that h
     (name, edge) = ("No.{at}", block(west, south, west + size, south + size))
     nearest[name] = (0.clamp(west, west + size), 0.clamp(south, south + size))
     if is_land and size > 0 {
-      trip.islands.push(Island { name, outline: edge })
+      trip.islands.push(island(edge, name))
     } else {
-      trip.hazards.push(Hazard {
-        name,
-        shape: if size > 0 { edge } else { shape([(west, south)]) },
-        margin: 300.0,
-      })
+      trip.hazards.push(hazard(name, if size > 0 { edge } else { shape([(west, south)]) }, 300.0))
     }
   }
 
@@ -619,7 +602,7 @@ fn stemming(name: Str, north: Int) -> Plan {
     ..route([(0, 0), (0, 1000)]),
     speed: 40,
     current: Current { toward: 180, rate: 30 },
-    hazards: [Hazard { name, shape: shape([(0, north)]), margin: 10.0 }],
+    hazards: [rock(name, 0, north, 10.0)],
   }
 }
 
@@ -640,8 +623,8 @@ test "a cautioned hazard that's too far off, or a name with no room, is left off
 
 test "cautioned rocks that crowd each other keep their names apart, and off their crosses" {
   var trip = stemming("North", 2900)
-  trip.hazards.push(Hazard { name: "Middle", shape: shape([(0, 2850)]), margin: 10.0 })
-  trip.hazards.push(Hazard { name: "South", shape: shape([(0, 2800)]), margin: 10.0 })
+  trip.hazards.push(rock("Middle", 0, 2850, 10.0))
+  trip.hazards.push(rock("South", 0, 2800, 10.0))
   shown = painted(trip, cards.deck(trip)[0])
   rooms = trip.hazards.map(hazard => {
     middle = centre_of(shown, hazard.name) else panic("there's room")

@@ -1,8 +1,8 @@
 import ./compass { Compass, Deviation }
 import ./geometry { Point, Segment, Shape }
-import ./plan { Hazard, Island, Landmark, Waypoint }
+import ./plan { Hazard, Landmark, Waypoint }
 import ./sailing { Current }
-import ./scenery { block, island, route, shape }
+import ./scenery { block, hazard, island, rock, route, shape }
 
 test "the cards for a dog-leg say all that they should" {
   trip = Plan {
@@ -13,9 +13,7 @@ test "the cards for a dog-leg say all that they should" {
       Landmark { ..scenery.mark("Mast", 0, 2350), notes: ["Red."] },
       scenery.mark("Hut", -600, 1850),
     ],
-    hazards: [
-      Hazard { name: "Rock", shape: shape([(80, 1200)]), margin: 100.0, notes: ["Awash."] },
-    ],
+    hazards: [Hazard { ..rock("Rock", 80, 1200, 100.0), notes: ["Awash."] }],
   }
 
   expect plain_text(trip, cards.deck(trip)) == """
@@ -63,7 +61,7 @@ test "a card says when its leg runs aground, has no marks or needs no turn" {
   trip = Plan {
     ..route([(0, 0), (0, 1000), (0, 2000)]),
     islands: [island(block(-9, 400, 9, 500))],
-    hazards: [Hazard { name: "Rock", shape: shape([(0, 700)]), margin: 0.0 }],
+    hazards: [rock("Rock", 0, 700, 0.0)],
   }
 
   words = of(trip, cards.deck(trip), 0)
@@ -76,10 +74,7 @@ test "a card says when its leg runs aground, has no marks or needs no turn" {
 }
 
 test "a hazard beyond a waypoint is closest at that end of the leg" {
-  trip = Plan {
-    ..route([(0, 0), (0, 1000)]),
-    hazards: [Hazard { name: "Rock", shape: shape([(0, 1200)]), margin: 50.0 }],
-  }
+  trip = Plan { ..route([(0, 0), (0, 1000)]), hazards: [rock("Rock", 0, 1200, 50.0)] }
 
   expect of(trip, cards.deck(trip), 0).nearby
     == ["Nearby: Rock (1) is 200 m ahead at the end. You pass outside its 50 m margin."]
@@ -97,14 +92,14 @@ test "a crowded card has all three marks, and every warning and note" {
       scenery.mark("Hut", 600, 1100),
     ],
     islands: [
-      Island { name: "South Cay", outline: block(-9, 100, 9, 200) },
-      Island { name: "North Cay", outline: block(-9, 300, 9, 400) },
+      island(block(-9, 100, 9, 200), "South Cay"),
+      island(block(-9, 300, 9, 400), "North Cay"),
     ],
     hazards: [
-      Hazard { name: "Shoal", shape: shape([(300, 600)]), margin: 50.0 },
-      Hazard { name: "Wreck", shape: shape([(-40, 700)]), margin: 60.0 },
-      Hazard { name: "Reef", shape: block(-400, -200, -200, -100), margin: 70.0 },
-      Hazard { name: "Rock", shape: shape([(30, 500)]), margin: 80.0 },
+      rock("Shoal", 300, 600, 50.0),
+      rock("Wreck", -40, 700, 60.0),
+      hazard("Reef", block(-400, -200, -200, -100), 70.0),
+      rock("Rock", 30, 500, 80.0),
     ],
   }
 
@@ -160,13 +155,7 @@ test "a rock on a slanting leg is on the track" {
   trip = Plan {
     ..route([]),
     waypoints: [Waypoint { name: "A", point: start }, Waypoint { name: "B", point: end }],
-    hazards: [
-      Hazard {
-        name: "Rock",
-        shape: Shape { corners: [chart.plot(12.601667, -61.401667)] },
-        margin: 50.0,
-      },
-    ],
+    hazards: [hazard("Rock", Shape { corners: [chart.plot(12.601667, -61.401667)] }, 50.0)],
   }
 
   expect of(trip, cards.deck(trip), each(0, 1)).warnings
@@ -186,14 +175,14 @@ test "a rock beside a leg is on its own beam, or is on the track if it's too clo
   length = 2.0 * F64(east).hypot(F64(north))
   if length < 40.0 { return }  // The rock could be beyond its end.
 
-  rock = Point { x: nudge.0, y: nudge.1 }
+  spot = Point { x: nudge.0, y: nudge.1 }
   trip = Plan {
     ..route([]),
     waypoints: [Waypoint { name: "A", point: leg.from }, Waypoint { name: "B", point: leg.to }],
-    hazards: [Hazard { name: "Rock", shape: Shape { corners: [rock] }, margin: 50.0 }],
+    hazards: [hazard("Rock", Shape { corners: [spot] }, 50.0)],
   }
 
-  to_port = F64(leg.side(rock)) / length
+  to_port = F64(leg.side(spot)) / length
   line = of(trip, cards.deck(trip), 0).warnings[0]
   if line.contains("is on the track") {
     expect to_port.abs() < 6.0
@@ -234,11 +223,11 @@ fn Heading.metres(self, from: (Int, Int), to: (Int, Int)) -> Int {
 // The leg out and back, past one reef.
 fn Heading.trip(self, corners: [(Int, Int)], margin: HalfSquares) -> Plan {
   start = @place(0, 0)
-  reef = Hazard {
-    name: "Reef",
-    shape: Shape { corners: corners.map(((x, y)) => @place(x * steps, y * steps)) },
-    margin: chart.metres(Segment { from: start, to: @place(margin * steps / 2, 0) }),
-  }
+  reef = hazard(
+    "Reef",
+    Shape { corners: corners.map(((x, y)) => @place(x * steps, y * steps)) },
+    chart.metres(Segment { from: start, to: @place(margin * steps / 2, 0) }),
+  )
 
   Plan {
     ..route([]),
@@ -402,7 +391,7 @@ test "a warning says where a walk first enters the margin, if its first sentence
 
 // It comes inside a 100 m margin about 44 m short of `first`, and is closest at `last`.
 fn spit(name: Str, first: Int, last: Int) -> Hazard {
-  Hazard { name, shape: shape([(90, first), (50, last)]), margin: 100.0 }
+  hazard(name, shape([(90, first), (50, last)]), 100.0)
 }
 
 test "a warning has to be more than the margin plus 100 m late to say where to watch" {
@@ -421,11 +410,11 @@ test "a warning that says where to watch is numbered by that, and ties keep the 
   trip = Plan {
     ..route([(0, 0), (0, 2000)]),
     hazards: [
-      Hazard { name: "After", shape: shape([(50, 151)]), margin: 100.0 },
+      rock("After", 50, 151, 100.0),
       spit("Long", 230, 1900),
-      Hazard { name: "Level", shape: shape([(50, 150)]), margin: 100.0 },
+      rock("Level", 50, 150, 100.0),
       spit("Short", 200, 500),
-      Hazard { name: "Before", shape: shape([(50, 149)]), margin: 100.0 },
+      rock("Before", 50, 149, 100.0),
     ],
   }
 
@@ -470,11 +459,14 @@ test "warnings are numbered as the leg comes to them, and ties keep the plan's o
 ) {
   trip = Plan {
     ..route([(0, 0), (0, 1000)]),
-    hazards: List.filled_by(dangers.size, at => Hazard {
-      name: "H{at}",
-      shape: shape(dangers[at].0.corners_east.map(east => (east, 100 * dangers[at].1))),
-      margin: 100.0,
-    }),
+    hazards: List.filled_by(
+      dangers.size,
+      at => hazard(
+        "H{at}",
+        shape(dangers[at].0.corners_east.map(east => (east, 100 * dangers[at].1))),
+        100.0,
+      ),
+    ),
   }
 
   (index, sense) = each((0, 1), (1, -1))
@@ -492,7 +484,7 @@ test "a landmark is placed from the bow, and a hazard from the leg" {
     speed: 50,
     current: Current { toward: 270, rate: 20 },
     landmarks: [scenery.mark("Mast", 0, 1500)],
-    hazards: [Hazard { name: "Rock", shape: shape([(0, 1200)]), margin: 50.0 }],
+    hazards: [rock("Rock", 0, 1200, 50.0)],
   }
 
   words = of(trip, cards.deck(trip), 0)
@@ -527,17 +519,17 @@ test "cautions give islands first, each kind in the plan's order, even if names 
   trip = Plan {
     ..set_to_the_west(),
     hazards: [
-      Hazard { name: "Late", shape: shape([(500, 950)]), margin: 10.0 },
-      Hazard { name: "Rock", shape: shape([(50, 500)]), margin: 60.0 },
-      Hazard { name: "Rock", shape: shape([(100, 300)]), margin: 10.0 },
-      Hazard { name: "Clear", shape: shape([(500, 1020)]), margin: 19.0 },
-      Hazard { name: "Grazed", shape: shape([(500, 1020)]), margin: 21.0 },
+      rock("Late", 500, 950, 10.0),
+      rock("Rock", 50, 500, 60.0),
+      rock("Rock", 100, 300, 10.0),
+      rock("Clear", 500, 1020, 19.0),
+      rock("Grazed", 500, 1020, 21.0),
     ],
     islands: [
-      Island { name: "Cay", outline: block(-9, 100, 9, 120) },
-      Island { name: "Tip", outline: shape([(750, 1000), (900, 1000), (900, 1100)]) },
-      Island { name: "Lee", outline: block(-90, 400, -1, 500) },
-      Island { name: "Cay", outline: block(200, 800, 220, 820) },
+      island(block(-9, 100, 9, 120), "Cay"),
+      island(shape([(750, 1000), (900, 1000), (900, 1100)]), "Tip"),
+      island(block(-90, 400, -1, 500), "Lee"),
+      island(block(200, 800, 220, 820), "Cay"),
     ],
   }
 
@@ -558,7 +550,7 @@ test "if slack water leads off the chart, everything without a warning has a cau
     speed: 40,
     current: Current { toward: 270, rate: 30 },
     islands: [island(block(-900, 100, -800, 200))],
-    hazards: [Hazard { name: "Rock", shape: shape([(500, 0)]), margin: 50.0 }],
+    hazards: [rock("Rock", 500, 0, 50.0)],
   }
 
   expect of(trip, cards.deck(trip), 0).cautions == [island_caution("Cay")]
@@ -579,7 +571,7 @@ test "speed and current change no mark, bearing, warning or nearby line" (
   still = Plan {
     ..route([(0, 0), (0, 1000), (900, -400)]),
     landmarks: marks.map(((x, y)) => scenery.mark("Mark {x} {y}", x, y)),
-    hazards: rocks.map(((x, y)) => Hazard { name: "Rock", shape: shape([(x, y)]), margin: 300.0 }),
+    hazards: rocks.map(((x, y)) => rock("Rock", x, y, 300.0)),
     islands: [island(shape(cay.map(((x, y)) => (x, y))))],
   }
 
@@ -608,7 +600,7 @@ test "a preferred landmark changes only its own waypoint's marks, and those alik
     speed: 60,
     current: Current { toward: 270, rate: 30 },
     landmarks: marks.map(((x, y)) => scenery.mark("Mark {x} {y}", x, y)),
-    hazards: rocks.map(((x, y)) => Hazard { name: "Rock", shape: shape([(x, y)]), margin: 300.0 }),
+    hazards: rocks.map(((x, y)) => rock("Rock", x, y, 300.0)),
     islands: [island(shape(cay.map(((x, y)) => (x, y))))],
   }
 
