@@ -1,6 +1,6 @@
 import ./compass { Compass, Deviation }
-import ./plan { Island }
-import ./scenery { block, island, mark, route }
+import ./scenery { block, island, mark, rock, route, shape }
+import ./wording { Words, words_on }
 
 test "each leg has a card each way, even on a round trip" {
   made = deck(route([(0, 0), (0, 1000), (1000, 1000), (0, 0)]))
@@ -37,12 +37,82 @@ test "a leg over land names the island, both ways" {
 
 test "a leg over two islands names both, and no other" {
   islands = [
-    Island { name: "South", outline: block(-50, 200, 50, 300) },
-    Island { name: "Aside", outline: block(1, 400, 50, 500) },
-    Island { name: "North", outline: block(-50, 600, 50, 700) },
+    island(block(-50, 200, 50, 300), "South"),
+    island(block(1, 400, 50, 500), "Aside"),
+    island(block(-50, 600, 50, 700), "North"),
   ]
 
   for made in deck(Plan { ..route([(0, 0), (0, 1000)]), islands }) {
     expect made.islands_crossed.sorted() == ["North", "South"]
   }
+}
+
+test "a rate of 0 is no current" {
+  slack = Plan { ..route([(0, 0), (300, 1000)]), speed: 50 }
+  still = Plan { ..slack, current: Current { toward: 270, rate: 0 } }
+  expect wording.plain_text(still, deck(still)) == wording.plain_text(slack, deck(slack))
+}
+
+type Near = Int where -1500 <= it <= 1500
+type Spots = List<(Near, Near)> where it.size <= 8
+type Stemmed = Int where 0 <= it <= 45
+
+test "speed and current change no mark, bearing, warning or nearby line" (
+  marks: Spots,
+  rocks: Spots,
+  cay: [(Near, Near); 3],
+  toward: WholeDegrees,
+  rate: Stemmed,
+) {
+  still = Plan {
+    ..route([(0, 0), (0, 1000), (900, -400)]),
+    landmarks: marks.map(((x, y)) => mark("Mark {x} {y}", x, y)),
+    hazards: rocks.map(((x, y)) => rock("Rock", x, y, 300.0)),
+    islands: [island(shape(cay.map(((x, y)) => (x, y))))],
+  }
+
+  var running = Plan { ..still, speed: 60, current: Current { toward, rate } }
+  running.waypoints[1].leg_current = Current { toward: 359 - toward, rate: 45 - rate }
+  for index in 0..4 {
+    (before, after) = (words_on(still, index), words_on(running, index))
+    expect after.warnings == before.warnings and after.nearby == before.nearby
+    expect after.crossing == before.crossing
+    expect after.marks.map(one => (one.label, one.name, one.bearing))
+      == before.marks.map(one => (one.label, one.name, one.bearing))
+  }
+}
+
+test "a preferred landmark changes only its own waypoint's marks, and those alike both ways" (
+  marks: Spots,
+  rocks: Spots,
+  cay: [(Near, Near); 3],
+  pick: u8,
+) {
+  if marks.is_empty() { return }
+
+  // The second and fourth waypoints are one place.
+  plain = Plan {
+    ..route([(0, 0), (0, 1000), (900, -400), (0, 1000)]),
+    speed: 60,
+    current: Current { toward: 270, rate: 30 },
+    landmarks: marks.map(((x, y)) => mark("Mark {x} {y}", x, y)),
+    hazards: rocks.map(((x, y)) => rock("Rock", x, y, 300.0)),
+    islands: [island(shape(cay.map(((x, y)) => (x, y))))],
+  }
+
+  var lesson = copy plain
+  lesson.waypoints[1].preferred = Int(pick) % marks.size
+  (plain_deck, lesson_deck) = (deck(plain), deck(lesson))
+  for index, card in lesson_deck {
+    (before, after) = (wording.of(plain, plain_deck, index), wording.of(lesson, lesson_deck, index))
+    if card.to.name == "W2" {
+      expect after == Words { ..before, marks: after.marks, crossing: after.crossing }
+    } else {
+      expect after == before
+    }
+  }
+
+  (out, back) = (wording.of(lesson, lesson_deck, 0), wording.of(lesson, lesson_deck, 4))
+  expect out.marks.map(one => (one.label, one.name, one.bearing))
+    == back.marks.map(one => (one.label, one.name, one.bearing))
 }
