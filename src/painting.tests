@@ -1,11 +1,96 @@
 // Reads a sketch back, so that a test can ask what shows at a spot. Dashes count as solid lines,
 // and text as a solid box.
-import ./frame { Spot }
+import ./cards { Card }
+import ./chart
+import ./frame { Frame, Spot }
+import ./geometry { Point }
+import ./plan { Plan }
+import ./sketch
+
+// These are written out again here, so that a test notices if the sketch's own change.
+pub const land_fill = "#eadcae"
+pub const reef_fill = "#dd8377"
+pub const margin_fill = "#f3c4bd"
+pub const danger_ink = "#a01c10"
+
+// The elements are in the order that they're painted.
+pub data Painting { svg: Text, elements: List<Element> }
 
 pub data Element { tag: Text, attributes: Map<Text, Text>, text: Text }
 
-// These are in the order that they're painted.
-pub fn elements(svg: Str) -> List<Element> {
+pub fn sketch_of(trip: Plan, card: Card) -> Painting {
+  svg = sketch.draw(trip, card).into_text()
+  Painting { svg, elements: elements(svg) }
+}
+
+pub fn first_sketch(trip: Plan) -> Painting { sketch_of(trip, cards.deck(trip)[0]) }
+
+// Where each of a card's numbered hazards is nearest to its leg.
+pub fn nearest_spots(trip: Plan, card: Card) -> List<Point> {
+  card.notices.map(one => chart.closest_approach(card.leg(), trip.hazards[one.hazard].shape).to)
+}
+
+// The frame of a card that has no cautions.
+pub fn frame_of(trip: Plan, card: Card) -> Frame {
+  marks = card.check.map(sight => trip.landmarks[sight.landmark].point)
+  Frame(card.leg(), marks + nearest_spots(trip, card))
+}
+
+// The last element that paints this spot, and the colour that it gives it.
+pub fn Painting.top_at(self, spot: Spot) -> (Element, Text) {
+  for _, element in reverse @elements {
+    if element.colour_at(spot) is some(colour) { return (element, colour) }
+  }
+
+  panic("the sea is under everything")
+}
+
+// The centre of a letter, a number or a name, or none if it's left off.
+pub fn Painting.centre_of(self, label: Str) -> Spot? {
+  written = @elements.filter(one => one.text == label)
+  expect written.size <= 1
+  written.first()?.centre()
+}
+
+// Whether a solid line joins a label to its subject.
+pub fn Painting.is_joined(self, subject: Spot, label: Spot) -> Bool {
+  @elements.any(
+    one => one.lines() is [(from, to)]
+      and not one.attributes.has("stroke-dasharray")
+      and (from - subject).length() < 0.1
+      and (to - label).length() < 0.1
+  )
+}
+
+fn cross_spots(rock: Spot) -> List<Spot> {
+  [(0.0, 0.0), (-4.0, 0.0), (4.0, 0.0), (0.0, -4.0), (0.0, 4.0)].map(
+    ((x, y)) => rock + Spot { x, y }
+  )
+}
+
+// Other things are drawn in a cross's colour, so this goes by the shape of what's on top.
+pub fn Painting.shows_cross(self, rock: Spot) -> Bool {
+  cross_spots(rock).all(spot => {
+    (top, colour) = @top_at(spot)
+    colour == danger_ink
+      and top.lines().map(((from, to)) => (to - from).length().round()) == [8.0, 8.0]
+  })
+}
+
+// The letter or number whose disc is on any part of this cross.
+pub fn Painting.label_on(self, rock: Spot) -> Text? {
+  for at, one in @elements {
+    if one.number("r") == 9.0
+        and one.attributes.has("stroke")
+        and cross_spots(rock).any(spot => one.colour_at(spot) is not none) {
+      return @elements[at + 1].text
+    }
+  }
+
+  none
+}
+
+fn elements(svg: Str) -> List<Element> {
   var found = List<Element>()
   for piece in svg.replace("'", "\"").split('<') {
     (inside, text) = piece.cut('>')
@@ -20,15 +105,6 @@ pub fn elements(svg: Str) -> List<Element> {
   }
 
   found
-}
-
-// The last element that paints this spot, and the colour that it gives it.
-pub fn top_at(painted: [Element], spot: Spot) -> (Element, Text) {
-  for _, element in reverse painted {
-    if element.colour_at(spot) is some(colour) { return (element, colour) }
-  }
-
-  panic("the sea is under everything")
 }
 
 pub fn Element.number(self, name: Str) -> F64? { @attributes.get(name)?.to_float() }

@@ -1,11 +1,12 @@
-import ./painting { Element, top_at }
+// In these tests, a 1,000 m leg runs from (150, 264) up to (150, 36), so 250 m is 57 across.
+import ./painting {
+  danger_ink, first_sketch, frame_of, land_fill, margin_fill, nearest_spots, reef_fill, sketch_of,
+}
 import ./plan_file
 import ./scenery { block, hazard, island, mark, rock, route, shape }
 
-fn first_sketch(trip: Plan) -> Text { draw(trip, cards.deck(trip)[0]).into_text() }
-
 test "an island is drawn and named only if it's in the frame" {
-  drawn = first_sketch(Plan {
+  shown = first_sketch(Plan {
     ..route([(0, 0), (0, 1000)]),
     islands: [
       island(block(250, 250, 500, 500), "Near & dear"),
@@ -13,22 +14,24 @@ test "an island is drawn and named only if it's in the frame" {
     ],
   })
 
-  expect drawn.contains("M207.0 207.0L264.0 207.0L264.0 150.0L207.0 150.0Z")
-  expect drawn.count("#eadcae") == 1
-  expect drawn.contains(">Near &amp; dear<") and not drawn.contains("Far")
-  expect drawn.contains(">0.2 nm<")
+  expect shown.svg.contains("M207.0 207.0L264.0 207.0L264.0 150.0L207.0 150.0Z")
+  expect shown.svg.count(land_fill) == 1
+  expect shown.svg.contains(">Near &amp; dear<") and not shown.svg.contains("Far")
+  expect shown.svg.contains(">0.2 nm<")
 }
 
 test "a far mark is lettered at the edge, on its bearing" {
-  drawn = first_sketch(Plan { ..route([(0, 0), (0, 1000)]), landmarks: [mark("Peak", 9000, 1000)] })
-  expect drawn.contains("M150.0 36.0L280.0 36.0") and drawn.contains(">A<")
-  expect drawn.contains("M298.0 36.0L290.0 40.0L290.0 32.0Z")  // An arrowhead points on toward it.
+  shown = first_sketch(Plan { ..route([(0, 0), (0, 1000)]), landmarks: [mark("Peak", 9000, 1000)] })
+  expect shown.svg.contains("M150.0 36.0L280.0 36.0") and shown.svg.contains(">A<")
+
+  // An arrowhead points on toward it.
+  expect shown.svg.contains("M298.0 36.0L290.0 40.0L290.0 32.0Z")
 }
 
 test "a margin is drawn to scale, even if its rock is outside the frame" {
   beyond = rock("Rock", 4000, 500, 4008.0)
-  drawn = first_sketch(Plan { ..route([(0, 0), (0, 1000)]), hazards: [beyond] })
-  expect drawn.contains("r='912.1'") and drawn.contains(">1<")
+  shown = first_sketch(Plan { ..route([(0, 0), (0, 1000)]), hazards: [beyond] })
+  expect shown.svg.contains("r='912.1'") and shown.svg.contains(">1<")
 }
 
 test "a hazard's number steps aside for a mark's letter" {
@@ -38,28 +41,19 @@ test "a hazard's number steps aside for a mark's letter" {
   expect beside(rock, 150.0, [box(usual, 9.0, 9.0)]) == Spot { x: 200.0, y: 119.0 }
 }
 
-// In the tests below, a 1,000 m leg runs from (150, 264) up to (150, 36), so 250 m is 57 across.
-
-// The centre of the badge that has this label.
-fn badge_at(drawn: Str, label: Str) -> (F64, F64)? {
-  [text] = drawn.lines().filter(line => line.contains(">{label}</text>")) else return none
-  ["<text x=", x, " y=", baseline, ..] = text.split('"').list() else return none
-  (try x.to_float(), (try baseline.to_float()) - 4.0)
-}
-
 test "each mark has the letter that the card gives it, and a sight line from the turn" {
   trip = Plan {
     ..route([(0, 0), (0, 1000)]),
     landmarks: [mark("Peak", -500, 0), mark("Hut", 500, 500), mark("Mast", -250, 1000)],
   }
 
-  words = wording.of(trip, cards.deck(trip), 0)
+  words = wording.words_on(trip, 0)
   expect words.marks.map(one => "{one.label} {one.name}") == ["A Hut", "B Mast", "C Peak"]
 
-  drawn = first_sketch(trip)
+  shown = first_sketch(trip)
   for (label, x, y) in [("A", 264, 150), ("B", 93, 36), ("C", 36, 264)] {
-    expect badge_at(drawn, label) == (F64(x), F64(y))
-    expect drawn.contains("'M150.0 36.0L{x}.0 {y}.0'")
+    expect shown.centre_of(label) == Spot { x: F64(x), y: F64(y) }
+    expect shown.svg.contains("'M150.0 36.0L{x}.0 {y}.0'")
   }
 }
 
@@ -70,12 +64,12 @@ test "a preferred landmark is A on the sketch, as it is on the card" {
   }
 
   trip.waypoints[1].preferred = 0
-  words = wording.of(trip, cards.deck(trip), 0)
+  words = wording.words_on(trip, 0)
   expect words.marks.map(one => "{one.label} {one.name}") == ["A Peak", "B Mast", "C Hut"]
 
-  drawn = first_sketch(trip)
+  shown = first_sketch(trip)
   for (label, x, y) in [("A", 36, 264), ("B", 93, 36), ("C", 264, 150)] {
-    expect badge_at(drawn, label) == (F64(x), F64(y))
+    expect shown.centre_of(label) == Spot { x: F64(x), y: F64(y) }
   }
 }
 
@@ -89,26 +83,27 @@ test "each hazard has the number that the card gives it" {
     ],
   }
 
-  words = wording.of(trip, cards.deck(trip), 0)
-  drawn = first_sketch(trip)
+  words = wording.words_on(trip, 0)
+  shown = first_sketch(trip)
   for (name, label, x, y) in [
     ("Rock", "1", 207, 150),
     ("Wreck", "2", 36, 93),
     ("Shoal", "3", 264, 207),
   ] {
     expect (words.warnings + words.nearby).any(line => line.contains("{name} ({label})"))
-    expect drawn.contains("'M{x}.0 {y}.0m-4 0l8 0m-4 -4l0 8'")
-    expect badge_at(drawn, label) == (F64(x + 15 * (x - 150).sign()), F64(y))
+    expect shown.svg.contains("'M{x}.0 {y}.0m-4 0l8 0m-4 -4l0 8'")
+    expect shown.centre_of(label) == Spot { x: F64(x + 15 * (x - 150).sign()), y: F64(y) }
   }
 }
 
 test "a hazard on the track takes its number from where the leg meets it" {
-  drawn = first_sketch(Plan {
+  shown = first_sketch(Plan {
     ..route([(0, 0), (0, 1000)]),
     hazards: [hazard("Bar", shape([(-250, 750), (500, 750)]), 10.0), rock("Rock", 250, 250, 300.0)],
   })
 
-  expect badge_at(drawn, "1") == (222.0, 207.0) and badge_at(drawn, "2") == (78.0, 93.0)
+  expect shown.centre_of("1") == Spot { x: 222.0, y: 207.0 }
+  expect shown.centre_of("2") == Spot { x: 78.0, y: 93.0 }
 }
 
 test "a reef's margin is drawn as wide as a rock's, on every side" {
@@ -116,23 +111,23 @@ test "a reef's margin is drawn as wide as a rock's, on every side" {
     (block(250, 250, 500, 500), "M207.0 207.0L264.0 207.0L264.0 150.0L207.0 150.0Z"),
     (shape([(250, 250), (500, 500)]), "M207.0 207.0L264.0 150.0Z"),
   )
-  drawn = first_sketch(Plan {
+  shown = first_sketch(Plan {
     ..route([(0, 0), (0, 1000)]),
     hazards: [rock("Rock", -250, 500, 100.1), hazard("Reef", reef, 100.1)],
   })
 
   // Only half of a stroke lies outside its path. The reef comes later, so that it's drawn on top.
-  expect drawn.contains("<circle cx='93.0' cy='150.0' r='22.8' fill='#f3c4bd'/>")
+  expect shown.svg.contains("<circle cx='93.0' cy='150.0' r='22.8' fill='#f3c4bd'/>")
   (_, later) =
-    drawn.cut_text("<path d='{edge}' fill='#f3c4bd' stroke='#f3c4bd' stroke-width='45.6'/>")
+    shown.svg.cut_text("<path d='{edge}' fill='#f3c4bd' stroke='#f3c4bd' stroke-width='45.6'/>")
   expect later is some(above) and above.contains("<path d='{edge}' fill='#dd8377'")
-  expect drawn.contains(`stroke-linejoin="round"`)
+  expect shown.svg.contains(`stroke-linejoin="round"`)
 }
 
 test "the boat is at the start, and the ring is at the turn" {
-  drawn = first_sketch(route([(0, 0), (0, 1000)]))
-  expect drawn.contains("M150.0 264.0L150.0 36.0M150.0 264.0m")
-  expect drawn.contains(`<circle cx="150.0" cy="36.0" r="4.5"`)
+  shown = first_sketch(route([(0, 0), (0, 1000)]))
+  expect shown.svg.contains("M150.0 264.0L150.0 36.0M150.0 264.0m")
+  expect shown.svg.contains(`<circle cx="150.0" cy="36.0" r="4.5"`)
 }
 
 test "the frame makes room for a mark, or for the nearest part of a reef" {
@@ -143,18 +138,18 @@ test "the frame makes room for a mark, or for the nearest part of a reef" {
       hazards: [hazard("Reef", shape([(2000, 0), (1000, 500)]), 100.0)],
     },
   )
-  expect first_sketch(trip).contains("M36.0 264.0L36.0 36.0")
+  expect first_sketch(trip).svg.contains("M36.0 264.0L36.0 36.0")
 }
 
 test "the scale bar is as long as it says" {
-  drawn = first_sketch(route([(0, 0), (0, 1000)]))
-  expect drawn.contains("M8 310l0 5l84.3 0l0 -5") and drawn.contains(">0.2 nm<")
+  shown = first_sketch(route([(0, 0), (0, 1000)]))
+  expect shown.svg.contains("M8 310l0 5l84.3 0l0 -5") and shown.svg.contains(">0.2 nm<")
 }
 
 test "the north arrow's tip is toward north, whichever way the leg runs" {
   (end, tip) =
     each(((0, 1000), "284.0 303.0"), ((1000, 0), "274.0 313.0"), ((-600, -800), "290.0 321.0"))
-  expect first_sketch(route([(0, 0), end])).contains("<path d=\"M{tip}L")
+  expect first_sketch(route([(0, 0), end])).svg.contains("<path d=\"M{tip}L")
 }
 
 test "marks that are close together on the sketch each keep a letter that can be read" {
@@ -168,9 +163,9 @@ test "marks that are close together on the sketch each keep a letter that can be
       landmarks: [mark("Peak", -1300, 5600), mark("Church", 1300, 5600)],
     },
   )
-  drawn = first_sketch(trip)
-  (some(a), some(b)) = (badge_at(drawn, "A"), badge_at(drawn, "B")) else panic("both are drawn")
-  expect (a.0 - b.0).hypot(a.1 - b.1) >= 18.0
+  shown = first_sketch(trip)
+  (some(a), some(b)) = (shown.centre_of("A"), shown.centre_of("B")) else panic("both are drawn")
+  expect (a - b).length() >= 18.0
 }
 
 type Offset = Int where -900 <= it <= 900
@@ -187,37 +182,38 @@ test "every letter and number on a card is on its sketch, clear of the others" (
     hazards: rocks.map(((east, north)) => rock("Rock", east, turn + north, 400.0)),
   }
 
-  labels = wording.of(trip, cards.deck(trip), 0).marks.map(one => one.label)
+  labels = wording.words_on(trip, 0).marks.map(one => one.label)
     + List.filled_by(rocks.size, index => "{index + 1}")
-  drawn = first_sketch(trip)
-  centres = labels.filter_map(label => badge_at(drawn, label))
+  shown = first_sketch(trip)
+  centres = labels.filter_map(label => shown.centre_of(label))
   expect centres.size == labels.size
-  for index, (x, y) in centres {
-    expect Spot { x, y }.is_inside(9.0)
-    for other in centres[..index] { expect (x - other.0).hypot(y - other.1) > 17.8 }
+  for index, centre in centres {
+    expect centre.is_inside(9.0)
+    for other in centres[..index] { expect (centre - other).length() > 17.8 }
   }
 }
 
 test "a letter that makes way for another is joined to its mark, by a line beneath both" {
-  drawn = first_sketch(Plan {
+  shown = first_sketch(Plan {
     ..route([(0, 0), (0, 1000)]),
     landmarks: [mark("Red", 50, 1000), mark("Green", 50, 950)],
   })
 
-  expect badge_at(drawn, "A") == (155.7, 36.0) and badge_at(drawn, "B") == (160.0, 60.0)
-  (_, later) = drawn.cut_text("<path d='M155.7 47.4L160.0 60.0' fill='none' stroke='#14508c'/>")
+  expect shown.centre_of("A") == Spot { x: 155.7, y: 36.0 }
+  expect shown.centre_of("B") == Spot { x: 160.0, y: 60.0 }
+  (_, later) = shown.svg.cut_text("<path d='M155.7 47.4L160.0 60.0' fill='none' stroke='#14508c'/>")
   expect later is some(above) and above.contains(">A<") and above.contains(">B<")
 }
 
 test "a sketch that's full keeps its letters and its first numbers" {
-  drawn = first_sketch(Plan {
+  shown = first_sketch(Plan {
     ..route([(0, 0), (0, 1000)]),
     landmarks: [mark("Mast", 100, 900)],
     hazards: List.filled(300, rock("Rock", 100, 900, 10.0)),
   })
 
-  expect ["A", "1", "100"].all(label => badge_at(drawn, label) is not none)
-  expect badge_at(drawn, "300") is none
+  expect ["A", "1", "100"].all(label => shown.centre_of(label) is not none)
+  expect shown.centre_of("300") is none
 }
 
 test "the current's arrow points where the water goes, and the leg stays upright" {
@@ -227,14 +223,14 @@ test "the current's arrow points where the water goes, and the leg stays upright
     ((1000, 0), 270, "278.0 362.0"),
     ((1000, 0), 120, "286.5 330.3"),
   )
-  drawn =
+  shown =
     first_sketch(Plan { ..route([(0, 0), end]), speed: 60, current: Current { toward, rate: 15 } })
 
   // Only the heads count, since the shaft of a backwards arrow would also start at this spot.
-  expect drawn.lines().filter(line => line.ends_with(`fill="#0a6b5c"/>`)) is [heads]
+  expect shown.svg.lines().filter(line => line.ends_with(`fill="#0a6b5c"/>`)) is [heads]
     and heads.starts_with("<path d=\"M{tip}L")
-  expect drawn.contains(">Current 1.5 kn<")
-  expect drawn.contains("M150.0 264.0L150.0 36.0") and drawn.contains("0 0 300 366")
+  expect shown.svg.contains(">Current 1.5 kn<")
+  expect shown.svg.contains("M150.0 264.0L150.0 36.0") and shown.svg.contains("0 0 300 366")
 }
 
 test "the current's arrow has its tail upstream, and both its heads point downstream" {
@@ -250,54 +246,21 @@ test "the current's arrow has its tail upstream, and both its heads point downst
       "M278.0 328.0L282.0 336.0L274.0 336.0ZM278.0 336.0L282.0 344.0L274.0 344.0Z",
     ),
   )
-  drawn = first_sketch(Plan {
+  shown = first_sketch(Plan {
     ..route([(0, 0), (0, 1000)]),
     speed: 60,
     current: Current { toward, rate: 15 },
   })
 
-  expect drawn.contains("<path d=\"{shaft}\" fill=\"none\" stroke=\"#0a6b5c\"")
-  expect drawn.contains("<path d=\"{heads}\" fill=\"#0a6b5c\"/>")
+  expect shown.svg.contains("<path d=\"{shaft}\" fill=\"none\" stroke=\"#0a6b5c\"")
+  expect shown.svg.contains("<path d=\"{heads}\" fill=\"#0a6b5c\"/>")
 }
 
 test "a leg with no current has no arrow for one" {
   still = route([(0, 0), (0, 1000)])
   var trip = Plan { ..still, speed: 60, current: Current { toward: 270, rate: 15 } }
   trip.waypoints[0].leg_current = Current { toward: 90, rate: 0 }
-  expect first_sketch(trip) == first_sketch(still)
-}
-
-const land_fill = "#eadcae"
-const reef_fill = "#dd8377"
-const danger_ink = "#a01c10"
-
-fn painted(trip: Plan, card: Card) -> List<Element> {
-  painting.elements(draw(trip, card).into_text())
-}
-
-fn nearest_spots(trip: Plan, card: Card) -> List<Point> {
-  card.notices.map(one => nearest_spot(card, trip.hazards[one.hazard].shape))
-}
-
-// The frame of a card that has no cautions.
-fn frame_of(trip: Plan, card: Card) -> Frame {
-  marks = card.check.map(sight => trip.landmarks[sight.landmark].point)
-  Frame(card.leg(), marks + nearest_spots(trip, card))
-}
-
-fn cross_spots(rock: Spot) -> List<Spot> {
-  [(0.0, 0.0), (-4.0, 0.0), (4.0, 0.0), (0.0, -4.0), (0.0, 4.0)].map(
-    ((x, y)) => rock + Spot { x, y }
-  )
-}
-
-// Other things are drawn in a cross's colour, so this goes by the shape of what's on top.
-fn shows_cross(shown: [Element], rock: Spot) -> Bool {
-  cross_spots(rock).all(spot => {
-    (top, colour) = top_at(shown, spot)
-    colour == danger_ink
-      and top.lines().map(((from, to)) => (to - from).length().round()) == [8.0, 8.0]
-  })
+  expect first_sketch(trip).svg == first_sketch(still).svg
 }
 
 test "a cay and a wreck both show inside their reef" {
@@ -321,10 +284,10 @@ test "a cay and a wreck both show inside their reef" {
       12 35.5N 61 23.3W
     """)
   for card in cards.deck(trip) {
-    (shown, view) = (painted(trip, card), frame_of(trip, card))
-    expect top_at(shown, view.place(chart.plot(12.5905, -61.3945))).1 == land_fill
-    expect top_at(shown, view.place(chart.plot(12.5885, -61.3965))).1 == reef_fill
-    expect shows_cross(shown, view.place(trip.hazards[0].shape.corners[0]))
+    (shown, view) = (sketch_of(trip, card), frame_of(trip, card))
+    expect shown.top_at(view.place(chart.plot(12.5905, -61.3945))).1 == land_fill
+    expect shown.top_at(view.place(chart.plot(12.5885, -61.3965))).1 == reef_fill
+    expect shown.shows_cross(view.place(trip.hazards[0].shape.corners[0]))
   }
 }
 
@@ -354,11 +317,11 @@ test "land shows through reefs, and outlines and crosses show over both, in any 
 
   // With no notices there are no numbers, and the frame is the leg's own.
   card = Card { ..cards.deck(trip)[0], notices: [] }
-  (shown, view) = (painted(trip, card), Frame(card.leg(), []))
+  (shown, view) = (sketch_of(trip, card), Frame(card.leg(), []))
   for column in 1..5 {
     for row in 0..4 {
       middle = scenery.at(125 * column + 62, 125 * row + 62)
-      colour = top_at(shown, view.place(middle)).1
+      colour = shown.top_at(view.place(middle)).1
       is_land = trip.islands.any(island => island.outline.encloses(middle))
       expect (colour == land_fill) == is_land
       expect (colour == reef_fill) == (not is_land and shapes.any(one => one.encloses(middle)))
@@ -367,41 +330,15 @@ test "land shows through reefs, and outlines and crosses show over both, in any 
 
   for one in shapes {
     spots = one.corners.map(corner => view.place(corner))
-    if spots is [rock] { expect shows_cross(shown, rock) }
+    if spots is [rock] { expect shown.shows_cross(rock) }
     for at, spot in spots {
       next = spots[(at + 1) % spots.size]
       if spot == next { continue }
 
       // This is half a square along the edge, and so clear of any cross.
-      expect top_at(shown, spot + (next - spot) / (next - spot).length() * 14.0).1 == danger_ink
+      expect shown.top_at(spot + (next - spot) / (next - spot).length() * 14.0).1 == danger_ink
     }
   }
-}
-
-fn is_joined(shown: [Element], subject: Spot, label: Spot) -> Bool {
-  shown.any(
-    one => one.lines() is [(from, to)]
-      and not one.attributes.has("stroke-dasharray")
-      and (from - subject).length() < 0.1
-      and (to - label).length() < 0.1
-  )
-}
-
-fn centre_of(shown: [Element], label: Str) -> Spot? {
-  shown.first_where(one => one.text == label)?.centre()
-}
-
-// The letter or number whose disc is on any part of this cross.
-fn label_on(shown: [Element], rock: Spot) -> Text? {
-  for at, one in shown {
-    if one.number("r") == 9.0
-        and one.attributes.has("stroke")
-        and cross_spots(rock).any(spot => one.colour_at(spot) is not none) {
-      return shown[at + 1].text
-    }
-  }
-
-  none
 }
 
 test "a number leaves the next rock's cross clear, and so does a beacon's letter" {
@@ -424,15 +361,15 @@ test "a number leaves the next rock's cross clear, and so does a beacon's letter
       12 37.3N 61 23.97W
     """)
   for card in cards.deck(trip) {
-    (shown, view) = (painted(trip, card), frame_of(trip, card))
+    (shown, view) = (sketch_of(trip, card), frame_of(trip, card))
     rocks = trip.hazards.map(hazard => view.place(hazard.shape.corners[0]))
-    expect rocks.filter_map(rock => label_on(shown, rock)) == []
-    expect rocks.all(rock => shows_cross(shown, rock))
+    expect rocks.filter_map(rock => shown.label_on(rock)) == []
+    expect rocks.all(rock => shown.shows_cross(rock))
 
     inner = if card.way is :outbound { "2" } else { "3" }
     for (label, rock) in [("A", rocks[2]), (inner, rocks[0])] {
-      expect centre_of(shown, label) is some(spot)
-        and is_joined(shown, rock, spot)
+      expect shown.centre_of(label) is some(spot)
+        and shown.is_joined(rock, spot)
         and (spot - rock).length() > 18.0  // Some of the line shows between them.
     }
   }
@@ -461,11 +398,11 @@ test "every cross shows, clear of the labels, and a label that's moved is joined
   }
 
   card = cards.deck(trip)[0]
-  (shown, view) = (painted(trip, card), frame_of(trip, card))
+  (shown, view) = (sketch_of(trip, card), frame_of(trip, card))
   for hazard in trip.hazards {
     rock = view.place(hazard.shape.corners[0])
     if rock.is_inside(0.0) {
-      expect shows_cross(shown, rock) and label_on(shown, rock) is none
+      expect shown.shows_cross(rock) and shown.label_on(rock) is none
     }
   }
 
@@ -476,9 +413,9 @@ test "every cross shows, clear of the labels, and a label that's moved is joined
 
   for at, point in nearest_spots(trip, card) { labels.push(("{at + 1}", point, 19.1)) }
   for (label, point, usual_gap) in labels {
-    (subject, some(spot)) = (view.place(point), centre_of(shown, label)) else panic("it's drawn")
+    (subject, some(spot)) = (view.place(point), shown.centre_of(label)) else panic("it's drawn")
     if subject.is_inside(35.9) {
-      expect (spot - subject).length() < usual_gap or is_joined(shown, subject, spot)
+      expect (spot - subject).length() < usual_gap or shown.is_joined(subject, spot)
     }
   }
 }
@@ -493,13 +430,13 @@ test "with no room between the rocks, labels keep their places, under the crosse
   }
 
   card = Card { ..cards.deck(trip)[0], notices: [] }
-  (shown, view) = (painted(trip, card), frame_of(trip, card))
+  (shown, view) = (sketch_of(trip, card), frame_of(trip, card))
   beacon = view.place(trip.landmarks[0].point)
-  expect label_on(shown, beacon) == "A" and centre_of(shown, "Little Cay") is not none
-  expect trip.hazards.all(hazard => shows_cross(shown, view.place(hazard.shape.corners[0])))
+  expect shown.label_on(beacon) == "A" and shown.centre_of("Little Cay") is not none
+  expect trip.hazards.all(hazard => shown.shows_cross(view.place(hazard.shape.corners[0])))
 
   // A pale edge keeps the cross apart from the dark disc, even in black and white.
-  expect top_at(shown, beacon + Spot { x: 1.4, y: 4.0 }).1 == "#f3c4bd"
+  expect shown.top_at(beacon + Spot { x: 1.4, y: 4.0 }).1 == margin_fill
 }
 
 test "an island's name steps aside for a cross" {
@@ -510,7 +447,7 @@ test "an island's name steps aside for a cross" {
   }
 
   card = Card { ..cards.deck(trip)[0], notices: [] }
-  expect centre_of(painted(trip, card), "Little Cay") == Spot { x: 93.0, y: 170.0 }
+  expect sketch_of(trip, card).centre_of("Little Cay") == Spot { x: 93.0, y: 170.0 }
 }
 
 test "a rock that has only a caution is on the sketch, with its name" {
@@ -527,12 +464,12 @@ test "a rock that has only a caution is on the sketch, with its name" {
       12 35.95N 61 23.3W
     """)
   deck = cards.deck(trip)
-  (out, back) = (painted(trip, deck[0]), painted(trip, deck[1]))
-  expect shows_cross(out, Spot { x: 228.4, y: 47.4 })
-  expect centre_of(out, "Whale Rock") == Spot { x: 268.0, y: 47.4 }  // It starts 8 from the rock.
+  (out, back) = (sketch_of(trip, deck[0]), sketch_of(trip, deck[1]))
+  expect out.shows_cross(Spot { x: 228.4, y: 47.4 })
+  expect out.centre_of("Whale Rock") == Spot { x: 268.0, y: 47.4 }  // It starts 8 from the rock.
 
   // The return has no caution.
-  expect centre_of(back, "Whale Rock") is none
+  expect back.centre_of("Whale Rock") is none
 }
 
 // Each obstacle is a square, with its south-west corner, its size and whether it's land. A size of
@@ -564,8 +501,11 @@ test "a sketch takes in all that its cautions name, and names each hazard that h
   }
 
   card = cards.deck(trip)[0]
-  shown = painted(trip, card)
-  (start, end) = shown.first_where(one => one.number("stroke-width") == 2.5)?.lines().first()
+  shown = sketch_of(trip, card)
+  (start, end) = shown.elements
+      .first_where(one => one.number("stroke-width") == 2.5)
+      ?.lines()
+      .first()
     else panic("there's a track")
   var spots = Map<Text, Spot>()
   for name, (east, north) in nearest {
@@ -579,7 +519,7 @@ test "a sketch takes in all that its cautions name, and names each hazard that h
   }
 
   for at, hazard in trip.hazards {
-    written = shown.first_where(one => one.text == hazard.name)
+    written = shown.elements.first_where(one => one.text == hazard.name)
     if card.cautions.hazards.has(at) and spots.get(hazard.name) is some(spot) {
       expect spot.is_inside(35.0)
     }
@@ -615,19 +555,19 @@ test "a cautioned hazard that's too far off, or a name with no room, is left off
   )
   trip = stemming(name, north)
   card = cards.deck(trip)[0]
-  shown = painted(trip, card)
+  shown = sketch_of(trip, card)
   expect card.cautions.hazards == [0]
-  expect shows_cross(shown, Spot { x: 150.0, y: 36.0 }) == is_drawn
-  expect (centre_of(shown, name) is not none) == is_named
+  expect shown.shows_cross(Spot { x: 150.0, y: 36.0 }) == is_drawn
+  expect (shown.centre_of(name) is not none) == is_named
 }
 
 test "cautioned rocks that crowd each other keep their names apart, and off their crosses" {
   var trip = stemming("North", 2900)
   trip.hazards.push(rock("Middle", 0, 2850, 10.0))
   trip.hazards.push(rock("South", 0, 2800, 10.0))
-  shown = painted(trip, cards.deck(trip)[0])
+  shown = first_sketch(trip)
   rooms = trip.hazards.map(hazard => {
-    middle = centre_of(shown, hazard.name) else panic("there's room")
+    middle = shown.centre_of(hazard.name) else panic("there's room")
     box(middle, 3.2 * F64(hazard.name.size), 6.0)
   })
 
