@@ -1,12 +1,14 @@
-// Draws a card's sketch as SVG. Nothing depends on colour alone, so it prints in black and white.
+// Draws a card's sketch as SVG.
 import markup
 import ./cards { Card }
 import ./chart
+import ./colours
 import ./frame { Bounds, Frame, Spot }
 import ./geometry { Point, Shape }
 import ./notation
 import ./plan { Hazard, Island, Plan }
 import ./sailing { Current }
+import ./svg { arrowhead, number, path }
 import ./wording
 
 const badge_radius = 9.0
@@ -78,7 +80,7 @@ pub fn draw(plan: Plan, card: Card) -> Html {
   height = if card.current is none { 326 } else { 366 }
   """
     <svg viewBox="0 0 300 {height}" font-family="sans-serif" font-size="11" text-anchor="middle" stroke-linejoin="round" stroke-linecap="round">
-    <rect width="300" height="300" fill="#eef7fb"/>
+    <rect width="300" height="300" fill="{colours.sea}"/>
     {layers}
     {strips}
     {crosses(rocks)}
@@ -87,14 +89,6 @@ pub fn draw(plan: Plan, card: Card) -> Html {
 }
 
 fn nearest_spot(card: Card, shape: Shape) -> Point { chart.closest_approach(card.leg(), shape).to }
-
-fn number(value: F64) -> Text { value.to_fixed(1) }
-
-fn path(spots: [Spot]) -> Text {
-  var steps = spots.map(spot => "{number(spot.x)} {number(spot.y)}")
-  steps.dedup()
-  "M" + steps.join("L")
-}
 
 fn box(centre: Spot, half_width: F64, half_height: F64) -> Bounds {
   half = Spot { x: half_width, y: half_height }
@@ -111,7 +105,7 @@ fn outline(view: Frame, shape: Shape, beyond: F64) -> Text? {
 
 fn land(view: Frame, island: Island) -> Html? {
   shore = try outline(view, island.outline, 0.0)
-  "<path d='{shore}' fill='#eadcae' stroke='#7d6f42'/>"
+  "<path d='{shore}' fill='{colours.land}' stroke='{colours.shore}'/>"
 }
 
 // A stroke with round corners covers just the places that are within half its width of the shape.
@@ -120,20 +114,20 @@ fn margin(view: Frame, hazard: Hazard) -> Html? {
   edge = try outline(view, hazard.shape, width)
   if hazard.shape.corners is [rock] {
     spot = view.place(rock)
-    return "<circle cx='{number(spot.x)}' cy='{number(spot.y)}' r='{number(width)}' fill='#f3c4bd'/>"
+    return "<circle cx='{number(spot.x)}' cy='{number(spot.y)}' r='{number(width)}' fill='{colours.margin}'/>"
   }
 
-  "<path d='{edge}' fill='#f3c4bd' stroke='#f3c4bd' stroke-width='{number(2.0 * width)}'/>"
+  "<path d='{edge}' fill='{colours.margin}' stroke='{colours.margin}' stroke-width='{number(2.0 * width)}'/>"
 }
 
 fn reef_edge(view: Frame, hazard: Hazard) -> Text? {
   if hazard.shape.corners.size == 1 { none } else { outline(view, hazard.shape, 0.0) }
 }
 
-fn reef(edge: Str) -> Html { "<path d='{edge}' fill='#dd8377'/>" }
+fn reef(edge: Str) -> Html { "<path d='{edge}' fill='{colours.reef}'/>" }
 
 fn reef_outline(edge: Str) -> Html {
-  "<path d='{edge}' fill='none' stroke='#a01c10' stroke-width='1.5' stroke-dasharray='1 3'/>"
+  "<path d='{edge}' fill='none' stroke='{colours.danger}' stroke-width='1.5' stroke-dasharray='1 3'/>"
 }
 
 // It's none for a reef, or for a rock that's beyond the sketch.
@@ -148,21 +142,22 @@ fn rock_spot(view: Frame, hazard: Hazard) -> Spot? {
 fn crosses(rocks: [Spot]) -> List<Html> {
   arms = rocks.map(rock => path([rock]) + "m-4 0l8 0m-4 -4l0 8")
   edges: List<Html> =
-    arms.map(one => "<path d='{one}' fill='none' stroke='#f3c4bd' stroke-width='3'/>")
-  edges + arms.map(one => "<path d='{one}' fill='none' stroke='#a01c10' stroke-width='1.5'/>")
+    arms.map(one => "<path d='{one}' fill='none' stroke='{colours.margin}' stroke-width='3'/>")
+  edges
+    + arms.map(one => "<path d='{one}' fill='none' stroke='{colours.danger}' stroke-width='1.5'/>")
 }
 
 fn sight_line(eye: Spot, mark: Spot) -> Html {
   line = path([eye, frame.toward(eye, mark, badge_inset)])
-  "<path d='{line}' fill='none' stroke='#14508c' stroke-width='1.2' stroke-dasharray='5 4'/>"
+  "<path d='{line}' fill='none' stroke='{colours.mark}' stroke-width='1.2' stroke-dasharray='5 4'/>"
 }
 
 // A catamaran at the start, and a ring at the turn.
 fn track(start: Spot, end: Spot) -> Html {
   boat = path([start]) + "m-4 -7l0 14m8 0l0 -14m0 7l-8 0m0 3l8 0"
   """
-    <path d="{path([start, end])}{boat}" fill="none" stroke="#111" stroke-width="2.5"/>
-    <circle cx="{number(end.x)}" cy="{number(end.y)}" r="4.5" fill="#fff" stroke="#111" stroke-width="2"/>
+    <path d="{path([start, end])}{boat}" fill="none" stroke="{colours.ink}" stroke-width="2.5"/>
+    <circle cx="{number(end.x)}" cy="{number(end.y)}" r="4.5" fill="{colours.paper}" stroke="{colours.ink}" stroke-width="2"/>
     """
 }
 
@@ -181,9 +176,9 @@ fn beside(hazard: Spot, track_x: F64, taken: [Bounds]) -> Spot {
 
 fn is_free(room: Bounds, taken: [Bounds]) -> Bool { not taken.any(other => other.overlaps(room)) }
 
-table Badge | edge: Str | fill: Str | ink: Str {
-  mark      | "#14508c" | "#14508c" | "#fff"
-  hazard    | "#a01c10" | "#fff"    | "#a01c10"
+table Badge | edge: Str      | fill: Str     | ink: Str {
+  mark      | colours.mark   | colours.mark  | colours.paper
+  hazard    | colours.danger | colours.paper | colours.danger
 }
 
 fn badge_room(spot: Spot) -> Bounds { box(spot, badge_radius, badge_radius) }
@@ -249,12 +244,6 @@ fn badge(label: Str, kind: Badge, spot: Spot) -> Html {
     """
 }
 
-fn arrowhead(tip: Spot, step: Spot) -> Text {
-  base = tip - step * 8.0
-  across = Spot { x: -step.y, y: step.x } * 4.0
-  path([tip, base + across, base - across]) + "Z"
-}
-
 fn half_width_of(name: Str) -> F64 { 3.2 * F64(name.char_count()) }
 
 // The room that a name would take at each spot where it's free, moved across to fit on the sketch.
@@ -288,7 +277,7 @@ fn hazard_name(
   spots = sides_of(hazard, track_x, half_width_of(name) + 8.0, 13.0)
   room = try name_rooms(name, spots, taken)
     .first_where(one => is_free(one, rocks) and not one.overlaps(cross_room(hazard)))
-  write_name(name, "#a01c10", room, edit taken)
+  write_name(name, colours.danger, room, edit taken)
 }
 
 // Tries a few heights near the middle of what shows of the island, and is left out if none is free.
@@ -302,7 +291,7 @@ fn island_name(view: Frame, island: Island, rocks: [Bounds], edit taken: List<Bo
   spots = [0.0, 10.0, -10.0, 20.0, -20.0].map(drop => Spot { x: middle.x, y: middle.y + drop })
   free = name_rooms(island.name, spots, taken)
   room = try (free.first_where(one => is_free(one, rocks)) else free.first())
-  write_name(island.name, "#4d4220", room, edit taken)
+  write_name(island.name, colours.island_name, room, edit taken)
 }
 
 // The longest of 1, 2 or 5 times a power of ten that takes no more than a third of the sketch.
@@ -322,9 +311,9 @@ fn key(view: Frame) -> Html {
   pivot = Spot { x: 284.0, y: 313.0 }
   (tail, tip) = (pivot - view.north() * 10.0, pivot + view.north() * 10.0)
   """
-    <rect y="300" width="300" height="26" fill="#fff"/>
-    <path d="{bar}{path([tail, tip])}" fill="none" stroke="#111"/>
-    <path d="{arrowhead(tip, view.north())}" fill="#111"/>
+    <rect y="300" width="300" height="26" fill="{colours.paper}"/>
+    <path d="{bar}{path([tail, tip])}" fill="none" stroke="{colours.ink}"/>
+    <path d="{arrowhead(tip, view.north())}" fill="{colours.ink}"/>
     <text x="{number(length + 14.0)}" y="317" text-anchor="start">{miles}</text>
     <text x="268" y="317" text-anchor="end">True north</text>
     """
@@ -336,9 +325,9 @@ fn current_key(view: Frame, current: Current) -> Html {
   pivot = Spot { x: 278.0, y: 345.0 }
   (tail, tip) = (pivot - step * 17.0, pivot + step * 17.0)
   """
-    <rect y="326" width="300" height="40" fill="#fff"/>
-    <path d="{path([tail, tip - step * 8.0])}" fill="none" stroke="#0a6b5c" stroke-width="2.5"/>
-    <path d="{arrowhead(tip, step)}{arrowhead(tip - step * 8.0, step)}" fill="#0a6b5c"/>
-    <text x="254" y="349" text-anchor="end" font-weight="bold" fill="#0a6b5c">Current {notation.knots(sailing.knots(current.rate))}</text>
+    <rect y="326" width="300" height="40" fill="{colours.paper}"/>
+    <path d="{path([tail, tip - step * 8.0])}" fill="none" stroke="{colours.current}" stroke-width="2.5"/>
+    <path d="{arrowhead(tip, step)}{arrowhead(tip - step * 8.0, step)}" fill="{colours.current}"/>
+    <text x="254" y="349" text-anchor="end" font-weight="bold" fill="{colours.current}">Current {notation.knots(sailing.knots(current.rate))}</text>
     """
 }
