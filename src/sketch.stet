@@ -5,9 +5,8 @@ import ./chart
 import ./colours
 import ./frame { Bounds, Frame, Spot }
 import ./geometry { Point, Shape }
-import ./notation
 import ./plan { Hazard, Island, Plan }
-import ./sailing { Current }
+import ./strips
 import ./svg { arrowhead, number, path }
 import ./wording
 
@@ -75,14 +74,11 @@ pub fn draw(plan: Plan, card: Card) -> Html {
     if island_name(view, island, labels.crosses, edit taken) is some(name) { layers.push(name) }
   }
 
-  var strips: List<Html> = [key(view)]
-  if card.current is some(current) { strips.push(current_key(view, current)) }
-  height = if card.current is none { 326 } else { 366 }
   """
-    <svg viewBox="0 0 300 {height}" font-family="sans-serif" font-size="11" text-anchor="middle" stroke-linejoin="round" stroke-linecap="round">
-    <rect width="300" height="300" fill="{colours.sea}"/>
+    <svg viewBox="0 0 {frame.side} {strips.bottom(card.current)}" font-family="sans-serif" font-size="11" text-anchor="middle" stroke-linejoin="round" stroke-linecap="round">
+    <rect width="{frame.side}" height="{frame.side}" fill="{colours.sea}"/>
     {layers}
-    {strips}
+    {strips.draw(view, card.current)}
     {crosses(rocks)}
     </svg>
     """
@@ -292,42 +288,4 @@ fn island_name(view: Frame, island: Island, rocks: [Bounds], edit taken: List<Bo
   free = name_rooms(island.name, spots, taken)
   room = try (free.first_where(one => is_free(one, rocks)) else free.first())
   write_name(island.name, colours.island_name, room, edit taken)
-}
-
-// The longest of 1, 2 or 5 times a power of ten that takes no more than a third of the sketch.
-fn scale_bar(view: Frame) -> (Text, F64) {
-  mile = view.scaled(chart.metres_per_mile)
-  most = frame.side / 3.0 / mile
-  power = most.log10().floor().to_int() else panic("a leg has a length")
-  digit = [5, 2].first_where(choice => F64.from_decimal(choice, power) <= most) else 1
-  miles = F64.from_decimal(digit, power)
-  ("{miles.without_exponent()} nm", miles * mile)
-}
-
-// The strip below the sketch, with its scale and a north arrow.
-fn key(view: Frame) -> Html {
-  (miles, length) = scale_bar(view)
-  bar = "M8 310l0 5l{number(length)} 0l0 -5"
-  pivot = Spot { x: 284.0, y: 313.0 }
-  (tail, tip) = (pivot - view.north() * 10.0, pivot + view.north() * 10.0)
-  """
-    <rect y="300" width="300" height="26" fill="{colours.paper}"/>
-    <path d="{bar}{path([tail, tip])}" fill="none" stroke="{colours.ink}"/>
-    <path d="{arrowhead(tip, view.north())}" fill="{colours.ink}"/>
-    <text x="{number(length + 14.0)}" y="317" text-anchor="start">{miles}</text>
-    <text x="268" y="317" text-anchor="end">True north</text>
-    """
-}
-
-// A second strip, where the current's arrow can't cover a hazard. It's turned with the sketch.
-fn current_key(view: Frame, current: Current) -> Html {
-  step = view.step_toward(F64(current.toward))
-  pivot = Spot { x: 278.0, y: 345.0 }
-  (tail, tip) = (pivot - step * 17.0, pivot + step * 17.0)
-  """
-    <rect y="326" width="300" height="40" fill="{colours.paper}"/>
-    <path d="{path([tail, tip - step * 8.0])}" fill="none" stroke="{colours.current}" stroke-width="2.5"/>
-    <path d="{arrowhead(tip, step)}{arrowhead(tip - step * 8.0, step)}" fill="{colours.current}"/>
-    <text x="254" y="349" text-anchor="end" font-weight="bold" fill="{colours.current}">Current {notation.knots(sailing.knots(current.rate))}</text>
-    """
 }
