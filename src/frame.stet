@@ -34,6 +34,11 @@ pub fn Bounds.around(spots: [Spot]) -> Bounds {
   Bounds { low, high }
 }
 
+pub fn Bounds.box(centre: Spot, half_width: F64, half_height: F64) -> Bounds {
+  half = Spot { x: half_width, y: half_height }
+  Bounds { low: centre - half, high: centre + half }
+}
+
 pub fn Bounds.centre(self) -> Spot { (@low + @high) / 2.0 }
 
 pub fn Bounds.overlaps(self, other: Bounds) -> Bool {

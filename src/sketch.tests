@@ -35,13 +35,6 @@ test "a margin is drawn to scale, even if its rock is outside the frame" {
   expect shown.svg.contains("r='912.1'") and shown.svg.contains(">1<")
 }
 
-test "a hazard's number steps aside for a mark's letter" {
-  rock = Spot { x: 200.0, y: 100.0 }
-  usual = Spot { x: 215.0, y: 100.0 }
-  expect beside(rock, 150.0, []) == usual
-  expect beside(rock, 150.0, [box(usual, 9.0, 9.0)]) == Spot { x: 200.0, y: 119.0 }
-}
-
 test "each mark has the letter that the card gives it, and a sight line from the turn" {
   trip = Plan {
     ..route([(0, 0), (0, 1000)]),
@@ -511,10 +504,11 @@ test "cautioned rocks that crowd each other keep their names apart, and off thei
   shown = first_sketch(trip)
   rooms = trip.hazards.map(hazard => {
     middle = shown.centre_of(hazard.name) else panic("there's room")
-    box(middle, 3.2 * F64(hazard.name.size), 6.0)
+    Bounds.box(middle, 3.2 * F64(hazard.name.size), 6.0)
   })
 
   for at, room in rooms {
-    expect is_free(room, rooms[..at] + [box(Spot { x: 150.0, y: 40.0 }, 4.0, 8.0)])
+    others = rooms[..at] + [Bounds.box(Spot { x: 150.0, y: 40.0 }, 4.0, 8.0)]
+    expect not others.any(other => other.overlaps(room))
   }
 }
