@@ -11,41 +11,25 @@ import ./strips
 import ./svg { number, path }
 import ./wording
 
+// What a card speaks of, and so what its sketch has to take in. An island or a hazard counts by its
+// nearest spot.
+type Subjects {
+  marks: List<Point>,
+  numbered: List<Point>,       // These hazards have a warning or a Nearby line.
+  named: List<(Size, Point)>,  // These have only a caution. Each has its index in the plan.
+  shores: List<Point>,         // These islands have a caution.
+}
+
 pub fn draw(plan: Plan, card: Card) -> Html {
-  marks = card.check.map(sight => plan.landmarks[sight.landmark].point)
-  dangers = card.notices.map(notice => nearest_spot(card, plan.hazards[notice.hazard].shape))
-  shores = card.cautions.islands.map(at => nearest_spot(card, plan.islands[at].outline))
-
-  // These have a caution and no Nearby line, so they go by their names.
-  unnumbered = card.cautions.hazards
-    .filter(at => not card.notices.any(notice => notice.hazard == at))
-    .map(at => (at, nearest_spot(card, plan.hazards[at].shape)))
-  view = Frame(card.leg(), marks + dangers + shores + unnumbered.map(((_, point)) => point))
-  (start, end) = (view.place(card.from.point), view.place(card.to.point))
-
-  reefs = plan.hazards.filter_map(hazard => reef_edge(view, hazard))
+  subjects = Subjects(plan, card)
+  view = Frame(card.leg(), subjects.points())
+  (start, turn) = (view.place(card.from.point), view.place(card.to.point))
   rocks = plan.hazards.filter_map(hazard => rock_spot(view, hazard))
 
-  // Each kind is painted over all of the kind before, so that the plan's order hides nothing.
-  var layers = plan.hazards.filter_map(hazard => margin(view, hazard))
-  layers.append(reefs.map(edge => reef(edge)))
-  layers.append(plan.islands.filter_map(island => land(view, island)))
-  layers.append(reefs.map(edge => reef_outline(edge)))
-  layers.append(marks.map(mark => sight_line(end, view.place(mark))))
-  layers.push(track(start, end))
-
-  var placed = Labels(start, end, rocks)
-  for at, mark in marks { placed.add_letter(wording.mark_labels[at], view.place(mark)) }
-  for at, point in dangers { placed.add_number("{at + 1}", view.place(point)) }
-  for (at, point) in unnumbered {
-    placed.add_hazard_name(plan.hazards[at].name, view.place(point))
-  }
-
-  for island in plan.islands {
-    placed.add_island_name(island.name, island.outline.corners.map(corner => view.place(corner)))
-  }
-
-  layers += placed.layers()
+  var layers = land_and_hazards(view, plan)
+  layers.append(subjects.marks.map(mark => sight_line(turn, view.place(mark))))
+  layers.push(track(start, turn))
+  layers.append(with_every_label(Labels(start, turn, rocks), view, plan, subjects).layers())
   """
     <svg viewBox="0 0 {frame.side} {strips.bottom(card.current)}" font-family="sans-serif" font-size="11" text-anchor="middle" stroke-linejoin="round" stroke-linecap="round">
     <rect width="{frame.side}" height="{frame.side}" fill="{colours.sea}"/>
@@ -56,7 +40,47 @@ pub fn draw(plan: Plan, card: Card) -> Html {
     """
 }
 
+fn Subjects.new(plan: Plan, card: Card) -> Subjects {
+  Subjects {
+    marks: card.check.map(sight => plan.landmarks[sight.landmark].point),
+    numbered: card.notices.map(notice => nearest_spot(card, plan.hazards[notice.hazard].shape)),
+    named: card.cautions.hazards
+      .filter(at => not card.notices.any(notice => notice.hazard == at))
+      .map(at => (at, nearest_spot(card, plan.hazards[at].shape))),
+    shores: card.cautions.islands.map(at => nearest_spot(card, plan.islands[at].outline)),
+  }
+}
+
+fn Subjects.points(self) -> List<Point> {
+  @marks + @numbered + @shores + @named.map(((_, point)) => point)
+}
+
 fn nearest_spot(card: Card, shape: Shape) -> Point { chart.closest_approach(card.leg(), shape).to }
+
+// Each kind is painted over all of the kind before, so that the plan's order hides nothing.
+fn land_and_hazards(view: Frame, plan: Plan) -> List<Html> {
+  reefs = plan.hazards.filter_map(hazard => reef_edge(view, hazard))
+  var layers = plan.hazards.filter_map(hazard => margin(view, hazard))
+  layers.append(reefs.map(edge => reef(edge)))
+  layers.append(plan.islands.filter_map(island => land(view, island)))
+  layers.append(reefs.map(edge => reef_outline(edge)))
+  layers
+}
+
+// Letters have the first choice of room, and islands' names have the last.
+fn with_every_label(take placed: Labels, view: Frame, plan: Plan, subjects: Subjects) -> Labels {
+  for at, mark in subjects.marks { placed.add_letter(wording.mark_labels[at], view.place(mark)) }
+  for at, point in subjects.numbered { placed.add_number("{at + 1}", view.place(point)) }
+  for (at, point) in subjects.named {
+    placed.add_hazard_name(plan.hazards[at].name, view.place(point))
+  }
+
+  for island in plan.islands {
+    placed.add_island_name(island.name, island.outline.corners.map(corner => view.place(corner)))
+  }
+
+  placed
+}
 
 // The shape as a closed path, or none if it's more than `beyond` outside the sketch.
 fn outline(view: Frame, shape: Shape, beyond: F64) -> Text? {
@@ -116,10 +140,10 @@ fn sight_line(eye: Spot, mark: Spot) -> Html {
 }
 
 // A catamaran at the start, and a ring at the turn.
-fn track(start: Spot, end: Spot) -> Html {
+fn track(start: Spot, turn: Spot) -> Html {
   boat = path([start]) + "m-4 -7l0 14m8 0l0 -14m0 7l-8 0m0 3l8 0"
   """
-    <path d="{path([start, end])}{boat}" fill="none" stroke="{colours.ink}" stroke-width="2.5"/>
-    <circle cx="{number(end.x)}" cy="{number(end.y)}" r="4.5" fill="{colours.paper}" stroke="{colours.ink}" stroke-width="2"/>
+    <path d="{path([start, turn])}{boat}" fill="none" stroke="{colours.ink}" stroke-width="2.5"/>
+    <circle cx="{number(turn.x)}" cy="{number(turn.y)}" r="4.5" fill="{colours.paper}" stroke="{colours.ink}" stroke-width="2"/>
     """
 }
