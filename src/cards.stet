@@ -112,10 +112,7 @@ spec fn warns_of_every_danger(plan: Plan, made: Card) -> Bool {
       hazards.warns_of(made.notices, index)
     }
   })
-    and (every notice in made.notices {
-      hazards.gives_every_side(plan.hazards, made.leg(), notice)
-        and hazards.comes_in_time(plan.hazards, made.leg(), notice)
-    })
+    and (every notice in made.notices { hazards.is_sound_notice(plan.hazards, made.leg(), notice) })
     and (every island in plan.islands {
       if island.outline.touches(made.leg()) { made.islands_crossed.has(island.name) }
     })

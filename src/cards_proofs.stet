@@ -43,7 +43,7 @@ pub proof fn no_margin_in_the_triangle_goes_unnamed(
   spec reach = chart.reach_around(hazard.shape, hazard.margin)
 
   require index < plan.hazards.size, is_sound(plan, made)
-  require hazard.margin >= 0.0, chart.reach_around(hazard.shape, hazard.margin) returns _
+  require hazards.has_reach(hazard)
   require may_come_within(made, reach, hazard.shape, corner, mix)
 
   claim hazards.warns_of(made.notices, index) or made.cautions.hazards.has(index)

@@ -2,7 +2,7 @@
 import ./chart
 import ./geometry { Point, Reach, Segment, Shape, Triangle }
 import ./hazards
-import ./plan { Hazard, Plan }
+import ./plan { Plan }
 
 // These are indexes into the plan's lists, in order. What has a warning on the leg is left out.
 pub data Cautions { islands: List<Size> = [], hazards: List<Size> = [] }
@@ -19,7 +19,7 @@ pub spec fn names_all_at_risk(
     }
   })
     and (every index, hazard in plan.hazards {
-      has_reach(hazard)
+      hazards.has_reach(hazard)
         and if is_at_risk(
           hazard.shape,
           chart.reach_around(hazard.shape, hazard.margin),
@@ -37,14 +37,9 @@ pub spec fn repeats_no_warning(plan: Plan, leg: Segment, found: Cautions) -> Boo
   })
     and (every index in found.hazards {
       plan.hazards.get(index) is some(hazard)
-        and has_reach(hazard)
+        and hazards.has_reach(hazard)
         and not hazards.comes_within(leg, hazard, hazard.margin)
     })
-}
-
-// The prover can't follow the chart's trigonometry far enough to see that it never panics.
-spec fn has_reach(hazard: Hazard) -> Bool {
-  hazard.margin >= 0.0 and chart.reach_around(hazard.shape, hazard.margin) returns _
 }
 
 pub fn about(plan: Plan, leg: Segment, slack_end: Point?) -> Cautions {
