@@ -15,9 +15,11 @@ const late_metres = 100.0
 // Where a margin begins is rounded down to a multiple of this.
 const watch_step = 50
 
-// Where a leg is closest to a hazard, in metres, and how the hazard lies from the bow there. One
-// that's on the track is 0 m off and dead ahead, where the leg first meets it.
-pub data Approach { along: Int, off: Int, from_bow: Angle }
+// A hazard that's off the track is so many metres away, at an angle from the leg's direction.
+pub type Placement = on_the_track | off_the_track(metres: Int, from_ahead: Angle)
+
+// How many metres along the leg a hazard is closest, or is first met if it's on the track.
+pub data Approach { along: Int, placement: Placement }
 
 // Where a hazard is closest on one beam, in metres.
 pub data Beam { side: Side, along: Int, off: Int }
@@ -64,17 +66,17 @@ pub fn comes_within(leg: Segment, hazard: Hazard, metres: F64) -> Bool {
 }
 
 fn approach(leg: Segment, hazard: Hazard) -> Approach {
-  claim if hazard.shape.touches(leg) { result.off == 0 }
+  claim if hazard.shape.touches(leg) { result.placement is :on_the_track }
 
   if chart.first_meeting(leg, hazard.shape) is some(place) {
-    return Approach { along: metres_to(leg, place), off: 0, from_bow: 0 }
+    return Approach { along: metres_to(leg, place), placement: :on_the_track }
   }
 
   gap = chart.closest_approach(leg, hazard.shape)
+  from_ahead = compass.turn(chart.direction(leg), chart.direction(gap))
   Approach {
     along: metres_to(leg, gap.from),
-    off: chart.whole_metres(gap),
-    from_bow: compass.turn(chart.direction(leg), chart.direction(gap)),
+    placement: :off_the_track(chart.whole_metres(gap), from_ahead),
   }
 }
 

@@ -46,19 +46,24 @@ test "warnings come first, and hazards change sides on the way back" {
     Notice {
       hazard: 1,
       is_warning: true,
-      approach: Approach { along: 501, off: 50, from_bow: -9000 },
+      approach: Approach { along: 501, placement: :off_the_track(50, -9000) },
       beams: [Beam { side: :port, along: 501, off: 50 }],
     },
-    Notice { hazard: 2, is_warning: true, approach: Approach { along: 1002, off: 0, from_bow: 0 } },
+    Notice {
+      hazard: 2,
+      is_warning: true,
+      approach: Approach { along: 1002, placement: :on_the_track },
+    },
     Notice {
       hazard: 0,
       is_warning: false,
-      approach: Approach { along: 1503, off: 200, from_bow: 9000 },
+      approach: Approach { along: 1503, placement: :off_the_track(200, 9000) },
     },
   ]
   back = notices(dangers, northward().reversed())
   expect back.map(notice => notice.hazard) == [2, 1, 0]
-  expect back.map(notice => notice.approach.from_bow) == [0, 9000, -9000]
+  expect back.map(notice => notice.approach.placement)
+    == [:on_the_track, :off_the_track(50, 9000), :off_the_track(200, -9000)]
 }
 
 test "notes come in sailing order" {

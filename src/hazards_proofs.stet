@@ -22,7 +22,7 @@ pub spec fn is_sound_notice(hazards: [Hazard], leg: Segment, notice: Notice) -> 
 
 // Rule 7. A hazard that's on the track needs no side.
 pub spec fn has_every_beam(leg: Segment, hazard: Hazard, notice: Notice) -> Bool {
-  notice.approach.off == 0
+  notice.approach.placement is :on_the_track
     or (not hazard.shape.touches(leg)
       and has_beam_if_abeam(leg, hazard, :port, notice.beams)
       and has_beam_if_abeam(leg, hazard, :starboard, notice.beams))
@@ -99,7 +99,7 @@ pub proof fn passing_abeam_is_found(
 ) {
   spec reach = chart.reach_around(hazard.shape, hazard.margin)
 
-  require notice.approach.off != 0, has_every_beam(leg, hazard, notice)
+  require notice.approach.placement is not :on_the_track, has_every_beam(leg, hazard, notice)
   require 0 <= corner < hazard.shape.corners.size, places.steps > 0, places.are_on_both()
   require places.are_abeam(side, leg, hazard.shape.edge(corner))
   require places.are_within(reach, leg, hazard.shape.edge(corner))

@@ -146,17 +146,17 @@ fn watch(metres: Int) -> Text {
 
 // Where the hazard is closest, and then each other side that it's abeam on.
 fn passing(card: Card, notice: Notice) -> Text {
-  claim if notice.approach.off == 0 { result.starts_with("is on the track") }
-  claim if notice.approach.off != 0 {
+  claim if notice.approach.placement is :on_the_track { result.starts_with("is on the track") }
+  claim if notice.approach.placement is not :on_the_track {
     every beam in notice.beams { result.contains(beam.side.name) }
   }
 
-  approach = notice.approach
-  when = when_passed(card, approach.along)
-  if approach.off == 0 { return "is on the track {when}." }
+  when = when_passed(card, notice.approach.along)
+  :off_the_track(metres, from_ahead) =
+    notice.approach.placement else return "is on the track {when}."
 
-  look = by_eye(approach.from_bow)
-  var text = "is {notation.distance(F64(approach.off))} {look} {when}."
+  look = by_eye(from_ahead)
+  var text = "is {notation.distance(F64(metres))} {look} {when}."
   for beam in notice.beams {
     if not look.contains(beam.side.name) { text.add(also_abeam(card, beam)) }
   }
