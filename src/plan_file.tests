@@ -81,6 +81,25 @@ test "a mistake is refused, with its line" {
   expect read(route + text) fails Mistake { line, message }
 }
 
+test "of two mistakes, the one that's checked first is reported, even if it's on a later line" {
+  (text, line, message) = each(
+    // Every line is read before any entry is.
+    ("speed fast\nhazzard Rock", 7, "didn't expect 'hazzard' here"),
+    ("waypoint C\n86 0\ntitle \u{1b}", 7, "latitude can't be over 85°, or longitude over 180°"),
+    ("  hazard", 6, "'hazard' needs something after it"),
+    // Within an entry, the order depends on its kind.
+    ("waypoint C\nleg current x", 6, "C needs exactly one position below it"),
+    ("landmark Mast\noverlooks x", 7, "expected a distance such as 150m or 0.2nm"),
+    ("landmark Mast\nrange x", 6, "Mast needs exactly one position below it"),
+    ("hazard Rock\nmargin x", 6, "Rock needs a position below it"),
+    // Currents are checked after every entry is read, and each `prefer` after those.
+    ("current 270 1kn\nisland Cay", 7, "Cay needs at least three positions below it"),
+    ("leg current 270 1kn\ncurrent 270 1kn", 6, "there's no leg after the last waypoint"),
+    ("prefer A\nprefer A\nleg current 270 1kn", 8, "there's no leg after the last waypoint"),
+  )
+  expect read(route + text) fails Mistake { line, message }
+}
+
 test "a comment can't swallow a hazard that was pasted in with other line endings" {
   pasted = "# Rocks\nhazard Rock\nmargin 50m\n12.65 -61.4\n".replace("\n", each("\r", "\u{2028}"))
   expect read(route + pasted) fails Mistake {
