@@ -190,45 +190,48 @@ fn point_at(line: Segment, progress: Int) -> Point {
 
 fn nearest_point(line: Segment, point: Point) -> Point { point_at(line, line.progress(point)) }
 
-// The path's ends are snapped to the grid, so its own length would break a tie by chance.
-data Way { path: Segment, squared_gap: Int }
+// The path from a line to a shape, and the square of its exact length. The path's ends are snapped
+// to the grid, so its own length would break a tie by chance.
+data Gap { path: Segment, squared_length: Int }
 
-// The shortest ways from a line to each corner of a shape, and from each of its ends to each edge.
-fn ways_to(line: Segment, shape: Shape) -> List<Way> {
-  var ways = List<Way>()
+// The shortest paths from a line to each corner of a shape, and from each of its ends to each edge.
+fn gaps_to(line: Segment, shape: Shape) -> List<Gap> {
+  var gaps = List<Gap>()
   for at, corner in shape.corners {
-    ways.push(Way {
+    gaps.push(Gap {
       path: Segment { from: nearest_point(line, corner), to: corner },
-      squared_gap: line.squared_gap(corner),
+      squared_length: line.squared_gap(corner),
     })
 
     edge = shape.edge(at)
     for end in [line.from, line.to] {
-      ways.push(Way {
+      gaps.push(Gap {
         path: Segment { from: end, to: nearest_point(edge, end) },
-        squared_gap: edge.squared_gap(end),
+        squared_length: edge.squared_gap(end),
       })
     }
   }
 
-  ways
+  gaps
 }
 
-// The shortest way from a line to a shape that it doesn't touch, and the earliest of equals.
+// The shortest path from a line to a shape's outline, and the earliest of equals. From a spot
+// that's inside the shape, it leads out to the outline. It doesn't look for crossings, so if the
+// line crosses an edge, this is still the shortest path to a corner or from an end of the line.
 pub fn closest_approach(line: Segment, shape: Shape) -> Segment {
-  ways_to(line, shape).min_by(way => (way.squared_gap, line.progress(way.path.from)))?.path
+  gaps_to(line, shape).min_by(gap => (gap.squared_length, line.progress(gap.path.from)))?.path
     else panic("a shape has a corner")
 }
 
-// Where a line first meets a shape. A gap that rounds to 0 m counts, since it may come from
-// plotting alone.
-pub fn first_meeting(line: Segment, shape: Shape) -> Point? {
+// Where a line first touches a shape, or misses it by a gap that rounds to 0 m, since that may come
+// from plotting alone.
+pub fn first_touch_or_near_miss(line: Segment, shape: Shape) -> Point? {
   claim if shape.touches(line) { result is not none }
 
-  near = F64(reach_around(shape, 0.5))  // This only saves measuring every way in metres.
-  var places = ways_to(line, shape)
-    .filter(way => units_long(way.path) <= near and whole_metres(way.path) == 0)
-    .map(way => way.path.from)
+  near = F64(reach_around(shape, 0.5))  // This only saves measuring every gap in metres.
+  var places = gaps_to(line, shape)
+    .filter(gap => units_long(gap.path) <= near and whole_metres(gap.path) == 0)
+    .map(gap => gap.path.from)
   if shape.first_touch(line) is some(progress) { places.push(point_at(line, progress)) }
   places.min_by(place => line.progress(place))
 }
@@ -257,8 +260,8 @@ pub fn clear_stretch(line: Segment, shape: Shape, reach: Reach) -> Segment {
   first_stretch(line, clear)
 }
 
-// The way from a line, square to it, to a place that's abeam.
-pub fn way_abeam(line: Segment, side: Side, spot: Offset) -> Segment {
+// The path from a line, square to it, to a place that's abeam.
+pub fn gap_abeam(line: Segment, side: Side, spot: Offset) -> Segment {
   squared_length = F64(geometry.squared_distance(line.from, line.to))
   (east, north) = (F64(line.to.x - line.from.x), F64(line.to.y - line.from.y))
   along = F64(spot.along) / squared_length

@@ -106,6 +106,19 @@ test "the closest approach may be to a corner or to the middle of an edge" {
   expect closest_approach(leg, ahead) == Segment { from: leg.to, to: Point { x: 0, y: 130 } }
 }
 
+test "the closest approach is to the outline from inside it, and doesn't find a crossing" {
+  cay = Shape {
+    corners: [Point { x: -50, y: -10 }, Point { x: 50, y: -10 }, Point { x: 0, y: 90 }],
+  }
+
+  inland = Point { x: 0, y: 0 }
+  expect closest_approach(Segment { from: inland, to: inland }, cay).to == Point { x: 0, y: -10 }
+
+  leg = Segment { from: Point { x: 0, y: 0 }, to: Point { x: 0, y: 100 } }
+  bar = Shape { corners: [Point { x: -20, y: 50 }, Point { x: 30, y: 50 }] }
+  expect closest_approach(leg, bar).to == bar.corners[0]
+}
+
 type Stride = Int where -999 <= it <= 999
 type Strides = Int where -3 <= it <= 12
 

@@ -68,7 +68,7 @@ pub fn comes_within(leg: Segment, hazard: Hazard, metres: F64) -> Bool {
 fn approach(leg: Segment, hazard: Hazard) -> Approach {
   claim if hazard.shape.touches(leg) { result.placement is :on_the_track }
 
-  if chart.first_meeting(leg, hazard.shape) is some(place) {
+  if chart.first_touch_or_near_miss(leg, hazard.shape) is some(place) {
     return Approach { along: metres_to(leg, place), placement: :on_the_track }
   }
 
@@ -92,7 +92,7 @@ fn beams(leg: Segment, hazard: Hazard) -> List<Beam> {
   var found = List<Beam>()
   for side in Side.all {
     spot = hazard.shape.closest_abeam(leg, side, reach) else continue
-    gap = chart.way_abeam(leg, side, spot)
+    gap = chart.gap_abeam(leg, side, spot)
     found.push(Beam { side, along: metres_to(leg, gap.from), off: chart.whole_metres(gap) })
   }
 

@@ -126,7 +126,7 @@ pub fn read_knots(text: Str) -> Size? {
   Size.of(try ((try read_unsigned(number)) * 10.0).round().to_int())
 }
 
-pub fn knots(speed: F64) -> Text { "{speed.to_fixed(1)} kn" }
+pub fn speed(knots: F64) -> Text { "{knots.to_fixed(1)} kn" }
 
 pub fn duration(minutes: F64) -> Text {
   whole = max(minutes.round().to_int() else panic("a leg takes a finite time"), 1)

@@ -155,7 +155,7 @@ test read_knots {
 }
 
 test "every tenth of a knot reads back as it's written" {
-  for tenths in 0..=300 { expect read_knots(knots(F64(tenths) / 10.0)) == tenths }
+  for tenths in 0..=300 { expect read_knots(speed(F64(tenths) / 10.0)) == tenths }
 }
 
 test duration {

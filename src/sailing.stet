@@ -10,7 +10,9 @@ pub type Rate = Size
 // The water goes toward this true direction.
 pub data Current { toward: WholeDegrees, rate: Rate }
 
-pub fn knots(tenths: Int) -> F64 { F64(tenths) / 10.0 }
+fn to_knots(tenths: Int) -> F64 { F64(tenths) / 10.0 }
+
+pub fn Current.knots(self) -> F64 { to_knots(@rate) }
 
 // The boat can hold any leg in such a current, and still make a quarter of its speed.
 pub fn Current.can_be_stemmed_at(self, speed: Speed) -> Bool { 4 * @rate <= 3 * speed }
@@ -28,15 +30,16 @@ pub fn run(leg: Segment, speed: Speed, current: Current?) -> Run {
 
   track = chart.degrees(leg)
   (to_starboard, ahead) = if current is some(water) { water.parts(track) } else { (0.0, 0.0) }
-  aim_off = (-to_starboard / knots(speed)).asin()
-  ground_knots = knots(speed) * aim_off.cos() + ahead
+  aim_off = (-to_starboard / to_knots(speed)).asin()
+  ground_knots = to_knots(speed) * aim_off.cos() + ahead
   heading = track + aim_off.to_degrees()
   hours = chart.metres(leg) / chart.metres_per_mile / ground_knots
+  through_water = to_knots(speed) * hours * chart.metres_per_mile
   Run {
     heading: compass.direction_of(heading),
     ground_knots,
     minutes: 60.0 * hours,
-    slack_end: chart.destination(leg.from, heading, knots(speed) * hours * chart.metres_per_mile),
+    slack_end: chart.destination(leg.from, heading, through_water),
   }
 }
 
@@ -46,5 +49,5 @@ fn Current.parts(self, track: F64) -> (F64, F64) {
 
   // A float's sine of 180° isn't quite 0, and would tip a heading that's rounded down.
   across = if angle % 180.0 == 0.0 { 0.0 } else { angle.to_radians().sin() }
-  (knots(@rate) * across, knots(@rate) * angle.to_radians().cos())
+  (@knots() * across, @knots() * angle.to_radians().cos())
 }

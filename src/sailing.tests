@@ -4,7 +4,7 @@ type Metres = Int where -20_000 <= it <= 20_000
 type Share = Int where 0 <= it <= 75
 
 fn velocity(degrees: F64, tenths: Int) -> (F64, F64) {
-  (knots(tenths) * degrees.to_radians().sin(), knots(tenths) * degrees.to_radians().cos())
+  (to_knots(tenths) * degrees.to_radians().sin(), to_knots(tenths) * degrees.to_radians().cos())
 }
 
 test "the heading and the current together take the boat to the waypoint, on time" (
@@ -22,7 +22,7 @@ test "the heading and the current together take the boat to the waypoint, on tim
   (east, north) = (boat.0 + water.0, boat.1 + water.1)
 
   // The heading is rounded to a hundredth of a degree, which is 1 part in 5,700.
-  slack = knots(speed) / 5_700.0
+  slack = to_knots(speed) / 5_700.0
   needed = chart.metres(leg) / 1852.0 / (made.minutes / 60.0)
   length = F64(end.0).hypot(F64(end.1))
   expect (east - needed * F64(end.0) / length).hypot(north - needed * F64(end.1) / length) < slack

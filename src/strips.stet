@@ -53,7 +53,7 @@ fn current_key(view: Frame, current: Current) -> Html {
   step = view.step_toward(F64(current.toward))
   pivot = Spot { x: side - 22.0, y: current_top + 19.0 }
   (tail, tip) = (pivot - step * 17.0, pivot + step * 17.0)
-  rate = notation.knots(sailing.knots(current.rate))
+  rate = notation.speed(current.knots())
   """
     {blank(current_top, current_height)}
     <path d="{path([tail, tip - step * 8.0])}" fill="none" stroke="{colours.current}" stroke-width="2.5"/>

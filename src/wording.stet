@@ -5,7 +5,6 @@ import ./compass { Angle, WholeDegrees }
 import ./hazards { Beam, Notice }
 import ./notation
 import ./plan { Plan }
-import ./sailing
 import ./sights { Sight }
 
 // A card and its sketch both label the marks with these letters, and the hazards with numbers.
@@ -100,12 +99,12 @@ fn with_notes(sentence: Str, notes: [Text]) -> Text {
 fn time_line(card: Card) -> Text? {
   run = try card.run
   (time, in_all) = (notation.duration(run.minutes), notation.duration(card.minutes_in_all))
-  "Time: {time} at {notation.knots(run.ground_knots)} over the ground, {in_all} in all."
+  "Time: {time} at {notation.speed(run.ground_knots)} over the ground, {in_all} in all."
 }
 
 fn current_line(plan: Plan, card: Card) -> Text? {
   current = try card.current
-  "Current: {notation.knots(sailing.knots(current.rate))} toward {degrees(current.toward, "T")}. "
+  "Current: {notation.speed(current.knots())} toward {degrees(current.toward, "T")}. "
     + "Your track is {degrees(compass.nearest_degree(card.course), "T")}. "
     + "In slack water, steer {degrees(plan.compass.heading_to_steer(card.course), "C")}."
 }

@@ -11,7 +11,7 @@ import random
 import re
 import subprocess
 
-from model import abeam, apart, bearing, clearance, cuts, edges, first_meeting, gap_to_line, is_inside, metres, touches
+from model import abeam, apart, bearing, clearance, cuts, edges, first_touch_or_near_miss, gap_to_line, is_inside, metres, touches
 from model import first_entry, gap_to_area, hold, sail, vector
 
 random.seed(1)
@@ -199,7 +199,7 @@ def check_passing(line, start, end, corners, margin, seen):
     assert len(more) == line.count("It is also"), line
     if "on the track" in first:
         assert clearance(start, end, corners) < 0.7 and not more, line
-        assert is_at(re.search(WHEN, first)[0], first_meeting(start, end, corners)), line
+        assert is_at(re.search(WHEN, first)[0], first_touch_or_near_miss(start, end, corners)), line
         seen["on the track"] += 1
         return
 

@@ -74,7 +74,7 @@ def abeam(start, end, corners, sign):
     return min(((off * sign, along) for off, along in spots if off * sign > 0), default=None)
 
 
-def first_meeting(start, end, corners):
+def first_touch_or_near_miss(start, end, corners):
     """How many metres along the line it first touches the outline, or comes within half a metre."""
     if clearance(start, start, corners) < 0.5:
         return 0
