@@ -55,11 +55,8 @@ Comments in src/ cite these by number.
 - A landmark with no `overlooks` overlooks 1 m, so one that's on the shoreline shows from the sea.
 - A landmark is in view up to half a metre beyond its `range`, so that plotting can't hide one that's
   exactly at it.
-- A landmark's "on the port bow" is as I arrive, before the turn.
 
 ### Warnings, cautions and Nearby lines
-- A hazard gets a Nearby line if the leg comes within half a mile of its margin.
-- A leg that crosses an island still gets its cards.
 - Touching a margin counts as entering it. Margins are rounded outward, by under a metre for one of
   a few hundred metres in the Grenadines.
 - Of a hazard's spots that are equally close, the card gives the earliest. That's as they're plotted, so

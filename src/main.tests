@@ -81,3 +81,22 @@ test "the text is never saved over its own plan" with scenarios {
 test "whatever fails, the file holds the old cards or all the new ones" with scenarios {
   with_tool(() => check_all_or_nothing("hop --out cards"))
 }
+
+const readme: [u8] = embed "../README.md"
+const small_sample: [u8] = embed "../examples/round-the-cay.plan"
+
+// As README.md shows it, indented and with a blank line on either side.
+fn as_shown(text: Str) -> Text {
+  lines = text.lines().map(line => if line.is_empty() { "\n" } else { "    {line}\n" })
+  "\n\n{lines.join("")}\n"
+}
+
+test "README.md shows its small plan, and just the cards that it prints" with scenarios {
+  with_tool(() => {
+    write_file("plan", small_sample)
+    ran = run_command("plan --text")
+    expect ran.exit_code == 0 and ran.stderr == ""
+    expect readme.contains(as_shown(small_sample.utf8_lossy()))
+    expect readme.contains(as_shown(ran.stdout))
+  })
+}
