@@ -91,7 +91,7 @@ the cards are still made from the plan as it's written.
 - The **marks** are the landmarks to look for when you reach the waypoint, lettered A to C. Each has its
   bearing, its distance, and where it lies from the bow before you turn. A landmark is used only if it's
   in view, which means that no island hides it, it's within its `range` and the `visibility`, and it's
-  at least 50 m off. Above, Long Cay hides East point from both waypoints.
+  at least 50 m off. Above, Long Cay hides East point from North turn.
 - A **position check** is two or three marks whose sight lines cross at 30° or more. Take their bearings
   with a hand-bearing compass, and if they match the card's, you're at the waypoint. If no two cross that
   well, the card says "No position check", and gives one mark at most.
