@@ -25,15 +25,15 @@ table Kind   | is_place: Bool | details: List<Detail>          | may_repeat: Boo
   hazard     | true           | [:note, :margin]               | true
 }
 
-type Line {
-  number: Int,
-  indent: Int,  // This is how many spaces and tabs come before its content.
-  content: Text,
-  keyword: Text,
-  value: Text,
-}
+type Line { number: Int, keyword: Text, value: Text }
 
-type Entry { kind: Kind, head: Line, points: List<Point> = [], details: List<(Detail, Line)> = [] }
+type Entry {
+  kind: Kind,
+  head: Line,
+  indent: Int,  // This is how many spaces and tabs come before its first line.
+  points: List<Point> = [],
+  details: List<(Detail, Line)> = [],
+}
 
 // The least and greatest longitudes so far. They may run on past 180°.
 type Span { west: F64, east: F64 }
@@ -43,21 +43,23 @@ const blanks = ascii_set(" \t")
 fn entries(text: Str) -> List<Entry> {
   var found = List<Entry>(), span: Span? = none
   for index, raw in text.trim_prefix("\u{feff}").lines() {
-    line = read_line(index + 1, raw) else continue
+    content = content_of(index + 1, raw) else continue
+    line = Line.of(index + 1, content)
     if Kind.from_name(line.keyword) is some(kind) {
-      check_head(line, found)
-      found.push(Entry { kind, head: line })
+      entry = Entry { kind, head: line, indent: raw.bytes.skip(0, blanks) }
+      entry.check_start(found)
+      found.push(entry)
     } else {
       edit entry = found.last() else fail line.unexpected()
-      entry.add(line, edit span)
+      entry.add(line, content, edit span)
     }
   }
 
   found
 }
 
-// It's none for a blank line or a comment.
-fn read_line(number: Int, raw: Str) -> Line? {
+// The line without its indent. It's none for a blank line or a comment.
+fn content_of(number: Int, raw: Str) -> Text? {
   content = raw.trim().replace("\t", " ")
 
   // Comments are checked too, since an odd line ending in one would hide the lines after it.
@@ -65,18 +67,18 @@ fn read_line(number: Int, raw: Str) -> Line? {
     fail Mistake { line: number, message: "there's a character here that can't be printed" }
   }
 
-  if content.is_empty() or content.starts_with("#") { return none }
-
-  (keyword, value) = cut_keyword(content)
-  Line { number, indent: raw.bytes.skip(0, blanks), keyword, value, content }
+  if content.is_empty() or content.starts_with("#") { none } else { content }
 }
 
 // A keyword is one word, except for "leg current".
-fn cut_keyword(content: Str) -> (Text, Str) {
-  (first, value) = cut_word(content)
+fn Line.of(number: Int, content: Str) -> Line {
+  (keyword, value) = cut_word(content)
   (second, rest) = cut_word(value)
-  if first == "leg" and second == "current" { return (Detail.leg_current.keyword, rest) }
-  (first, value)
+  if keyword == "leg" and second == "current" {
+    return Line { number, keyword: Detail.leg_current.keyword, value: rest }
+  }
+
+  Line { number, keyword, value }
 }
 
 fn cut_word(text: Str) -> (Text, Str) {
@@ -84,31 +86,31 @@ fn cut_word(text: Str) -> (Text, Str) {
   (word.lower_ascii(), (rest else "").trim())
 }
 
-// Checks that this line may start an entry, after those that have been found.
-fn check_head(line: Line, found: [Entry]) {
-  if line.value.is_empty() { fail line.unfinished() }
+// Checks that the entry may start where it does, after those that have been found.
+fn Entry.check_start(self, found: [Entry]) {
+  if @head.value.is_empty() { fail @head.unfinished() }
 
   // This may be a note that has run on, or a `leg current` without its first word.
   above = found.last() else return
-  if above.kind is :waypoint | :hazard and line.indent > above.head.indent {
-    fail line.indented_under(above.head)
+  if above.kind is :waypoint | :hazard and @indent > above.indent {
+    fail @head.indented_under(above.head)
   }
 }
 
 // Takes in a line below the entry's first, as one of its details or its positions.
-fn Entry.add(edit self, take line: Line, edit span: Span?) {
+fn Entry.add(edit self, take line: Line, content: Str, edit span: Span?) {
   if @kind.details.first_where(one => one.keyword == line.keyword) is some(detail) {
     @details.push((detail, line))
-  } else if @kind.is_place and not line.content[0].is_letter() {
-    @points.push(read_point(line, edit span))
+  } else if @kind.is_place and not content[0].is_letter() {
+    @points.push(read_point(line, content, edit span))
   } else {
     fail line.unexpected()
   }
 }
 
 // Each position is plotted the short way round from the others, so that a plan can cross 180°.
-fn read_point(line: Line, edit span: Span?) -> Point {
-  found = notation.read_position(line.content) catch _ { fail line.unmarked_seconds() }
+fn read_point(line: Line, text: Str, edit span: Span?) -> Point {
+  found = notation.read_position(text) catch _ { fail line.unmarked_seconds() }
   position = found else fail line.mistake("expected a position such as 12 35.6N 61 24.8W")
   if position.latitude.abs() > chart.max_latitude or position.longitude.abs() > 180.0 {
     fail line.mistake("latitude can't be over {chart.max_latitude}°, or longitude over 180°")
@@ -134,7 +136,7 @@ fn Entry.only_point(self) -> Point {
 }
 
 fn Entry.lines_of(self, detail: Detail) -> List<Line> {
-  @details.filter(((one, _)) => one == detail).map(((_, line)) => line)
+  @details.filter_map(((one, line)) => if one == detail { line } else { none })
 }
 
 fn Entry.notes(self) -> List<Text> { @lines_of(:note).map(line => line.value) }
