@@ -1,4 +1,5 @@
 // In these tests, a 1,000 m leg runs from (150, 264) up to (150, 36), so 250 m is 57 across.
+import ./compass { WholeDegrees }
 import ./painting { danger_ink, first_sketch, frame_of, land_fill, reef_fill, sketch_of }
 import ./plan_file
 import ./sailing { Current }
@@ -234,11 +235,15 @@ type Obstacles = List<(Corner, Corner, Extent, Bool)> where it.size <= 8
 test "a sketch takes in all that its cautions name, and names each hazard that has no number" (
   drawn: Obstacles,
 ) {
-  var trip = Plan {
-    ..route([(0, 0), (0, 1000)]),
-    speed: 40,
-    current: Current { toward: each(100, 150, 180, 220, 270), rate: 30 },
-  }
+  expect_cautions_shown(drawn, each(100, 150, 180, 220, 270))
+}
+
+test "cautioned rocks in one place lose their names only once there's no room" {
+  expect_cautions_shown(List.filled(6, (0, 15, 0, false)), 180)
+}
+
+fn expect_cautions_shown(drawn: Obstacles, toward: WholeDegrees) {
+  var trip = Plan { ..route([(0, 0), (0, 1000)]), speed: 40, current: Current { toward, rate: 30 } }
 
   // Each one's nearest spot, which is the earliest if a whole side is as near.
   var nearest = Map<Text, (Int, Int)>()
